@@ -1,0 +1,62 @@
+// Positions on a 96-well plate, and rectangles of them.
+
+pub const row_count = 8
+pub const column_count = 12
+pub const well_count = 96
+
+// A position in reading order: A1 is 0, A2 is 1 and H12 is 95.
+pub type Well = Int where 0 <= it < well_count
+pub type Row = Int where 0 <= it < row_count
+pub type Column = Int where 0 <= it < column_count
+
+pub fn well_at(row: Row, column: Column) -> Well { row * column_count + column }
+
+pub fn row_of(well: Well) -> Row { well / column_count }
+
+pub fn column_of(well: Well) -> Column { well % column_count }
+
+pub fn row_name(row: Row) -> Text { "{Char(u8('A' + row))}" }
+
+pub fn well_name(well: Well) -> Text { "{row_name(row_of(well))}{column_of(well) + 1}" }
+
+// Moves by some rows and columns, and stops at the plate's edge.
+pub fn moved(well: Well, rows: Int, columns: Int) -> Well {
+  row = (row_of(well) + rows).clamp(0, row_count - 1)
+  well_at(row, (column_of(well) + columns).clamp(0, column_count - 1))
+}
+
+pub data Block { top: Row, left: Column, bottom: Row, right: Column }
+  where top <= bottom and left <= right
+
+pub fn Block.between(corner: Well, opposite: Well) -> Block {
+  Block {
+    top: min(row_of(corner), row_of(opposite)),
+    left: min(column_of(corner), column_of(opposite)),
+    bottom: max(row_of(corner), row_of(opposite)),
+    right: max(column_of(corner), column_of(opposite)),
+  }
+}
+
+pub fn Block.has(self, well: Well) -> Bool {
+  @top <= row_of(well) <= @bottom and @left <= column_of(well) <= @right
+}
+
+// In reading order.
+pub fn Block.wells(self) -> List<Well> {
+  var wells = List<Well>()
+  for well in 0..well_count {
+    if @has(well) { wells.push(well) }
+  }
+
+  wells
+}
+
+pub fn Block.name(self) -> Text {
+  (first, last) = (well_at(@top, @left), well_at(@bottom, @right))
+  if first == last { well_name(first) } else { "{well_name(first)}:{well_name(last)}" }
+}
+
+expect well_name(0) == "A1" and well_name(12) == "B1" and well_name(95) == "H12"
+expect moved(0, -1, -1) == 0 and moved(11, 1, 1) == 23 and moved(95, 1, 0) == 95
+expect Block.between(13, 2).wells() == [1, 2, 13, 14]
+expect Block.between(13, 2).name() == "A2:B3" and Block.between(5, 5).name() == "A6"
