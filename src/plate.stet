@@ -1,0 +1,91 @@
+// What the biologist has entered. Every result is worked out from this, and none is stored.
+import unicode
+import ./number { Number, parse_number }
+import ./well { Well, well_count }
+
+// An instrument reports `overflow` when a well is too bright or too dark to measure.
+pub type Reading = value(Number) | overflow
+
+const overflow_words: List<Text> = ["over", "overflow", "ovrflw", "ovr"]
+
+pub fn parse_reading(text: Str) -> Reading? {
+  if overflow_words.has(text.trim().lower_ascii()) { return :overflow }
+  :value(try parse_number(text))
+}
+
+pub fn Reading.written(self) -> Text {
+  match self {
+    :value(number) => "{number}"
+    :overflow => "overflow"
+  }
+}
+
+// Spaces, control characters and invisible ones don't count as saying something.
+pub fn says_something(text: Str) -> Bool {
+  text.char_list().any(char => not char.is_space() and unicode.char_width(char) > 0)
+}
+
+pub type Reason = Text where says_something(it)
+
+pub type Entry = empty | included(Reading) | excluded(reading: Reading, reason: Reason)
+
+pub fn Entry.reading(self) -> Reading? {
+  match self {
+    :empty => none
+    :included(reading) | :excluded(reading, _) => reading
+  }
+}
+
+pub type Plate { pub readonly entries: List<Entry> } where entries.size == well_count
+  // Nothing changes the reading of a well that's excluded.
+  claim every method {
+    every well in 0..well_count {
+      if (old @entries)[well] is :excluded(original, _) {
+        identical(@entries[well].reading(), some(original))
+      }
+    }
+  }
+
+pub fn Plate.new() -> Plate { Plate { entries: List.filled(well_count, Entry.empty) } }
+
+// A new reading for a well, or none to clear it.
+pub data Update { well: Well, reading: Reading? }
+
+pub data WellIsExcluded { well: Well }
+
+fn Plate.refuses(self, update: Update) -> Bool {
+  @entries[update.well] is :excluded(original, _) and update.reading != original
+}
+
+// Makes all of the updates, or none if one would change an excluded well's reading.
+pub fn Plate.set_readings(edit self, updates: [Update]) {
+  claim fails == updates.any(update => (old self).refuses(update))
+  claim if fails { identical(self, old self) }
+  claim every well in 0..well_count {
+    if (old @entries)[well] is :excluded(_, _) { identical(@entries[well], (old @entries)[well]) }
+  }
+
+  if updates.first_where(update => @refuses(update)) is some(refused) {
+    fail WellIsExcluded { well: refused.well }
+  }
+
+  for update in updates {
+    if @entries[update.well] is :excluded(_, _) { continue }
+    @entries[update.well] = if update.reading is some(new) { :included(new) } else { :empty }
+  }
+}
+
+// A well with no reading has nothing to exclude. One that's already excluded gets the new reason.
+pub fn Plate.exclude(edit self, well: Well, reason: Reason) {
+  claim if (old @entries)[well] is not :empty {
+    @entries[well] is :excluded(_, why) and why == reason
+  }
+
+  if @entries[well].reading() is some(reading) { @entries[well] = :excluded(reading, reason) }
+}
+
+pub fn Plate.include(edit self, well: Well) {
+  claim @entries[well] is not :excluded(_, _)
+
+  if @entries[well] is :excluded(reading, _) { @entries[well] = :included(reading) }
+}
