@@ -1,7 +1,17 @@
 // The state of the interface, and what the user can do to it. Nothing here uses a port.
-import ./well { Block, Well, moved }
+import unicode
+import ./form { Form, Question, Refusal }
+import ./plate { Plate, Reason, Update, parse_reading }
+import ./well { Block, Well, moved, well_count, well_name }
+
+pub type Notice = nothing | done(Text) | refused(Text)
 
 pub type App {
+  pub readonly plate: Plate,
+  past: List<Frozen<Plate>> = [],
+  undone: List<Frozen<Plate>> = [],
+  pub form: Form? = none,
+  pub notice: Notice = :nothing,
   pub readonly cursor: Well = 0,
   // The corner of the marked block that's opposite the cursor.
   pub readonly anchor: Well? = none,
@@ -9,12 +19,13 @@ pub type App {
   is_marking: Bool = false,
 }
 
-pub fn App.new() -> App { App {} }
+pub fn App.new(plate: Plate) -> App { App { plate } }
 
 // The wells that a command acts on. With no block marked, that's the cursor's well.
 pub fn App.block(self) -> Block { Block.between(@anchor else @cursor, @cursor) }
 
 pub fn App.move_cursor(edit self, rows: Int, columns: Int, stretches: Bool) {
+  @notice = :nothing
   @anchor = if stretches or @is_marking { @anchor else @cursor } else { none }
   @cursor = moved(@cursor, rows, columns)
 }
@@ -25,3 +36,104 @@ pub fn App.toggle_marking(edit self) {
 }
 
 pub fn App.drop_block(edit self) { (@anchor, @is_marking) = (none, false) }
+
+// Every command changes the plate through here, so that it's one step to undo.
+fn App.commit(edit self, take changed: Plate) {
+  @notice = :nothing
+  @drop_block()
+  if changed == @plate { return }
+  @past.push(Frozen.of(replace(edit @plate, changed)))
+  @undone.clear()
+}
+
+pub fn App.undo(edit self) {
+  earlier = @past.pop() else return @refuse("There's nothing to undo.")
+  @undone.push(Frozen.of(replace(edit @plate, earlier.value)))
+  @notice = :done("Undone.")
+}
+
+pub fn App.redo(edit self) {
+  later = @undone.pop() else return @refuse("There's nothing to redo.")
+  @past.push(Frozen.of(replace(edit @plate, later.value)))
+  @notice = :done("Redone.")
+}
+
+pub fn App.refuse(edit self, message: Str) { @notice = :refused(message) }
+
+fn App.ask(edit self, question: Question, answers: [Text]) {
+  @notice = :nothing
+  @form = Form { question, answers }
+}
+
+// Acts on the form's answers. If they're refused, the form stays open to be corrected.
+pub fn App.submit(edit self) {
+  asked = @form.take() else return
+  answers = asked.answers.map(answer => Text(unicode.trim(answer)))
+  match asked.question {
+    :reading => @enter_reading(answers[0])
+    :reason => @exclude(answers[0])
+  } catch refusal {
+    @form = Form { ..asked, problem: refusal.message }
+  }
+}
+
+fn App.set_readings(edit self, updates: [Update]) {
+  var changed = copy @plate
+  changed.set_readings(updates) catch e { fail Refusal { message: keeps_its_reading(e.well) } }
+  @commit(changed)
+}
+
+fn keeps_its_reading(well: Well) -> Text {
+  "Nothing changed: {well_name(well)} is excluded, so it keeps its reading. Include it first."
+}
+
+// `typed` is the key that began the number, if one did.
+pub fn App.ask_for_reading(edit self, typed: Char?) {
+  @drop_block()
+  entry = @plate.entries[@cursor]
+  if entry is :excluded(_, _) { return @refuse(keeps_its_reading(@cursor)) }
+  current = entry.reading().map(reading => reading.written()) else ""
+  @ask(:reading, [if typed is some(char) { "{char}" } else { current }])
+}
+
+fn App.enter_reading(edit self, text: Str) {
+  if not text.is_empty() {
+    reading = parse_reading(text) else fail Refusal { message: "{text} isn't a reading." }
+    @set_readings([Update { well: @cursor, reading }])
+  }
+
+  @cursor = min(@cursor + 1, well_count - 1)
+}
+
+pub fn App.clear_readings(edit self) {
+  updates = @block().wells().map(well => Update { well, reading: none })
+  @set_readings(updates) catch refusal { @refuse(refusal.message) }
+}
+
+// A block leaves earlier exclusions their own reasons. A single well's reason can be reworded.
+fn App.wells_to_exclude(self) -> List<Well> {
+  wells = @block().wells()
+  wells.filter(well => match @plate.entries[well] {
+    :empty => false
+    :included(_) => true
+    :excluded(_, _) => wells.size == 1
+  })
+}
+
+pub fn App.ask_for_reason(edit self) {
+  first = @wells_to_exclude().first() else return @refuse("There's no reading here to exclude.")
+  @ask(:reason, [if @plate.entries[first] is :excluded(_, reason) { reason } else { "" }])
+}
+
+fn App.exclude(edit self, text: Str) {
+  reason = Reason.of(text) else fail Refusal { message: "An exclusion needs a reason." }
+  var changed = copy @plate
+  for well in @wells_to_exclude() { changed.exclude(well, reason) }
+  @commit(changed)
+}
+
+pub fn App.include(edit self) {
+  var changed = copy @plate
+  for well in @block().wells() { changed.include(well) }
+  @commit(changed)
+}

@@ -2,6 +2,7 @@
 import extra/term_ui as ui
 import extra/tui { Frame }
 import ./app { App }
+import ./plate { Plate }
 import ./view
 
 pub const up = "\x1b[A"
@@ -10,12 +11,13 @@ pub const right = "\x1b[C"
 pub const left = "\x1b[D"
 pub const shift_down = "\x1b[1;2B"
 pub const shift_right = "\x1b[1;2C"
+pub const delete = "\x1b[3~"
 pub const escape = "\x1b"
 
 pub data Desk { app: App, session: ui.Session }
 
 pub fn Desk.new(size: (Int, Int) = (80, 24)) -> Desk {
-  Desk { app: App.new(), session: ui.Session.new(size) }
+  Desk { app: App.new(Plate.new()), session: ui.Session.new(size) }
 }
 
 pub fn Desk.frame(edit self) -> Frame {

@@ -2,6 +2,8 @@
 import extra/term_ui as ui
 import extra/tui { Frame, Style }
 import ./app { App }
+import ./number { fitted }
+import ./plate { Entry }
 import ./well { Well, column_count, column_of, row_count, row_name, row_of, well_count }
 
 // The columns to the left of the wells, where the row letters are.
@@ -32,12 +34,24 @@ fn draw(edit frame: Frame, app: App) {
   for well in 0..well_count {
     if column_of(well) < first_column { continue }
     left = margin + (column_of(well) - first_column) * width
-    frame.put(left, row_of(well) + 1, "·".pad_start(width - 1) + " ", well_style(app, well))
+    entry = app.plate.entries[well]
+    mark = if entry is :excluded(_, _) { "x" } else { " " }
+    text = reading_text(entry, width - 1).pad_start(width - 1) + mark
+    frame.put(left, row_of(well) + 1, text, well_style(app, well))
+  }
+}
+
+fn reading_text(entry: Entry, width: Int) -> Text {
+  reading = entry.reading() else return "·"
+  match reading {
+    :value(number) => fitted(number, width)
+    :overflow => "OVER"
   }
 }
 
 fn heading_style(has_cursor: Bool) -> Style { Style { bold: has_cursor, dim: not has_cursor } }
 
 fn well_style(app: App, well: Well) -> Style {
-  Style { reverse: app.block().has(well), bold: well == app.cursor }
+  strike = app.plate.entries[well] is :excluded(_, _)
+  Style { strike, reverse: app.block().has(well), bold: well == app.cursor }
 }

@@ -2,7 +2,10 @@
 import extra/term_ui as ui
 import extra/tui { Key, Style }
 import ./app { App }
+import ./form { Form }
 import ./grid
+
+const alarm = Style { color: :red, bold: true }
 
 const arrows: List<(Key, Int, Int)> = [(:up, -1, 0), (:down, 1, 0), (:left, 0, -1), (:right, 0, 1)]
 
@@ -10,10 +13,57 @@ const arrows: List<(Key, Int, Int)> = [(:up, -1, 0), (:down, 1, 0), (:left, 0, -
 pub fn show(edit app: App) {
   ui.label("Assay Plate Worksheet", style: Style { bold: true })
   grid.show(app)
-  ui.label(app.block().name())
+  ui.label(describe_cursor(app))
+  if app.form is not none { return show_form(edit app) }
   ui.spacer()
   handle_keys(edit app)
+  match app.notice {
+    :nothing => {}
+    :done(message) => ui.text(message, style: Style { color: :green })
+    :refused(message) => ui.text(message, style: alarm)
+  }
+
   ui.key_help()
+}
+
+fn describe_cursor(app: App) -> Text {
+  entry = app.plate.entries[app.cursor]
+  reading = entry.reading().map(it => it.written()) else "no reading"
+  exclusion = if entry is :excluded(_, reason) { "  excluded: {reason}" } else { "" }
+  "{app.block().name()}  {reading}{exclusion}"
+}
+
+// The form goes below the plate and not over it, so that the block it's about stays in view.
+fn show_form(edit app: App) {
+  place = app.block().name()
+  edit asked = app.form else return
+  var is_finished = false
+  ui.panel("{form.title(asked.question)} {place}", () => {
+    is_finished = show_fields(edit asked)
+    ui.text(form.hint(asked.question), style: Style { dim: true })
+    if not asked.problem.is_empty() { ui.text(asked.problem, style: alarm) }
+  })
+
+  ui.spacer()
+  ui.label("Enter accept  Esc cancel", style: Style { dim: true })
+  if is_finished { app.submit() }
+  if ui.is_pressed(:escape) { app.form = none }
+}
+
+// Enter moves to the next field. Returns true when it's pressed in the last.
+fn show_fields(edit asked: Form) -> Bool {
+  fields = asked.question.fields()
+  var is_finished = false
+  for index, field in fields {
+    ui.row(() => {
+      ui.label(field, width: :fixed(16))
+      if ui.text_input(field, edit asked.answers[index]) {
+        if fields.get(index + 1) is some(next) { ui.focus(next) } else { is_finished = true }
+      }
+    })
+  }
+
+  is_finished
 }
 
 fn handle_keys(edit app: App) {
@@ -24,5 +74,15 @@ fn handle_keys(edit app: App) {
 
   if ui.is_pressed(:char(' '), help: "mark") { app.toggle_marking() }
   if ui.is_pressed(:escape) { app.drop_block() }
+  for char in "0123456789.-".chars {
+    if ui.is_pressed(:char(char)) { app.ask_for_reading(char) }
+  }
+
+  if ui.is_pressed(:enter) { app.ask_for_reading(none) }
+  if ui.is_pressed(:delete) or ui.is_pressed(:backspace) { app.clear_readings() }
+  if ui.is_pressed(:char('x'), help: "exclude") { app.ask_for_reason() }
+  if ui.is_pressed(:char('i'), help: "include") { app.include() }
+  if ui.is_pressed(:char('u'), help: "undo") { app.undo() }
+  if ui.is_pressed(:char('U')) { app.redo() }
   if ui.is_pressed(:char('q'), help: "quit") { ui.quit() }
 }

@@ -1,4 +1,4 @@
-import ./desk { Desk, down, escape, left, right, shift_down, shift_right, up }
+import ./desk { Desk, delete, down, escape, left, right, shift_down, shift_right, up }
 
 test "the plate has eight rows and twelve columns" {
   var desk = Desk.new()
@@ -28,4 +28,49 @@ test "a narrow terminal scrolls to the cursor" {
   var desk = Desk.new((40, 24))
   expect not desk.press("").contains("12")
   expect desk.press(right.repeat(11)).contains("11    12")
+}
+
+test "readings are typed along the row, and a bad one stays to be corrected" {
+  var desk = Desk.new()
+  expect desk.press("0.5\r-.02\r\rover\r").contains("0.500 -0.02  OVER")
+  expect desk.press("1.2.\r").contains("1.2. isn't a reading.")
+  expect desk.press("\x7f\r").contains("OVER 1.200")
+}
+
+test "q in a form is a letter, and Esc cancels the form" {
+  var desk = Desk.new()
+  expect desk.press("1q" + escape).contains("A1  no reading")
+  expect not desk.session.has_quit()
+}
+
+test "an exclusion needs a reason" {
+  var desk = Desk.new()
+  expect desk.press("0.5\r" + left + "x  \r").contains("An exclusion needs a reason.")
+  expect desk.app.plate.entries[0] == :included(:value(0.5))
+  screen = desk.press("bubble\r")
+  expect screen.contains("0.500x") and screen.contains("excluded: bubble")
+}
+
+test "an excluded well can't be typed over or cleared until it's included" {
+  var desk = Desk.new()
+  _ = desk.press("0.5\r" + left + "xbubble\r")
+  expect desk.press(each("7", "\r", delete)).contains("A1 is excluded, so it keeps its reading")
+  expect desk.app.plate.entries[0] == :excluded(:value(0.5), "bubble")
+  expect desk.press("i7\r").contains("7.000")
+}
+
+test "excluding a block keeps earlier reasons, and passes over empty wells" {
+  var desk = Desk.new()
+  _ = desk.press("1\r2\r" + left + "xbubble\r" + left + shift_right + shift_right + "xedge\r")
+  expect desk.app.plate.entries[0] == :excluded(:value(1.0), "edge")
+  expect desk.app.plate.entries[1] == :excluded(:value(2.0), "bubble")
+  expect desk.app.plate.entries[2] == :empty
+}
+
+test "undo and redo go a command at a time, and a new command ends the redoing" {
+  var desk = Desk.new()
+  expect not desk.press("1\r2\ru").contains("2.000")
+  expect desk.press("U").contains("1.000 2.000")
+  expect desk.press("uuu").contains("nothing to undo")
+  expect desk.press("3\rU").contains("nothing to redo")
 }
