@@ -1,10 +1,14 @@
 // The state of the interface, and what the user can do to it. Nothing here uses a port.
 import unicode
 import ./form { Form, Question, Refusal }
-import ./plate { Plate, Reason, Update, parse_reading }
+import ./labels { Label }
+import ./plate { Plate, Reason, Role, Update, parse_reading }
 import ./well { Block, Well, moved, well_count, well_name }
 
 pub type Notice = nothing | done(Text) | refused(Text)
+
+// Which fact about each well the grid shows.
+pub type Face = readings | labels
 
 pub type App {
   pub readonly plate: Plate,
@@ -12,6 +16,7 @@ pub type App {
   undone: List<Frozen<Plate>> = [],
   pub form: Form? = none,
   pub notice: Notice = :nothing,
+  pub readonly face: Face = :readings,
   pub readonly cursor: Well = 0,
   // The corner of the marked block that's opposite the cursor.
   pub readonly anchor: Well? = none,
@@ -36,6 +41,8 @@ pub fn App.toggle_marking(edit self) {
 }
 
 pub fn App.drop_block(edit self) { (@anchor, @is_marking) = (none, false) }
+
+pub fn App.next_face(edit self) { @face = Face.all[(Int(@face) + 1) % Face.all.size] }
 
 // Every command changes the plate through here, so that it's one step to undo.
 fn App.commit(edit self, take changed: Plate) {
@@ -72,6 +79,8 @@ pub fn App.submit(edit self) {
   match asked.question {
     :reading => @enter_reading(answers[0])
     :reason => @exclude(answers[0])
+    :standards => @apply_labels(labels.standards(@block(), answers[0]))
+    :samples => @apply_labels(labels.samples(@block(), answers[0], answers[1], answers[2]))
   } catch refusal {
     @form = Form { ..asked, problem: refusal.message }
   }
@@ -137,3 +146,15 @@ pub fn App.include(edit self) {
   for well in @block().wells() { changed.include(well) }
   @commit(changed)
 }
+
+fn App.apply_labels(edit self, new_labels: [Label]) {
+  var changed = copy @plate
+  for label in new_labels { changed.label(label.well, label.role) }
+  @commit(changed)
+}
+
+pub fn App.label_block(edit self, role: Role) { @apply_labels(labels.uniform(@block(), role)) }
+
+pub fn App.ask_for_standards(edit self) { @ask(:standards, [""]) }
+
+pub fn App.ask_for_samples(edit self) { @ask(:samples, ["", "", "1"]) }

@@ -1,6 +1,6 @@
 // The questions that a command asks before it acts.
 
-pub type Question = reading | reason
+pub type Question = reading | reason | standards | samples
 
 pub data Form {
   question: Question,
@@ -11,20 +11,26 @@ pub data Form {
 }
 
 pub table title(question: Question) -> Str {
-  :reading => "Reading"
-  :reason  => "Exclude"
+  :reading   => "Reading"
+  :reason    => "Exclude"
+  :standards => "Standards"
+  :samples   => "Samples"
 }
 
 pub fn Question.fields(self) -> List<Text> {
   match self {
     :reading => ["Reading"]
     :reason => ["Reason"]
+    :standards => ["Concentrations"]
+    :samples => ["Group", "Specimens", "Dilutions"]
   }
 }
 
 pub table hint(question: Question) -> Str {
-  :reading => "A number, or OVER if the instrument overflowed. Enter moves to the next well."
-  :reason  => "The reading is kept, and is listed with this reason in the figure data."
+  :reading   => "A number, or OVER if the instrument overflowed. Enter moves to the next well."
+  :reason    => "The reading is kept, and is listed with this reason in the figure data."
+  :standards => "One for the block, or one for each row, column or well, as in 12.5 25 50."
+  :samples   => "Give one specimen, or one for each row, column or well, as in M1, M2, M3. Dilutions work the same way, as in 10 100. Wells with the same group and specimen count once in n."
 }
 
 // What the user asked for can't be done, for a reason that she can act on.

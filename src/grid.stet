@@ -1,9 +1,10 @@
 // Draws the plate.
+import unicode
 import extra/term_ui as ui
-import extra/tui { Frame, Style }
-import ./app { App }
+import extra/tui { Color, Frame, Style }
+import ./app { App, Face }
 import ./number { fitted }
-import ./plate { Entry }
+import ./plate { Entry, Role }
 import ./well { Well, column_count, column_of, row_count, row_name, row_of, well_count }
 
 // The columns to the left of the wells, where the row letters are.
@@ -11,11 +12,15 @@ const margin = 2
 const min_cell_width = 6
 const max_cell_width = 11
 
-pub fn show(app: App) {
-  ui.canvas(height: :fixed(row_count + 1), (edit frame) => draw(edit frame, app))
+// On a screen this tall, each well has a second line for its label.
+const tall_screen = 34
+
+pub fn show(app: App, screen_rows: Int) {
+  height = if screen_rows >= tall_screen and app.face != :labels { 2 } else { 1 }
+  ui.canvas(height: :fixed(row_count * height + 1), (edit frame) => draw(edit frame, app, height))
 }
 
-fn draw(edit frame: Frame, app: App) {
+fn draw(edit frame: Frame, app: App, height: Int) {
   width = ((frame.columns - margin) / column_count).clamp(min_cell_width, max_cell_width)
 
   // On a narrow terminal, the plate scrolls sideways to keep the cursor in view.
@@ -28,17 +33,31 @@ fn draw(edit frame: Frame, app: App) {
   }
 
   for row in 0..row_count {
-    frame.put(0, row + 1, row_name(row), heading_style(row == row_of(app.cursor)))
+    frame.put(0, 1 + row * height, row_name(row), heading_style(row == row_of(app.cursor)))
   }
 
   for well in 0..well_count {
     if column_of(well) < first_column { continue }
     left = margin + (column_of(well) - first_column) * width
-    entry = app.plate.entries[well]
-    mark = if entry is :excluded(_, _) { "x" } else { " " }
-    text = reading_text(entry, width - 1).pad_start(width - 1) + mark
-    frame.put(left, row_of(well) + 1, text, well_style(app, well))
+    top = 1 + row_of(well) * height
+    style = well_style(app, well)
+    if height == 2 {
+      frame.put(left, top + 1, cell(app, well, :labels, width, " "), Style { ..style, dim: true })
+    }
+
+    mark = if app.plate.entries[well] is :excluded(_, _) { "x" } else { " " }
+    frame.put(left, top, cell(app, well, app.face, width, mark), style)
   }
+}
+
+fn cell(app: App, well: Well, face: Face, width: Int, mark: Str) -> Text {
+  room = width - 1
+  text = match face {
+    :readings => reading_text(app.plate.entries[well], room)
+    :labels => label_text(app.plate.roles[well], room)
+  }
+
+  unicode.pad_start(text, room) + mark
 }
 
 fn reading_text(entry: Entry, width: Int) -> Text {
@@ -49,9 +68,33 @@ fn reading_text(entry: Entry, width: Int) -> Text {
   }
 }
 
+fn label_text(role: Role, width: Int) -> Text {
+  match role {
+    :unlabeled => ""
+    :blank => "blank"
+    :standard(concentration) => {
+      exact = "S{concentration}"
+      if exact.size <= width { exact } else { "S{fitted(concentration, width - 1)}" }
+    }
+    // Specimens' names tend to differ at the end, as in mouse 1 and mouse 2.
+    :sample(sample) => unicode.truncate_start(sample.specimen, width)
+  }
+}
+
+pub table role_color(role: Role) -> Color {
+  :unlabeled   => :usual
+  :blank       => :blue
+  :standard(_) => :magenta
+  :sample(_)   => :green
+}
+
 fn heading_style(has_cursor: Bool) -> Style { Style { bold: has_cursor, dim: not has_cursor } }
 
 fn well_style(app: App, well: Well) -> Style {
-  strike = app.plate.entries[well] is :excluded(_, _)
-  Style { strike, reverse: app.block().has(well), bold: well == app.cursor }
+  Style {
+    color: role_color(app.plate.roles[well]),
+    strike: app.plate.entries[well] is :excluded(_, _),
+    reverse: app.block().has(well),
+    bold: well == app.cursor,
+  }
 }

@@ -36,7 +36,27 @@ pub fn Entry.reading(self) -> Reading? {
   }
 }
 
-pub type Plate { pub readonly entries: List<Entry> } where entries.size == well_count
+pub type Name = Text where says_something(it)
+pub type Concentration = Number where it >= 0.0
+
+// A dilution of 10 is one part of the specimen in ten.
+pub type Dilution = Number where it >= 1.0
+
+pub data Sample { group: Name, specimen: Name, dilution: Dilution }
+
+pub type Role = unlabeled | blank | standard(Concentration) | sample(Sample)
+
+pub fn Role.described(self) -> Text {
+  match self {
+    :unlabeled => "unlabeled"
+    :blank => "blank"
+    :standard(concentration) => "standard {concentration}"
+    :sample(sample) => "{sample.group} / {sample.specimen} 1:{sample.dilution}"
+  }
+}
+
+pub type Plate { pub readonly entries: List<Entry>, pub readonly roles: List<Role> }
+  where entries.size == well_count and roles.size == well_count
   // Nothing changes the reading of a well that's excluded.
   claim every method {
     every well in 0..well_count {
@@ -46,7 +66,18 @@ pub type Plate { pub readonly entries: List<Entry> } where entries.size == well_
     }
   }
 
-pub fn Plate.new() -> Plate { Plate { entries: List.filled(well_count, Entry.empty) } }
+pub fn Plate.new() -> Plate {
+  Plate {
+    entries: List.filled(well_count, Entry.empty),
+    roles: List.filled(well_count, Role.unlabeled),
+  }
+}
+
+pub fn Plate.label(edit self, well: Well, role: Role) {
+  claim identical(@entries, old @entries)
+
+  @roles[well] = role
+}
 
 // A new reading for a well, or none to clear it.
 pub data Update { well: Well, reading: Reading? }

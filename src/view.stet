@@ -10,9 +10,11 @@ const alarm = Style { color: :red, bold: true }
 const arrows: List<(Key, Int, Int)> = [(:up, -1, 0), (:down, 1, 0), (:left, 0, -1), (:right, 0, 1)]
 
 // This runs again after every key or timer, so change the state only inside a handler.
-pub fn show(edit app: App) {
-  ui.label("Assay Plate Worksheet", style: Style { bold: true })
-  grid.show(app)
+pub fn show(edit app: App) { ui.with_size((_, rows) => show_screen(edit app, rows)) }
+
+fn show_screen(edit app: App, rows: Int) {
+  ui.label("Assay Plate Worksheet: {app.face.name}", style: Style { bold: true })
+  grid.show(app, rows)
   ui.label(describe_cursor(app))
   if app.form is not none { return show_form(edit app) }
   ui.spacer()
@@ -30,7 +32,7 @@ fn describe_cursor(app: App) -> Text {
   entry = app.plate.entries[app.cursor]
   reading = entry.reading().map(it => it.written()) else "no reading"
   exclusion = if entry is :excluded(_, reason) { "  excluded: {reason}" } else { "" }
-  "{app.block().name()}  {reading}{exclusion}"
+  "{app.block().name()}  {app.plate.roles[app.cursor].described()}  {reading}{exclusion}"
 }
 
 // The form goes below the plate and not over it, so that the block it's about stays in view.
@@ -80,6 +82,11 @@ fn handle_keys(edit app: App) {
 
   if ui.is_pressed(:enter) { app.ask_for_reading(none) }
   if ui.is_pressed(:delete) or ui.is_pressed(:backspace) { app.clear_readings() }
+  if ui.is_pressed(:char('b'), help: "blank") { app.label_block(:blank) }
+  if ui.is_pressed(:char('s'), help: "standard") { app.ask_for_standards() }
+  if ui.is_pressed(:char('p'), help: "sample") { app.ask_for_samples() }
+  if ui.is_pressed(:char('n')) { app.label_block(:unlabeled) }
+  if ui.is_pressed(:char('v'), help: "view") { app.next_face() }
   if ui.is_pressed(:char('x'), help: "exclude") { app.ask_for_reason() }
   if ui.is_pressed(:char('i'), help: "include") { app.include() }
   if ui.is_pressed(:char('u'), help: "undo") { app.undo() }

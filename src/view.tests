@@ -39,7 +39,7 @@ test "readings are typed along the row, and a bad one stays to be corrected" {
 
 test "q in a form is a letter, and Esc cancels the form" {
   var desk = Desk.new()
-  expect desk.press("1q" + escape).contains("A1  no reading")
+  expect desk.press("1q" + escape).contains("A1  unlabeled  no reading")
   expect not desk.session.has_quit()
 }
 
@@ -73,4 +73,30 @@ test "undo and redo go a command at a time, and a new command ends the redoing" 
   expect desk.press("U").contains("1.000 2.000")
   expect desk.press("uuu").contains("nothing to undo")
   expect desk.press("3\rU").contains("nothing to redo")
+}
+
+test "blocks are labeled as blanks, standards and samples" {
+  var desk = Desk.new()
+  _ = desk.press("b" + right + shift_right + "s12.5 25\r" + right + shift_right)
+  screen = desk.press("pControl\rM1, mouse 2\r0\rv")
+  expect screen.contains("blank S12.5   S25    M1 …se 2")
+  expect screen.contains("A5  Control / mouse 2 1:10")
+  expect desk.press("n").contains("A5  unlabeled")
+}
+
+test "a list of the wrong length is refused, and the block stays marked" {
+  var desk = Desk.new()
+  screen = desk.press(shift_down + "s1 2 3\r")
+  expect screen.contains("That's 3. Give one") and screen.contains("Standards A1:B1")
+}
+
+test "a new label leaves a well excluded" {
+  var desk = Desk.new()
+  expect desk.press("0.5\r" + left + "xbubble\r" + each("b", "n")).contains("excluded: bubble")
+}
+
+test "a tall screen has each well's label under its reading" {
+  var desk = Desk.new((80, 40))
+  lines = desk.press("b0.5\r").lines().map(line => Text(line))
+  expect lines[2].starts_with("A 0.500") and lines[3].starts_with("  blank")
 }
