@@ -1,0 +1,97 @@
+// The straight line through the standards, and reading a concentration off it.
+import ./stats { difference, mean }
+
+// One standard well. A net reading is one with the blanks' mean subtracted.
+pub data Point { concentration: F64, net: F64 }
+
+// A number that misses an end of a range by this share of its width has only been rounded.
+const rounding = 1e-9
+
+pub data Range { low: F64, high: F64 } where low <= high
+
+fn Range.of_values(values: [F64]) -> Range? {
+  claim if result is some(range) { values.has(range.low) and values.has(range.high) }
+
+  (low, high) = (try values.min(), try values.max())
+  if low < high { Range { low, high } } else { none }
+}
+
+pub fn Range.covers(self, x: F64) -> Bool {
+  allowance = (@high - @low) * rounding
+  @low - allowance <= x <= @high + allowance
+}
+
+pub type Line {
+  pub readonly slope: F64,
+  pub readonly intercept: F64,
+  pub readonly r_squared: F64,
+  pub readonly concentrations: Range,
+  // From the lowest to the highest mean of a standard's repeats.
+  pub readonly nets: Range,
+}
+
+pub table NoLine    | message: Str {
+  no_blank          | "no blank has a reading that counts"
+  too_few_standards | "it needs readings for two different standards"
+  flat              | "the standards' readings don't change with concentration"
+}
+
+// Fits by least squares, with a point for each well and a free intercept.
+pub fn fit(points: [Point]) -> Line {
+  // The line's range ends at real standards.
+  claim if succeeds {
+    points.any(point => point.concentration == result.concentrations.low)
+      and points.any(point => point.concentration == result.concentrations.high)
+  }
+
+  xs = points.map(point => point.concentration)
+  concentrations = Range.of_values(xs) else fail NoLine.too_few_standards
+  nets = Range.of_values(level_means(points)) else fail NoLine.flat
+  (mean_x, mean_y) = (average(xs), average(points.map(point => point.net)))
+  xx = points.sum(point => (point.concentration - mean_x).powi(2))
+  yy = points.sum(point => (point.net - mean_y).powi(2))
+  xy = points.sum(point => (point.concentration - mean_x) * (point.net - mean_y))
+  slope = xy / xx
+  r_squared = slope * xy / yy
+  if r_squared < rounding { fail NoLine.flat }
+  Line { slope, intercept: difference(mean_y, slope * mean_x), r_squared, concentrations, nets }
+}
+
+fn level_means(points: [Point]) -> List<F64> {
+  points.map(level => average(points.filter_map(point => {
+    if point.concentration == level.concentration { point.net } else { none }
+  })))
+}
+
+fn average(values: [F64]) -> F64 { mean(values) else panic("there's at least one standard") }
+
+// `below` and `above` are about concentration, so on a falling line a high reading is below.
+pub type Estimate = within(F64) | below | above
+
+pub fn Line.net_at(self, concentration: F64) -> F64 { @intercept + @slope * concentration }
+
+pub fn Line.estimate(self, net: F64) -> Estimate {
+  // A reading outside the standards' readings gets no concentration.
+  claim if not @nets.covers(net) { result is :below | :above }
+
+  // However badly the line fits, no concentration lies beyond the standards.
+  claim if result is :within(found) { @concentrations.low <= found <= @concentrations.high }
+
+  // Any other reading gets the line's concentration.
+  spec on_line = difference(net, @intercept) / @slope
+  claim if @nets.covers(net) and @concentrations.low <= on_line <= @concentrations.high {
+    if @concentrations.covers(on_line) { result is :within(found) and found == on_line }
+  }
+
+  if not @nets.covers(net) {
+    return if (net > @nets.high) == (@slope > 0.0) { :above } else { :below }
+  }
+
+  concentration = difference(net, @intercept) / @slope
+  if not @concentrations.covers(concentration) {
+    return if concentration > @concentrations.high { :above } else { :below }
+  }
+
+  // This only takes back the rounding that `covers` allows.
+  :within(concentration.clamp(@concentrations.low, @concentrations.high))
+}
