@@ -8,7 +8,7 @@ import ./well { Block, Well, moved, well_count, well_name }
 pub type Notice = nothing | done(Text) | refused(Text)
 
 // Which fact about each well the grid shows.
-pub type Face = readings | labels
+pub type Face = readings | net | concentrations | labels
 
 pub type App {
   pub readonly plate: Plate,

@@ -29,3 +29,7 @@ pub fn Desk.press(edit self, keys: Str) -> Text {
   @session.send_keys(keys, uses_alt: false)
   @frame().text()
 }
+
+pub fn Desk.showing(sheet: Plate, size: (Int, Int) = (80, 24)) -> Desk {
+  Desk { app: App.new(sheet), session: ui.Session.new(size) }
+}

@@ -2,6 +2,7 @@
 import unicode
 import extra/term_ui as ui
 import extra/tui { Color, Frame, Style }
+import ./analysis { Analysis, Status, WellResult }
 import ./app { App, Face }
 import ./number { fitted }
 import ./plate { Entry, Role }
@@ -15,12 +16,14 @@ const max_cell_width = 11
 // On a screen this tall, each well has a second line for its label.
 const tall_screen = 34
 
-pub fn show(app: App, screen_rows: Int) {
+pub fn show(app: App, results: Analysis, screen_rows: Int) {
   height = if screen_rows >= tall_screen and app.face != :labels { 2 } else { 1 }
-  ui.canvas(height: :fixed(row_count * height + 1), (edit frame) => draw(edit frame, app, height))
+  ui.canvas(height: :fixed(row_count * height + 1), (edit frame) => {
+    draw(edit frame, app, results, height)
+  })
 }
 
-fn draw(edit frame: Frame, app: App, height: Int) {
+fn draw(edit frame: Frame, app: App, results: Analysis, height: Int) {
   width = ((frame.columns - margin) / column_count).clamp(min_cell_width, max_cell_width)
 
   // On a narrow terminal, the plate scrolls sideways to keep the cursor in view.
@@ -41,23 +44,44 @@ fn draw(edit frame: Frame, app: App, height: Int) {
     left = margin + (column_of(well) - first_column) * width
     top = 1 + row_of(well) * height
     style = well_style(app, well)
+    (entry, result) = (app.plate.entries[well], results.wells[well])
+    frame.put(left, top, cell(entry, result, app.face, width - 1) + mark(result.status), style)
     if height == 2 {
-      frame.put(left, top + 1, cell(app, well, :labels, width, " "), Style { ..style, dim: true })
+      label = cell(entry, result, :labels, width - 1) + " "
+      frame.put(left, top + 1, label, Style { ..style, dim: true })
     }
-
-    mark = if app.plate.entries[well] is :excluded(_, _) { "x" } else { " " }
-    frame.put(left, top, cell(app, well, app.face, width, mark), style)
   }
 }
 
-fn cell(app: App, well: Well, face: Face, width: Int, mark: Str) -> Text {
-  room = width - 1
+// The marks say all that the colors do, for a terminal or a reader without them.
+table mark(status: Status) -> Str {
+  :excluded    => "x"
+  :below_range => "<"
+  :above_range => ">"
+  else         => " "
+}
+
+fn cell(entry: Entry, result: WellResult, face: Face, width: Int) -> Text {
   text = match face {
-    :readings => reading_text(app.plate.entries[well], room)
-    :labels => label_text(app.plate.roles[well], room)
+    :readings => reading_text(entry, width)
+    :net => if result.net is some(net) { fitted(net, width) } else { "·" }
+    :concentrations => concentration_text(result, width)
+    :labels => label_text(result.role, width)
   }
 
-  unicode.pad_start(text, room) + mark
+  unicode.pad_start(text, width)
+}
+
+fn concentration_text(result: WellResult, width: Int) -> Text {
+  match result.status {
+    :measured(concentration) => fitted(concentration, width)
+    :calibrates => label_text(result.role, width)
+    :below_range => "low"
+    :above_range => "high"
+    :overflow => "OVER"
+    :excluded => "excl"
+    :unlabeled | :no_reading | :no_line => "·"
+  }
 }
 
 fn reading_text(entry: Entry, width: Int) -> Text {

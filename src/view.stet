@@ -1,9 +1,11 @@
 // What the screen shows, and what each key does.
 import extra/term_ui as ui
 import extra/tui { Key, Style }
+import ./analysis { Calibration, WellResult }
 import ./app { App }
 import ./form { Form }
 import ./grid
+import ./number { rounded }
 
 const alarm = Style { color: :red, bold: true }
 
@@ -14,8 +16,12 @@ pub fn show(edit app: App) { ui.with_size((_, rows) => show_screen(edit app, row
 
 fn show_screen(edit app: App, rows: Int) {
   ui.label("Assay Plate Worksheet: {app.face.name}", style: Style { bold: true })
-  grid.show(app, rows)
-  ui.label(describe_cursor(app))
+
+  // Nothing is cached, so no result can be stale.
+  results = analysis.analyze(app.plate)
+  grid.show(app, results, rows)
+  ui.text(describe_cursor(app, results.wells[app.cursor]))
+  show_calibration(results.calibration)
   if app.form is not none { return show_form(edit app) }
   ui.spacer()
   handle_keys(edit app)
@@ -28,11 +34,32 @@ fn show_screen(edit app: App, rows: Int) {
   ui.key_help()
 }
 
-fn describe_cursor(app: App) -> Text {
+fn describe_cursor(app: App, result: WellResult) -> Text {
   entry = app.plate.entries[app.cursor]
-  reading = entry.reading().map(it => it.written()) else "no reading"
-  exclusion = if entry is :excluded(_, reason) { "  excluded: {reason}" } else { "" }
-  "{app.block().name()}  {app.plate.roles[app.cursor].described()}  {reading}{exclusion}"
+  var facts: List<Text> = [app.block().name(), result.role.described()]
+  facts.push(entry.reading().map(it => it.written()) else "no reading")
+  if result.net is some(net) { facts.push("net {rounded(net, 4)}") }
+  match result.status {
+    :measured(concentration) => facts.push("→ {rounded(concentration, 4)}")
+    :below_range | :above_range => facts.push(analysis.status_text(result.status))
+    else => {}
+  }
+
+  if entry is :excluded(_, reason) { facts.push("excluded: {reason}") }
+  facts.join("  ")
+}
+
+fn show_calibration(calibration: Calibration) {
+  match calibration {
+    :impossible(reason) =>
+      ui.label("No line yet: {reason.message}.", style: Style { color: :yellow })
+    :fitted(line) => {
+      sign = if line.intercept < 0.0 { "-" } else { "+" }
+      equation = "net = {rounded(line.slope, 4)} × conc {sign} {rounded(line.intercept.abs(), 4)}"
+      range = "{line.concentrations.low} to {line.concentrations.high}"
+      ui.label("{equation}   R² {line.r_squared.to_fixed(4)}   range {range}")
+    }
+  }
 }
 
 // The form goes below the plate and not over it, so that the block it's about stays in view.

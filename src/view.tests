@@ -1,4 +1,5 @@
 import ./desk { Desk, delete, down, escape, left, right, shift_down, shift_right, up }
+import ./plates { calibrated, fill, sample }
 
 test "the plate has eight rows and twelve columns" {
   var desk = Desk.new()
@@ -78,7 +79,7 @@ test "undo and redo go a command at a time, and a new command ends the redoing" 
 test "blocks are labeled as blanks, standards and samples" {
   var desk = Desk.new()
   _ = desk.press("b" + right + shift_right + "s12.5 25\r" + right + shift_right)
-  screen = desk.press("pControl\rM1, mouse 2\r0\rv")
+  screen = desk.press("pControl\rM1, mouse 2\r0\rvvv")
   expect screen.contains("blank S12.5   S25    M1 …se 2")
   expect screen.contains("A5  Control / mouse 2 1:10")
   expect desk.press("n").contains("A5  unlabeled")
@@ -99,4 +100,22 @@ test "a tall screen has each well's label under its reading" {
   var desk = Desk.new((80, 40))
   lines = desk.press("b0.5\r").lines().map(line => Text(line))
   expect lines[2].starts_with("A 0.500") and lines[3].starts_with("  blank")
+}
+
+test "the grid shows readings, net readings and concentrations, and marks what's out of range" {
+  var sheet = calibrated()
+  fill(edit sheet, 12, sample("g", "a", 10.0), [0.5, 0.15, 2.0])
+  var desk = Desk.showing(sheet)
+  screen = desk.press(down)
+  expect screen.contains("B 0.500 0.150<2.000>")
+  expect screen.contains("B1  g / a 1:10  0.5  net 0.4  → 400")
+  expect screen.contains("net = 0.01 × conc + 0   R² 1.0000   range 10 to 100")
+  expect desk.press("v").contains("B 0.400 0.050<1.900>")
+  expect desk.press("v").contains("B 400.0   low< high>")
+}
+
+test "the screen says why there's no line" {
+  var desk = Desk.new()
+  expect desk.press("").contains("No line yet: no blank")
+  expect desk.press("b0.1\r").contains("two different standards")
 }

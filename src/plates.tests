@@ -1,0 +1,28 @@
+// Plates for tests.
+import ./number { Number }
+import ./plate { Dilution, Name, Plate, Role, Sample, Update }
+import ./well { Well }
+
+pub fn sample(group: Name, specimen: Name, dilution: Dilution = 1.0) -> Role {
+  :sample(Sample { group, specimen, dilution })
+}
+
+pub fn fill(edit sheet: Plate, first: Well, role: Role, readings: [Number]) {
+  for offset, reading in readings {
+    sheet.label(first + offset, role)
+    sheet.set_readings([Update { well: first + offset, reading: :value(reading) }]) catch _ {
+      panic("that well is excluded")
+    }
+  }
+}
+
+// Row A has two blanks and three standards in duplicate. A reading is 0.1 + concentration / 100,
+// from 10 to 100.
+pub fn calibrated() -> Plate {
+  var sheet = Plate.new()
+  fill(edit sheet, 0, :blank, [0.099, 0.101])
+  fill(edit sheet, 2, :standard(10.0), [0.2, 0.2])
+  fill(edit sheet, 4, :standard(50.0), [0.6, 0.6])
+  fill(edit sheet, 6, :standard(100.0), [1.1, 1.1])
+  sheet
+}
