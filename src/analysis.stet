@@ -40,7 +40,8 @@ pub table status_text(status: Status) -> Str {
 
 pub type Calibration = fitted(Line) | impossible(NoLine)
 
-pub data WellResult { role: Role, net: F64?, status: Status }
+// `counted` is the reading, unless it's excluded or isn't a number.
+pub data WellResult { role: Role, counted: F64?, net: F64?, status: Status }
 
 pub data Analysis {
   blank: F64?,
@@ -81,6 +82,7 @@ fn from_signals(roles: [Role], signals: [Signal]) -> Analysis {
   fitted = calibrate(blank, points)
   wells = List.filled_by(well_count, well => WellResult {
     role: roles[well],
+    counted: if signals[well] is :value(reading) { reading } else { none },
     net: nets[well],
     status: status_of(roles[well], signals[well], nets[well], fitted),
   })

@@ -2,7 +2,7 @@
 import unicode
 import ./form { Form, Question, Refusal }
 import ./labels { Label }
-import ./plate { Plate, Reason, Role, Update, parse_reading }
+import ./plate { Percent, Plate, Reason, Role, Update, parse_reading }
 import ./well { Block, Well, moved, well_count, well_name }
 
 pub type Notice = nothing | done(Text) | refused(Text)
@@ -81,6 +81,7 @@ pub fn App.submit(edit self) {
     :reason => @exclude(answers[0])
     :standards => @apply_labels(labels.standards(@block(), answers[0]))
     :samples => @apply_labels(labels.samples(@block(), answers[0], answers[1], answers[2]))
+    :options => @set_options(answers[0], answers[1])
   } catch refusal {
     @form = Form { ..asked, problem: refusal.message }
   }
@@ -158,3 +159,15 @@ pub fn App.label_block(edit self, role: Role) { @apply_labels(labels.uniform(@bl
 pub fn App.ask_for_standards(edit self) { @ask(:standards, [""]) }
 
 pub fn App.ask_for_samples(edit self) { @ask(:samples, ["", "", "1"]) }
+
+pub fn App.ask_for_options(edit self) { @ask(:options, [@plate.unit, "{@plate.tolerance}"]) }
+
+fn App.set_options(edit self, unit: Str, percent: Str) {
+  var changed = copy @plate
+  changed.unit = unit
+  changed.tolerance = parse_percent(percent)
+    else fail Refusal { message: "The tolerance is a whole number from 1 to 100." }
+  @commit(changed)
+}
+
+fn parse_percent(text: Str) -> Percent? { Percent.of(try text.trim_suffix("%").trim().to_int()) }

@@ -1,6 +1,6 @@
 // The questions that a command asks before it acts.
 
-pub type Question = reading | reason | standards | samples
+pub type Question = reading | reason | standards | samples | options
 
 pub data Form {
   question: Question,
@@ -15,6 +15,7 @@ pub table title(question: Question) -> Str {
   :reason    => "Exclude"
   :standards => "Standards"
   :samples   => "Samples"
+  :options   => "Options"
 }
 
 pub fn Question.fields(self) -> List<Text> {
@@ -23,6 +24,7 @@ pub fn Question.fields(self) -> List<Text> {
     :reason => ["Reason"]
     :standards => ["Concentrations"]
     :samples => ["Group", "Specimens", "Dilutions"]
+    :options => ["Unit", "Tolerance %"]
   }
 }
 
@@ -31,6 +33,7 @@ pub table hint(question: Question) -> Str {
   :reason    => "The reading is kept, and is listed with this reason in the figure data."
   :standards => "One for the block, or one for each row, column or well, as in 12.5 25 50."
   :samples   => "Give one specimen, or one for each row, column or well, as in M1, M2, M3. Dilutions work the same way, as in 10 100. Wells with the same group and specimen count once in n."
+  :options   => "The unit is that of the standards, such as ng/mL. A well is colored if it's further than the tolerance from the median of its repeats."
 }
 
 // What the user asked for can't be done, for a reason that she can act on.

@@ -13,17 +13,19 @@ const margin = 2
 const min_cell_width = 6
 const max_cell_width = 11
 
+pub const disagreement = Style { color: :black, background: :yellow }
+
 // On a screen this tall, each well has a second line for its label.
 const tall_screen = 34
 
-pub fn show(app: App, results: Analysis, screen_rows: Int) {
+pub fn show(app: App, results: Analysis, disagreeing: [Well], screen_rows: Int) {
   height = if screen_rows >= tall_screen and app.face != :labels { 2 } else { 1 }
   ui.canvas(height: :fixed(row_count * height + 1), (edit frame) => {
-    draw(edit frame, app, results, height)
+    draw(edit frame, app, results, disagreeing, height)
   })
 }
 
-fn draw(edit frame: Frame, app: App, results: Analysis, height: Int) {
+fn draw(edit frame: Frame, app: App, results: Analysis, disagreeing: [Well], height: Int) {
   width = ((frame.columns - margin) / column_count).clamp(min_cell_width, max_cell_width)
 
   // On a narrow terminal, the plate scrolls sideways to keep the cursor in view.
@@ -42,10 +44,12 @@ fn draw(edit frame: Frame, app: App, results: Analysis, height: Int) {
   for well in 0..well_count {
     if column_of(well) < first_column { continue }
     left = margin + (column_of(well) - first_column) * width
+    disagrees = disagreeing.has(well)
     top = 1 + row_of(well) * height
-    style = well_style(app, well)
+    style = well_style(app, well, disagrees)
     (entry, result) = (app.plate.entries[well], results.wells[well])
-    frame.put(left, top, cell(entry, result, app.face, width - 1) + mark(result.status), style)
+    text = cell(entry, result, app.face, width - 1) + mark(result.status, disagrees)
+    frame.put(left, top, text, style)
     if height == 2 {
       label = cell(entry, result, :labels, width - 1) + " "
       frame.put(left, top + 1, label, Style { ..style, dim: true })
@@ -53,12 +57,12 @@ fn draw(edit frame: Frame, app: App, results: Analysis, height: Int) {
   }
 }
 
-// The marks say all that the colors do, for a terminal or a reader without them.
-table mark(status: Status) -> Str {
-  :excluded    => "x"
-  :below_range => "<"
-  :above_range => ">"
-  else         => " "
+table mark(status: Status, disagrees: Bool) -> Str {
+  :excluded    | _     => "x"
+  :below_range | _     => "<"
+  :above_range | _     => ">"
+  _            | true  => "!"
+  _            | false => " "
 }
 
 fn cell(entry: Entry, result: WellResult, face: Face, width: Int) -> Text {
@@ -114,9 +118,10 @@ pub table role_color(role: Role) -> Color {
 
 fn heading_style(has_cursor: Bool) -> Style { Style { bold: has_cursor, dim: not has_cursor } }
 
-fn well_style(app: App, well: Well) -> Style {
+fn well_style(app: App, well: Well, disagrees: Bool) -> Style {
   Style {
-    color: role_color(app.plate.roles[well]),
+    color: if disagrees { disagreement.color } else { role_color(app.plate.roles[well]) },
+    background: if disagrees { disagreement.background } else { :usual },
     strike: app.plate.entries[well] is :excluded(_, _),
     reverse: app.block().has(well),
     bold: well == app.cursor,

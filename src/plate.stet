@@ -20,10 +20,11 @@ pub fn Reading.written(self) -> Text {
   }
 }
 
-// Spaces, control characters and invisible ones don't count as saying something.
-pub fn says_something(text: Str) -> Bool {
-  text.char_list().any(char => not char.is_space() and unicode.char_width(char) > 0)
+fn is_visible(char: Char) -> Bool {
+  not char.is_space() and not char.is_unsafe_to_print() and not unicode.is_default_ignorable(char)
 }
+
+pub fn says_something(text: Str) -> Bool { text.char_list().any(is_visible) }
 
 pub type Reason = Text where says_something(it)
 
@@ -44,6 +45,20 @@ pub type Dilution = Number where it >= 1.0
 
 pub data Sample { group: Name, specimen: Name, dilution: Dilution }
 
+pub fn Sample.group_key(self) -> Text { key_of(@group) }
+
+pub fn Sample.specimen_key(self) -> Text { key_of(@specimen) }
+
+// Case and spaces are ignored, so that typing "Mouse 1" and "mouse1" doesn't add a specimen to n.
+fn key_of(name: Str) -> Text {
+  var key = ""
+  for char in unicode.name_key(name).chars {
+    if is_visible(char) { key.push_char(char) }
+  }
+
+  key
+}
+
 pub type Role = unlabeled | blank | standard(Concentration) | sample(Sample)
 
 pub fn Role.described(self) -> Text {
@@ -55,8 +70,16 @@ pub fn Role.described(self) -> Text {
   }
 }
 
-pub type Plate { pub readonly entries: List<Entry>, pub readonly roles: List<Role> }
-  where entries.size == well_count and roles.size == well_count
+pub type Percent = Int where 1 <= it <= 100
+
+pub type Plate {
+  pub readonly entries: List<Entry>,
+  pub readonly roles: List<Role>,
+  // The standards' unit, such as ng/mL. It's only a caption.
+  pub unit: Text = "",
+  // How far a well may be from its repeats.
+  pub tolerance: Percent = 10,
+} where entries.size == well_count and roles.size == well_count
   // Nothing changes the reading of a well that's excluded.
   claim every method {
     every well in 0..well_count {

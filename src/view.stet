@@ -6,6 +6,7 @@ import ./app { App }
 import ./form { Form }
 import ./grid
 import ./number { rounded }
+import ./repeats
 
 const alarm = Style { color: :red, bold: true }
 
@@ -19,8 +20,9 @@ fn show_screen(edit app: App, rows: Int) {
 
   // Nothing is cached, so no result can be stale.
   results = analysis.analyze(app.plate)
-  grid.show(app, results, rows)
-  ui.text(describe_cursor(app, results.wells[app.cursor]))
+  disagreeing = repeats.disagreeing(results, app.plate.tolerance)
+  grid.show(app, results, disagreeing, rows)
+  ui.text(describe_cursor(app, results.wells[app.cursor], disagreeing.has(app.cursor)))
   show_calibration(results.calibration)
   if app.form is not none { return show_form(edit app) }
   ui.spacer()
@@ -34,17 +36,18 @@ fn show_screen(edit app: App, rows: Int) {
   ui.key_help()
 }
 
-fn describe_cursor(app: App, result: WellResult) -> Text {
+fn describe_cursor(app: App, result: WellResult, disagrees: Bool) -> Text {
   entry = app.plate.entries[app.cursor]
   var facts: List<Text> = [app.block().name(), result.role.described()]
   facts.push(entry.reading().map(it => it.written()) else "no reading")
   if result.net is some(net) { facts.push("net {rounded(net, 4)}") }
   match result.status {
-    :measured(concentration) => facts.push("→ {rounded(concentration, 4)}")
+    :measured(concentration) => facts.push("→ {rounded(concentration, 4)} {app.plate.unit}".trim())
     :below_range | :above_range => facts.push(analysis.status_text(result.status))
     else => {}
   }
 
+  if disagrees { facts.push("disagrees with its repeats") }
   if entry is :excluded(_, reason) { facts.push("excluded: {reason}") }
   facts.join("  ")
 }
@@ -113,6 +116,7 @@ fn handle_keys(edit app: App) {
   if ui.is_pressed(:char('s'), help: "standard") { app.ask_for_standards() }
   if ui.is_pressed(:char('p'), help: "sample") { app.ask_for_samples() }
   if ui.is_pressed(:char('n')) { app.label_block(:unlabeled) }
+  if ui.is_pressed(:char('o')) { app.ask_for_options() }
   if ui.is_pressed(:char('v'), help: "view") { app.next_face() }
   if ui.is_pressed(:char('x'), help: "exclude") { app.ask_for_reason() }
   if ui.is_pressed(:char('i'), help: "include") { app.include() }

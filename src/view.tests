@@ -1,3 +1,4 @@
+import extra/tui
 import ./desk { Desk, delete, down, escape, left, right, shift_down, shift_right, up }
 import ./plates { calibrated, fill, sample }
 
@@ -118,4 +119,27 @@ test "the screen says why there's no line" {
   var desk = Desk.new()
   expect desk.press("").contains("No line yet: no blank")
   expect desk.press("b0.1\r").contains("two different standards")
+}
+
+test "a well that disagrees is colored and marked, until it's excluded or tolerated" {
+  var sheet = calibrated()
+  fill(edit sheet, 12, sample("g", "a"), [0.7, 0.5, 0.5])
+  var desk = Desk.showing(sheet)
+  expect desk.press("").contains("B 0.700!0.500 0.500")
+  expect colored_text(desk.frame()) == ["0.700!"]
+  expect desk.press(down).contains("disagrees with its repeats")
+  _ = desk.press(each("xbubble\r", "o\r\x1560\r"))
+  expect colored_text(desk.frame()).is_empty()
+}
+
+fn colored_text(frame: tui.Frame) -> List<Text> {
+  runs = frame.runs().flat_map(line => line).filter(run => run.style.background == :yellow)
+  runs.filter_map(run => if run.text.contains(".") { run.text } else { none })
+}
+
+test "the options set the unit, and refuse a tolerance that isn't a percentage" {
+  var desk = Desk.new()
+  expect desk.press("ong/mL\r00\r").contains("from 1 to 100")
+  _ = desk.press("\x1515%\r")
+  expect desk.app.plate.unit == "ng/mL" and desk.app.plate.tolerance == 15
 }
