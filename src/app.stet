@@ -10,6 +10,9 @@ pub type Notice = nothing | done(Text) | refused(Text)
 // Which fact about each well the grid shows.
 pub type Face = readings | net | concentrations | labels
 
+// Which results are shown below the grid.
+pub type Pane = groups | specimens | exclusions
+
 pub type App {
   pub readonly plate: Plate,
   past: List<Frozen<Plate>> = [],
@@ -17,6 +20,8 @@ pub type App {
   pub form: Form? = none,
   pub notice: Notice = :nothing,
   pub readonly face: Face = :readings,
+  pub readonly pane: Pane = :groups,
+  pub shows_help: Bool = false,
   pub readonly cursor: Well = 0,
   // The corner of the marked block that's opposite the cursor.
   pub readonly anchor: Well? = none,
@@ -43,6 +48,8 @@ pub fn App.toggle_marking(edit self) {
 pub fn App.drop_block(edit self) { (@anchor, @is_marking) = (none, false) }
 
 pub fn App.next_face(edit self) { @face = Face.all[(Int(@face) + 1) % Face.all.size] }
+
+pub fn App.next_pane(edit self) { @pane = Pane.all[(Int(@pane) + 1) % Pane.all.size] }
 
 // Every command changes the plate through here, so that it's one step to undo.
 fn App.commit(edit self, take changed: Plate) {

@@ -13,6 +13,9 @@ const margin = 2
 const min_cell_width = 6
 const max_cell_width = 11
 
+pub const blank_color = Color.cyan
+pub const standard_color = Color.magenta
+pub const sample_color = Color.green
 pub const disagreement = Style { color: :black, background: :yellow }
 
 // On a screen this tall, each well has a second line for its label.
@@ -109,11 +112,11 @@ fn label_text(role: Role, width: Int) -> Text {
   }
 }
 
-pub table role_color(role: Role) -> Color {
+table role_color(role: Role) -> Color {
   :unlabeled   => :usual
-  :blank       => :blue
-  :standard(_) => :magenta
-  :sample(_)   => :green
+  :blank       => blank_color
+  :standard(_) => standard_color
+  :sample(_)   => sample_color
 }
 
 fn heading_style(has_cursor: Bool) -> Style { Style { bold: has_cursor, dim: not has_cursor } }

@@ -143,3 +143,25 @@ pub fn Plate.include(edit self, well: Well) {
 
   if @entries[well] is :excluded(reading, _) { @entries[well] = :included(reading) }
 }
+
+pub data Exclusion { well: Well, reading: Reading, reason: Reason }
+
+pub fn Plate.exclusions(self) -> List<Exclusion> {
+  // The list has every excluded well, whatever its label, with its own reading and reason.
+  claim every well in 0..well_count {
+    if @entries[well] is :excluded(_, _) { result.any(listed => listed.well == well) }
+  }
+
+  claim every listed in result {
+    identical(@entries[listed.well], :excluded(listed.reading, listed.reason))
+  }
+
+  var found = List<Exclusion>()
+  for well in 0..well_count {
+    if @entries[well] is :excluded(reading, reason) {
+      found.push(Exclusion { well, reading, reason })
+    }
+  }
+
+  found
+}

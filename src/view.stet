@@ -5,10 +5,14 @@ import ./analysis { Calibration, WellResult }
 import ./app { App }
 import ./form { Form }
 import ./grid
+import ./help
 import ./number { rounded }
+import ./panes
 import ./repeats
 
 const alarm = Style { color: :red, bold: true }
+
+const main_keys = "Space mark  b blank  s standard  p sample  x exclude  ? keys"
 
 const arrows: List<(Key, Int, Int)> = [(:up, -1, 0), (:down, 1, 0), (:left, 0, -1), (:right, 0, 1)]
 
@@ -16,7 +20,10 @@ const arrows: List<(Key, Int, Int)> = [(:up, -1, 0), (:down, 1, 0), (:left, 0, -
 pub fn show(edit app: App) { ui.with_size((_, rows) => show_screen(edit app, rows)) }
 
 fn show_screen(edit app: App, rows: Int) {
-  ui.label("Assay Plate Worksheet: {app.face.name}", style: Style { bold: true })
+  ui.row(gap: 1, () => {
+    ui.label("Assay: {app.face.name}", style: Style { bold: true })
+    help.show_legend()
+  })
 
   // Nothing is cached, so no result can be stale.
   results = analysis.analyze(app.plate)
@@ -25,7 +32,7 @@ fn show_screen(edit app: App, rows: Int) {
   ui.text(describe_cursor(app, results.wells[app.cursor], disagreeing.has(app.cursor)))
   show_calibration(results.calibration)
   if app.form is not none { return show_form(edit app) }
-  ui.spacer()
+  panes.show(app, results)
   handle_keys(edit app)
   match app.notice {
     :nothing => {}
@@ -33,7 +40,17 @@ fn show_screen(edit app: App, rows: Int) {
     :refused(message) => ui.text(message, style: alarm)
   }
 
-  ui.key_help()
+  ui.label(main_keys, style: Style { dim: true })
+  if app.shows_help { show_help(edit app) }
+}
+
+fn show_help(edit app: App) {
+  ui.dialog("help", "Keys", width: :fixed(68), () => {
+    help.show_keys()
+    for key in [Key.escape, Key.enter, Key.char('?'), Key.char('q')] {
+      if ui.is_pressed(key) { app.shows_help = false }
+    }
+  })
 }
 
 fn describe_cursor(app: App, result: WellResult, disagrees: Bool) -> Text {
@@ -104,7 +121,7 @@ fn handle_keys(edit app: App) {
     if ui.is_pressed(key, mods: :shift) { app.move_cursor(rows, columns, stretches: true) }
   }
 
-  if ui.is_pressed(:char(' '), help: "mark") { app.toggle_marking() }
+  if ui.is_pressed(:char(' ')) { app.toggle_marking() }
   if ui.is_pressed(:escape) { app.drop_block() }
   for char in "0123456789.-".chars {
     if ui.is_pressed(:char(char)) { app.ask_for_reading(char) }
@@ -112,15 +129,17 @@ fn handle_keys(edit app: App) {
 
   if ui.is_pressed(:enter) { app.ask_for_reading(none) }
   if ui.is_pressed(:delete) or ui.is_pressed(:backspace) { app.clear_readings() }
-  if ui.is_pressed(:char('b'), help: "blank") { app.label_block(:blank) }
-  if ui.is_pressed(:char('s'), help: "standard") { app.ask_for_standards() }
-  if ui.is_pressed(:char('p'), help: "sample") { app.ask_for_samples() }
+  if ui.is_pressed(:char('b')) { app.label_block(:blank) }
+  if ui.is_pressed(:char('s')) { app.ask_for_standards() }
+  if ui.is_pressed(:char('p')) { app.ask_for_samples() }
   if ui.is_pressed(:char('n')) { app.label_block(:unlabeled) }
   if ui.is_pressed(:char('o')) { app.ask_for_options() }
-  if ui.is_pressed(:char('v'), help: "view") { app.next_face() }
-  if ui.is_pressed(:char('x'), help: "exclude") { app.ask_for_reason() }
-  if ui.is_pressed(:char('i'), help: "include") { app.include() }
-  if ui.is_pressed(:char('u'), help: "undo") { app.undo() }
+  if ui.is_pressed(:char('v')) { app.next_face() }
+  if ui.is_pressed(:char('x')) { app.ask_for_reason() }
+  if ui.is_pressed(:char('i')) { app.include() }
+  if ui.is_pressed(:char('u')) { app.undo() }
   if ui.is_pressed(:char('U')) { app.redo() }
-  if ui.is_pressed(:char('q'), help: "quit") { ui.quit() }
+  if ui.is_pressed(:tab) { app.next_pane() }
+  if ui.is_pressed(:char('?')) { app.shows_help = true }
+  if ui.is_pressed(:char('q')) { ui.quit() }
 }

@@ -143,3 +143,36 @@ test "the options set the unit, and refuse a tolerance that isn't a percentage" 
   _ = desk.press("\x1515%\r")
   expect desk.app.plate.unit == "ng/mL" and desk.app.plate.tolerance == 15
 }
+
+// Returns the words of the first line that starts so.
+fn line_of(screen: Str, start: Str) -> Text {
+  line = screen.lines().first_where(it => it.starts_with(start)) else return ""
+  line.words().list().join(" ")
+}
+
+test "excluding a well updates its specimen, its group and the list of exclusions" {
+  var sheet = calibrated()
+  fill(edit sheet, 12, sample("Treated", "a"), [0.9, 0.3, 0.3])
+  fill(edit sheet, 24, sample("Treated", "b"), [0.5])
+  var desk = Desk.showing(sheet)
+  expect line_of(desk.press(down), "Treated") == "Treated 2 of 2 40 0 0 4 used"
+  expect line_of(desk.press("xbubble\r"), "Treated")
+    == "Treated 2 of 2 30 14.14 10 3 used, 1 excluded"
+  expect line_of(desk.press("\t"), "Treated") == "Treated a 20 0 2 used, 1 excluded"
+  expect desk.press("\t").contains("B1    Treated / a 1:1  0.9      bubble")
+  expect desk.press("i").contains("No wells are excluded.")
+}
+
+test "a long list of results scrolls" {
+  var sheet = calibrated()
+  for well in 12..96 { fill(edit sheet, well, sample("group {well}", "a"), [0.5]) }
+  var desk = Desk.showing(sheet)
+  expect not desk.press("").contains("group 95")
+  expect desk.press("\x1b[6~".repeat(12)).contains("group 95")
+}
+
+test "? lists the keys, and takes no command while it's open" {
+  var desk = Desk.new()
+  expect desk.press("?b").contains("undo or redo")
+  expect desk.press(escape).contains("A1  unlabeled")
+}
