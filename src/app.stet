@@ -3,7 +3,8 @@ import unicode
 import ./form { Form, Question, Refusal }
 import ./labels { Label }
 import ./plate { Percent, Plate, Reason, Role, Update, parse_reading }
-import ./well { Block, Well, moved, well_count, well_name }
+import ./readings
+import ./well { Block, Well, moved, well_at, well_count, well_name }
 
 pub type Notice = nothing | done(Text) | refused(Text)
 
@@ -120,6 +121,27 @@ fn App.enter_reading(edit self, text: Str) {
   }
 
   @cursor = min(@cursor + 1, well_count - 1)
+}
+
+pub fn App.paste(edit self, text: Str) {
+  block = @block()
+  @take_readings(
+    readings.from_paste(text, well_at(block.top, block.left)),
+    "Pasted",
+  ) catch refusal {
+    @refuse(refusal.message)
+  }
+}
+
+fn App.take_readings(edit self, updates: [Update], verb: Str) {
+  count = updates.count(update => update.reading is not none)
+  lost = updates.count(update => {
+    @plate.entries[update.well].reading() is some(earlier) and update.reading != earlier
+  })
+
+  @set_readings(updates)
+  warning = if lost == 0 { "" } else { " That replaced or cleared {lost}: press u to undo." }
+  @notice = :done("{verb} {count.with_noun("reading", "readings")}.{warning}")
 }
 
 pub fn App.clear_readings(edit self) {

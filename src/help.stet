@@ -8,6 +8,7 @@ const keys: List<(Text, Text)> = [
   ("Space  Esc", "start marking a block, or drop it"),
   ("b  s  p  n", "label the block: blank, standard, sample, none"),
   ("0-9  Enter", "type a reading, or edit it"),
+  ("paste", "fill in readings copied from a spreadsheet"),
   ("Delete", "clear the block's readings"),
   ("x  i", "exclude the block with a reason, or include it"),
   ("v", "view readings, net, concentrations or labels"),

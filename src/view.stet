@@ -127,6 +127,12 @@ fn handle_keys(edit app: App) {
     if ui.is_pressed(:char(char)) { app.ask_for_reading(char) }
   }
 
+  ui.on_event(event => {
+    :paste(text) = event else return false
+    app.paste(text)
+    true
+  })
+
   if ui.is_pressed(:enter) { app.ask_for_reading(none) }
   if ui.is_pressed(:delete) or ui.is_pressed(:backspace) { app.clear_readings() }
   if ui.is_pressed(:char('b')) { app.label_block(:blank) }

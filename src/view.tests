@@ -176,3 +176,12 @@ test "? lists the keys, and takes no command while it's open" {
   expect desk.press("?b").contains("undo or redo")
   expect desk.press(escape).contains("A1  unlabeled")
 }
+
+test "a paste is one step, and can't change an excluded well" {
+  var desk = Desk.new()
+  expect desk.press(down + "\x1b[200~1\t2\r\x1b[201~").contains("B 1.000 2.000")
+  expect desk.press("\x1b[200~1\t3\x1b[201~")
+    .contains("Pasted 2 readings. That replaced or cleared 1")
+  screen = desk.press("uxbubble\r\x1b[200~5\t6\x1b[201~")
+  expect screen.contains("B1 is excluded") and screen.contains("B 1.000x2.000")
+}

@@ -19,6 +19,17 @@ pub fn row_name(row: Row) -> Text { "{Char(u8('A' + row))}" }
 
 pub fn well_name(well: Well) -> Text { "{row_name(row_of(well))}{column_of(well) + 1}" }
 
+pub fn parse_row(text: Str) -> Row? {
+  if text.size == 1 { Row.of(Int(text[0].lower_ascii()) - 'a') } else { none }
+}
+
+pub fn parse_column(text: Str) -> Column? { Column.of((try text.parse_digits(10)) - 1) }
+
+// Reads a name such as B7 or b07.
+pub fn parse_well(text: Str) -> Well? {
+  well_at(try parse_row(try text.slice(0, 1)), try parse_column(try text.slice(1, text.size)))
+}
+
 // Moves by some rows and columns, and stops at the plate's edge.
 pub fn moved(well: Well, rows: Int, columns: Int) -> Well {
   row = (row_of(well) + rows).clamp(0, row_count - 1)
@@ -57,6 +68,7 @@ pub fn Block.name(self) -> Text {
 }
 
 expect well_name(0) == "A1" and well_name(12) == "B1" and well_name(95) == "H12"
+expect parse_well("b07") == 18 and ["", "I1", "A0", "A13", "é1"].all(it => parse_well(it) is none)
 expect moved(0, -1, -1) == 0 and moved(11, 1, 1) == 23 and moved(95, 1, 0) == 95
 expect Block.between(13, 2).wells() == [1, 2, 13, 14]
 expect Block.between(13, 2).name() == "A2:B3" and Block.between(5, 5).name() == "A6"

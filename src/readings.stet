@@ -1,0 +1,149 @@
+// Finds the readings in an instrument's file, or in cells pasted from a spreadsheet. A reading in
+// the wrong well is worse than none, so anything doubtful is refused.
+import csv
+import ./form { Refusal }
+import ./plate { Update, parse_reading }
+import ./well {
+  Column, Row, Well, column_count, column_of, parse_column, parse_row, parse_well, row_count,
+  row_of, well_at, well_count, well_name,
+}
+
+const separators: List<csv.Separator> = ['\t', ';', ',']
+
+data Cell { well: Well, text: Text }
+
+// Returns an update for every well, so that no reading is left over from another file.
+pub fn from_file(bytes: [u8]) -> List<Update> {
+  text = decode(bytes)
+  for separator in separators {
+    rows = lines_of(text).map(line => cells_of(line, separator))
+    named = named_cells(rows)
+    cells = if named.is_empty() { bare_grid(rows) } else { named }
+    if cells.all(cell => cell.text.is_empty()) { continue }
+    var updates = List.filled_by(well_count, well => Update { well, reading: none })
+    for update in parse_cells(cells, separator) { updates[update.well] = update }
+    return updates
+  }
+
+  fail Refusal { message: "It has no grid of 8 by 12 readings, and no lines such as A1,0.25." }
+}
+
+// Cells with no row letters or well names are placed from `corner`.
+pub fn from_paste(text: Str, corner: Well) -> List<Update> {
+  rows = lines_of(text).map(line => cells_of(line, '\t'))
+  named = named_cells(rows)
+  parse_cells(if named.is_empty() { placed(rows, corner) } else { named }, '\t')
+}
+
+// Instruments' programs write UTF-8, UTF-16 or a Windows code page. The readings are ASCII in all.
+fn decode(bytes: [u8]) -> Text {
+  wide = bytes.strip_prefix([0xff, 0xfe]) else return bytes.utf8_lossy().trim_prefix("\u{feff}")
+  Text.from_utf16(wide.chunks(2).filter_map(pair => pair.le16(0)))
+}
+
+fn lines_of(text: Str) -> List<Text> {
+  text.replace("\r\n", "\n").replace("\r", "\n").lines().map(line => Text(line))
+}
+
+// A line that isn't valid CSV, as a title with a stray quote isn't, is split as it stands.
+fn cells_of(line: Str, separator: csv.Separator) -> List<Text> {
+  parsed = csv.rows(line, separator) catch _ { [] }
+  if parsed.first() is some(cells) { return cells.map(cell => Text(cell.trim())) }
+  line.split(separator).map(cell => Text(cell.trim()))
+}
+
+// Finds rows that begin with a row's letter or a well's name, and passes over titles and notes.
+fn named_cells(rows: [List<Text>]) -> List<Cell> {
+  var found = List<Cell>(), heading = List<Text>()
+  for index, cells in rows {
+    first = cells.find_where(cell => not cell.is_empty()) else continue
+    if cells.size > 1 and parse_row(cells[first]) is some(row) {
+      found.append(lettered_row(row, cells, first + 1, heading, index + 1))
+    } else if cells.size > 1 and parse_well(cells[first]) is some(well) {
+      if cells.size > first + 2 and cells[first + 2..].any(cell => not cell.is_empty()) {
+        fail Refusal { message: "Line {index + 1} has more than a well and its reading." }
+      }
+
+      found.push(Cell { well, text: cells.get(first + 1) else "" })
+    } else {
+      heading = cells
+    }
+  }
+
+  found
+}
+
+// The line above the grid says which column each cell is in, since an instrument may have read
+// only some of them. One cell after column 12 is a note, such as the wavelength.
+fn lettered_row(row: Row, cells: [Text], start: Size, heading: [Text], line: Int) -> List<Cell> {
+  if not heading.any(cell => parse_column(cell) is not none) {
+    if cells.size == start + column_count { return placed([copy cells[start..]], well_at(row, 0)) }
+    fail Refusal { message: "Line {line} needs 12 readings, or column numbers above it." }
+  }
+
+  if heading.has("13") {
+    fail Refusal { message: "That plate has more than 96 wells." }
+  }
+
+  if heading.first_items(start).any(cell => parse_column(cell) is not none) {
+    fail Refusal { message: "Line {line} doesn't line up with the column numbers above it." }
+  }
+
+  var found = List<Cell>(), has_note = false
+  for at in start..cells.size {
+    if heading.get(at) is some(number) and parse_column(number) is some(column) {
+      found.push(Cell { well: well_at(row, column), text: cells[at] })
+    } else if not cells[at].is_empty() {
+      if has_note or not heading.first_items(at).has("12") {
+        fail Refusal { message: "Line {line} has a cell with no column number above it." }
+      }
+
+      has_note = true
+    }
+  }
+
+  found
+}
+
+fn bare_grid(rows: [List<Text>]) -> List<Cell> {
+  filled = rows.filter(cells => cells != [""])
+  is_whole = filled.size == row_count and filled.all(cells => cells.size == column_count)
+  if is_whole { placed(filled, 0) } else { [] }
+}
+
+fn placed(rows: [List<Text>], corner: Well) -> List<Cell> {
+  var found = List<Cell>()
+  for down, cells in rows {
+    for across, text in cells {
+      (some(row), some(column)) = (
+        Row.of(row_of(corner) + down),
+        Column.of(column_of(corner) + across),
+      ) else fail Refusal { message: "From {well_name(corner)}, those cells run off the plate." }
+      found.push(Cell { well: well_at(row, column), text })
+    }
+  }
+
+  found
+}
+
+fn parse_cells(cells: [Cell], separator: csv.Separator) -> List<Update> {
+  // Without one of these signs, 1,234 could be a thousand times what it seems.
+  has_decimal_commas = separator == ';' or cells.any(cell => cell.text.starts_with("0,"))
+  var updates = List<Update>()
+  for cell in cells {
+    name = well_name(cell.well)
+    if updates.any(update => update.well == cell.well) {
+      fail Refusal { message: "It has two readings for {name}. Keep one plate and one wavelength." }
+    }
+
+    reading =
+      parse_reading(if has_decimal_commas { cell.text.replace(",", ".") } else { cell.text })
+    if reading is none and not cell.text.is_empty() {
+      fail Refusal { message: "{name} has \"{cell.text.first_bytes(20)}\", which isn't a reading." }
+    }
+
+    updates.push(Update { well: cell.well, reading })
+  }
+
+  updates
+}

@@ -1,0 +1,81 @@
+import ./number { Number }
+
+fn listed(updates: [Update]) -> Text {
+  updates.filter_map(it => it.reading.map(r => "{well_name(it.well)}={r.written()}")).join(" ")
+}
+
+fn found_in(file: [u8]) -> Text {
+  listed(from_file(file)) catch refusal { refusal.message }
+}
+
+type Layout = bare | lettered | headed | list
+
+fn written(values: [Number], layout: Layout, separator: Str) -> Text {
+  var lines = List<Text>()
+  if layout is :headed {
+    lines.push(`Reader 5" tray, run 2; 450 nm`)
+    lines.push(separator + List.filled_by(12, column => "{column + 1}").join(separator))
+  }
+
+  for row in 0..8 {
+    cells = values[row * 12..row * 12 + 12].map(value => "{value}")
+    letter = "ABCDEFGH"[row..row + 1]
+    match layout {
+      :bare => lines.push(cells.join(separator))
+      :lettered | :headed => lines.push(letter + separator + cells.join(separator))
+      :list => for column, cell in cells { lines.push("{letter}{column + 1}{separator}{cell}") }
+    }
+  }
+
+  lines.join("\r\n")
+}
+
+test "every layout puts each reading in its own well" (drawn: List<Number>, layout: Layout) {
+  values = List.filled_by(96, well => drawn.get(well) else Number(F64(well)))
+  for separator in [",", ";", "\t"] {
+    updates = from_file(written(values, layout, separator))
+    expect updates == List.filled_by(96, well => Update { well, reading: :value(values[well]) })
+  }
+}
+
+test "part of a plate goes by its row letters and column numbers" {
+  expect found_in("Plate,1\n<>,3,4\nC,0.5,OVER\nD,,2\nEnd,12:00") == "C3=0.5 C4=overflow D4=2"
+  expect found_in(",,11,12\n,A,1,2,450") == "A11=1 A12=2"
+}
+
+test "a list may have a heading, quotes, padded names and a byte-order mark" {
+  expect found_in("Well,OD\n\"h12\",\"0.5\"\nA01, 1e3") == "A1=1000 H12=0.5"
+  expect found_in("\u{feff}A1,1") == "A1=1"
+  expect found_in([0xff, 0xfe, 'B', 0, '2', 0, '\t', 0, '7', 0]) == "B2=7"
+}
+
+test "a decimal comma is read only where it can't be a thousands mark" {
+  expect found_in("A1;1,234") == "A1=1.234"
+  expect found_in("A1\t1,234\nA2\t0,5") == "A1=1.234 A2=0.5"
+  expect found_in("A1\t1,234").contains("isn't a reading")
+  expect found_in("A1,1,234").contains("more than a well")
+}
+
+test "a doubtful file is refused, and says why" {
+  expect found_in(",1\nA,1\n\n,1\nA,2").contains("two readings for A1")
+  expect found_in("A,1,2,3").contains("Line 1 needs 12 readings")
+  expect found_in(",1,2\nA,1,2,3").contains("Line 2 has a cell with no column number")
+  expect found_in(",11,12\nA,0,5,0,6").contains("no column number")
+  expect found_in("11,12\nA,5,6").contains("doesn't line up")
+  expect found_in(",11,12,13\nA,1,2,3").contains("more than 96 wells")
+  expect found_in("B2,n/a").contains(`B2 has "n/a"`)
+  expect found_in(each("", "1,2,3", "A1,", "hello")).contains("no grid")
+}
+
+test "a paste lands at the cursor, unless it names its wells" {
+  expect listed(from_paste("1\t2\r3\t4\r", 13)) == "B2=1 B3=2 C2=3 C3=4"
+  expect listed(from_paste("1\n\n3", 0)) == "A1=1 C1=3"
+  expect listed(from_paste("\t5\nE\t9", 13)) == "E5=9"
+  expect from_paste(each("1\t2", "1\n2"), 95) fails Refusal { .. }
+}
+
+test "no file makes it panic" (bytes: List<u8>, pieces: List<u8>) {
+  words = ["A", "H", "A1", "1", "12", "13", "0,5", ",", ",", ";", "\t", "\n", "\n", "\""]
+  _ = found_in(bytes)
+  _ = found_in(pieces.map(piece => words[piece % words.size]).join(""))
+}
