@@ -20,6 +20,8 @@ pub type App {
   undone: List<Frozen<Plate>> = [],
   pub form: Form? = none,
   pub notice: Notice = :nothing,
+  // Why the last save failed. Unlike a notice, it stays until a save works.
+  pub save_problem: Text? = none,
   pub readonly face: Face = :readings,
   pub readonly pane: Pane = :groups,
   pub shows_help: Bool = false,

@@ -1,26 +1,42 @@
-// assay
+// assay WORKSHEET
 //
-// Shows the plate on the terminal until the user quits.
+// Shows a 96-well plate on the terminal, and saves it in WORKSHEET as it changes.
 import cli
 import io
+import json
 import screen_io { ScreenIo }
 import terminal
 import extra/term_ui as ui
 import ./app { App }
-import ./plate { Plate }
 import ./view
+import ./worksheet { Worksheet }
 
-// Turns a 96-well plate's readings into concentrations.
-data Options is cli.Cli {}
+// Turns a 96-well plate's readings into concentrations. The plate is kept in WORKSHEET, such as
+// plate1.json, which is made if it isn't there. Press ? for the keys.
+data Options { worksheet: cli.File }
+
+Options is cli.Cli { worksheet as "WORKSHEET" }
 
 // How long the program has to finish after a signal such as SIGTERM.
 const time_to_stop = 5s
+const save_interval = 250ms
+
+data State { app: App, file: Worksheet }
+
+// After a failure the warning stays, and the save is tried again until it works.
+fn autosave(path: Path, edit state: State) {
+  if state.file.has_saved(state.app.plate) or not ui.every("save", save_interval) { return }
+  state.app.save_problem = none
+  state.file.save(path, state.app.plate) catch e { state.app.save_problem = e.unquoted() }
+}
 
 // Takes over the terminal, runs the view until it ends, and then puts the terminal back.
-fn run_on_screen(edit app: App) -> ui.Ending {
+fn run_on_screen(path: Path, edit state: State) -> ui.Ending {
+  options = ui.Options { uses_mouse: false, uses_alt: false }
   (ending, received) = terminal.full_screen(time_to_stop, screen => with ScreenIo = screen.io() {
-    ui.run(edit app, (edit draft, edit provider) => with ui.View = edit provider {
-      view.show(edit draft)
+    ui.run(edit state, options, (edit draft, edit provider) => with ui.View = edit provider {
+      view.show(edit draft.app)
+      autosave(path, edit draft)
     })
   })
 
@@ -30,13 +46,25 @@ fn run_on_screen(edit app: App) -> ui.Ending {
 }
 
 fn main() -> u8 {
-  _ = cli.read<Options>("assay") catch e { return cli.report(e) }
-  var app = App.new(Plate.new())
-  ending = run_on_screen(edit app) catch e {
+  options = cli.read<Options>("assay") catch e { return cli.report(e) }
+  path = options.worksheet.path()
+  (file, sheet) = worksheet.open(path) catch e {
+    return match e {
+      io.Error(problem) => io.report(1, "assay: can't read the worksheet: {problem}")
+      json.Error(problem) => io.report(1, "assay: that file isn't a valid worksheet: {problem}")
+    }
+  }
+
+  var state = State { app: App.new(sheet), file }
+  ending = run_on_screen(path, edit state) catch e {
     return io.report(1, "assay: can't use the terminal: {e}")
   }
 
-  // Save the user's work however it ended, but act on what they chose only after a quit.
+  state.file.save(path, state.app.plate) catch e {
+    Console.print(worksheet.encode(state.app.plate))
+    return io.report(1, "assay: can't save the worksheet, so it's printed above: {e}")
+  }
+
   match ending {
     :quit => 0
     :interrupted => 130  // as a shell reports Ctrl-C

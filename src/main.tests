@@ -1,38 +1,116 @@
-// These tests run the real main on a fake terminal. Time is simulated, so waiting takes no time.
+// These tests run the real main on a simulated machine, so waiting takes no time.
 import sockets { FakeSignals }
-import system { FakeEnv, FakeLog, FakeStdin, FakeStdout }
+import system { FakeDisk, FakeEnv, FakeLog, FakeStdin, FakeStdout }
 import unix { FakeTerminal }
-
-with Env = FakeEnv.new(),
-  Log = FakeLog.new(),
-  Signals = FakeSignals.new(),
-  Stdin = FakeStdin { input: [], stays_open: true },
-  Stdout, Console = FakeStdout.new(),
-  Terminal = FakeTerminal.new()
-
-test "q quits, and the terminal is put back" {
-  // If the q were lost, the program would rightly keep running.
-  run_as_written()
-  Stdin.after(1s, " ")
-  Stdin.after(2s, "q")
-  expect main() == 0 and Terminal.mode is :normal
-  expect Stdout.out.contains("Assay")
+import extra/tui
+import server/scenarios {
+  HostProcess, becomes_true, main_host, read_file, run_command, start_command, wait, write_file,
 }
 
-test "Ctrl-C isn't a success" {
-  run_as_written()
-  Stdin.after(1s, "\x03")
-  expect main() == 130
+fn screen(program: HostProcess) -> Text {
+  var pane = tui.Pane.new(80, 24, 0)
+  _ = pane.push(program.terminal_output().bytes)
+  pane.frame(0).text()
 }
 
-test "the terminal is put back after SIGTERM" {
-  run_as_written()  // If the signal were lost, the program would rightly keep running.
-  Signals.after(1s, :term)
-  _ = main()
-  expect Terminal.mode is :normal and Signals.exit_signal == :term
+// Types the keys, and waits for the screen to show the text.
+fn press(program: HostProcess, keys: Str, expected: Str) {
+  program.type_text(keys)
+  expect becomes_true(2s, () => screen(program).contains(expected))
 }
 
-test "it says so if there's no terminal" {
-  Terminal.attached = false
-  expect main() == 1 and Log.lines.any(line => line.contains("can't use the terminal"))
+fn start() -> HostProcess {
+  program = start_command("plate.json", has_terminal: true)
+  press(program, "", "Assay")
+  program
+}
+
+fn saved() -> Text { read_file("plate.json") else "" }
+
+test "the work is saved however the program ends, and is there the next time" with scenarios {
+  scenarios.run(main, autostart: false, () => {
+    first = start()
+    press(first, "b0.25\r\x1b[Dxdust\r", "excluded: dust")
+    match each(0..4) {
+      0 => {
+        first.type_text("q")
+        expect first.wait_for_exit(1s) == 0
+      }
+      1 => {
+        first.type_text("\x03")
+        expect first.wait_for_exit(1s) == 130
+      }
+      2 => first.signal(:term)
+      else => {
+        wait(1s)
+        first.signal(:kill)
+      }
+    }
+
+    wait(1s)
+    press(start(), "", "A1  blank  0.25  excluded: dust")
+  })
+}
+
+test "a second session doesn't overwrite the first one's work, or lose its own" with scenarios {
+  scenarios.run(main, autostart: false, () => {
+    (first, second) = (start(), start())
+    first.type_text("0.111\r")
+    second.type_text("0.222\r")
+    wait(2s)
+    (loser, its_reading) = if saved().contains("0.111") {
+      (second, "0.222")
+    } else {
+      (first, "0.111")
+    }
+
+    press(loser, "", "NOT SAVED")
+    loser.type_text("q")
+    expect loser.wait_for_exit(3s) == 1 and not saved().contains(its_reading)
+    expect loser.terminal_output().contains("\"value\":{its_reading}")
+  })
+}
+
+test "a full disk is shown until a save works" with scenarios {
+  scenarios.run(main, autostart: false, () => {
+    program = start()
+    main_host().edit_disk(disk => disk.free_bytes = 0)
+    press(program, "0.5\r", "NOT SAVED")
+    main_host().edit_disk(disk => disk.free_bytes = 1_000_000)
+    wait(1s)
+    expect saved().contains("0.5") and not screen(program).contains("NOT SAVED")
+  })
+}
+
+test "a file that isn't a worksheet is left alone" with scenarios {
+  scenarios.run(main, autostart: false, () => {
+    contents = each("A1,0.5", "\{}", "")
+    write_file("plate.json", contents)
+    result = run_command("plate.json")
+    expect result.exit_code == 1 and result.stderr.contains("isn't a valid worksheet")
+    expect saved() == contents
+  })
+}
+
+test "it says so if there's no terminal" with scenarios {
+  scenarios.run(main, autostart: false, () => {
+    result = run_command("plate.json")
+    expect result.exit_code == 1 and result.stderr.contains("can't use the terminal")
+  })
+}
+
+test "the terminal is put back after q and after SIGTERM"
+    with Env = FakeEnv { vars: Map(), arguments: ["plate.json"] },
+      Fs, Disk, FileInfo, FileControl = FakeDisk.new(),
+      Log = FakeLog.new(),
+      Signals = FakeSignals.new(),
+      Stdin = FakeStdin { input: [], stays_open: true },
+      Stdout, Console = FakeStdout.new(),
+      Terminal = FakeTerminal.new() {
+  run_as_written()  // If the key or the signal were lost, the program would rightly keep running.
+  is_signaled = each(false, true)
+  if is_signaled { Signals.after(1s, :term) } else { Stdin.after(1s, "q") }
+  code = main()
+  expect Terminal.mode is :normal
+  expect if is_signaled { Signals.exit_signal == :term } else { code == 0 }
 }

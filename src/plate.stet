@@ -1,4 +1,5 @@
 // What the biologist has entered. Every result is worked out from this, and none is stored.
+import json { Json }
 import unicode
 import ./number { Number, parse_number }
 import ./well { Well, well_count }
@@ -88,6 +89,8 @@ pub type Plate {
       }
     }
   }
+
+pub Plate is Json { is_saved = true }
 
 pub fn Plate.new() -> Plate {
   Plate {

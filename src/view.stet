@@ -25,6 +25,8 @@ fn show_screen(edit app: App, rows: Int) {
     help.show_legend()
   })
 
+  if app.save_problem is some(problem) { ui.text("NOT SAVED: {problem}", style: alarm) }
+
   // Nothing is cached, so no result can be stale.
   results = analysis.analyze(app.plate)
   disagreeing = repeats.disagreeing(results, app.plate.tolerance)
