@@ -1,0 +1,161 @@
+// The figure data. It's one file, so that the means can't be passed on without their exclusions.
+import csv
+import ./analysis { Analysis }
+import ./groups { Group, Tally }
+import ./number { rounded }
+import ./plate { Plate, Role }
+import ./repeats
+import ./well { well_count, well_name }
+
+type Cells = List<Text>
+
+const role_headings: Cells = ["Role", "Standard", "Group", "Specimen", "Dilution"]
+
+const tally_headings: Cells = [
+  "Wells used",
+  "Wells excluded",
+  "Wells out of range",
+  "Wells with no result",
+]
+
+// The byte-order mark makes Excel read letters such as µ correctly.
+pub fn first_line(worksheet_name: Str) -> Text {
+  "\u{feff}" + to_csv([["Assay Plate Worksheet figure data", worksheet_name]])
+}
+
+pub fn text(sheet: Plate, worksheet_name: Str) -> Text {
+  results = analysis.analyze(sheet)
+  summary = groups.summarize(results)
+  first_line(worksheet_name)
+    + section("Groups", group_rows(summary, sheet.unit))
+    + section("Exclusions", exclusion_rows(sheet))
+    + section("Specimens", specimen_rows(summary))
+    + section("Calibration", calibration_rows(results, sheet))
+    + section("Wells", well_rows(results, sheet))
+}
+
+fn section(title: Str, rows: [Cells]) -> Text { "\r\n{title}\r\n{to_csv(rows)}" }
+
+fn to_csv(rows: [Cells]) -> Text {
+  var writer = csv.Writer.for_people(',')
+  for row in rows { writer.write_row(row) }
+  writer.take_text()
+}
+
+fn group_rows(summary: [Group], unit: Str) -> List<Cells> {
+  headings: Cells = ["Group", "n (specimens)", "Mean", "SD", "SEM", "Unit", "Specimens left out"]
+  var rows: List<Cells> = [headings + tally_headings]
+  for group in summary {
+    cells: Cells = [
+      group.name,
+      "{group.n}",
+      number_cell(group.mean),
+      number_cell(group.deviation),
+      number_cell(group.standard_error),
+      unit,
+      "{group.specimens.size - group.n}",
+    ]
+    rows.push(cells + tally_cells(group.tally))
+  }
+
+  rows
+}
+
+fn exclusion_rows(sheet: Plate) -> List<Cells> {
+  headings: Cells = ["Well", "Original reading", "Reason"]
+  var rows: List<Cells> = [headings + role_headings]
+  for exclusion in sheet.exclusions() {
+    cells: Cells = [well_name(exclusion.well), exclusion.reading.written(), exclusion.reason]
+    rows.push(cells + role_cells(sheet.roles[exclusion.well]))
+  }
+
+  if rows.size == 1 { rows.push(["none"]) }
+  rows
+}
+
+fn specimen_rows(summary: [Group]) -> List<Cells> {
+  headings: Cells = ["Group", "Specimen", "Mean", "SD of wells", "Wells"]
+  var rows: List<Cells> = [headings + tally_headings]
+  for group in summary {
+    for specimen in group.specimens {
+      cells: Cells = [
+        group.name,
+        specimen.name,
+        number_cell(specimen.mean),
+        number_cell(specimen.deviation),
+        specimen.wells.map(well_name).join(" "),
+      ]
+      rows.push(cells + tally_cells(specimen.tally))
+    }
+  }
+
+  rows
+}
+
+fn calibration_rows(results: Analysis, sheet: Plate) -> List<Cells> {
+  var rows: List<Cells> = [
+    ["Blank mean", number_cell(results.blank)],
+    ["Standard wells used", "{results.points.size}"],
+    ["Repeat tolerance (%)", "{sheet.tolerance}"],
+  ]
+  match results.calibration {
+    :impossible(reason) => rows.push(["No line", reason.message])
+    :fitted(line) => {
+      rows.push(["Slope", number_cell(line.slope)])
+      rows.push(["Intercept", number_cell(line.intercept)])
+      rows.push(["R squared", number_cell(line.r_squared)])
+      rows.push([
+        "Standards from and to",
+        "{line.concentrations.low}",
+        "{line.concentrations.high}",
+      ])
+      rows.push([
+        "Net readings from and to",
+        number_cell(line.nets.low),
+        number_cell(line.nets.high),
+      ])
+    }
+  }
+
+  rows
+}
+
+// A well that has a reading and no label is listed too, so taking a label off hides nothing.
+fn well_rows(results: Analysis, sheet: Plate) -> List<Cells> {
+  disagreeing = repeats.disagreeing(results, sheet.tolerance)
+  headings: Cells = ["Well", "Reading", "Net", "Concentration", "Status", "Disagrees with repeats"]
+  var rows: List<Cells> = [headings + role_headings]
+  for well in 0..well_count {
+    (result, reading) = (results.wells[well], sheet.entries[well].reading())
+    if result.role is :unlabeled and reading is none { continue }
+    cells: Cells = [
+      well_name(well),
+      reading.map(it => it.written()) else "",
+      number_cell(result.net),
+      if result.status is :measured(concentration) { number_cell(concentration) } else { "" },
+      analysis.status_text(result.status),
+      if disagreeing.has(well) { "yes" } else { "" },
+    ]
+    rows.push(cells + role_cells(result.role))
+  }
+
+  rows
+}
+
+fn role_cells(role: Role) -> Cells {
+  match role {
+    :unlabeled => ["unlabeled", "", "", "", ""]
+    :blank => ["blank", "", "", "", ""]
+    :standard(concentration) => ["standard", "{concentration}", "", "", ""]
+    :sample(sample) => ["sample", "", sample.group, sample.specimen, "{sample.dilution}"]
+  }
+}
+
+fn tally_cells(tally: Tally) -> Cells {
+  ["{tally.used}", "{tally.excluded}", "{tally.out_of_range}", "{tally.without_result}"]
+}
+
+// A result that doesn't exist is an empty cell, and never a zero.
+fn number_cell(value: F64?) -> Text {
+  if value is some(x) { rounded(x, 8) } else { "" }
+}
