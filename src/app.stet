@@ -14,7 +14,16 @@ pub type Face = readings | net | concentrations | labels
 // Which results are shown below the grid.
 pub type Pane = groups | specimens | exclusions
 
+// Work on a file, which is left for the module that may use files.
+pub type Request = load(Text) | export(Text)
+
+data Export { name: Text, plate: Frozen<Plate> }
+
 pub type App {
+  // The worksheet's file name, without its folder.
+  pub readonly worksheet_name: Text,
+  pub request: Request? = none,
+  last_export: Export? = none,
   pub readonly plate: Plate,
   past: List<Frozen<Plate>> = [],
   undone: List<Frozen<Plate>> = [],
@@ -32,7 +41,7 @@ pub type App {
   is_marking: Bool = false,
 }
 
-pub fn App.new(plate: Plate) -> App { App { plate } }
+pub fn App.new(worksheet_name: Str, plate: Plate) -> App { App { worksheet_name, plate } }
 
 // The wells that a command acts on. With no block marked, that's the cursor's well.
 pub fn App.block(self) -> Block { Block.between(@anchor else @cursor, @cursor) }
@@ -92,6 +101,8 @@ pub fn App.submit(edit self) {
     :standards => @apply_labels(labels.standards(@block(), answers[0]))
     :samples => @apply_labels(labels.samples(@block(), answers[0], answers[1], answers[2]))
     :options => @set_options(answers[0], answers[1])
+    :load => @request = :load(answers[0])
+    :export => @request = :export(answers[0])
   } catch refusal {
     @form = Form { ..asked, problem: refusal.message }
   }
@@ -202,3 +213,29 @@ fn App.set_options(edit self, unit: Str, percent: Str) {
 }
 
 fn parse_percent(text: Str) -> Percent? { Percent.of(try text.trim_suffix("%").trim().to_int()) }
+
+pub fn App.ask_what_to_load(edit self) { @ask(:load, [""]) }
+
+pub fn App.load(edit self, file: [u8]) { @take_readings(readings.from_file(file), "Loaded") }
+
+pub fn App.ask_where_to_export(edit self) {
+  @ask(:export, [@last_export?.name else "{@worksheet_name.trim_suffix(".json")}-figure.csv"])
+}
+
+pub fn App.note_export(edit self, name: Str) {
+  @last_export = Export { name, plate: Frozen.of(@plate) }
+  count = @plate.exclusions().size.with_noun("exclusion", "exclusions")
+  @notice = :done("Exported {name}, with {count}.")
+}
+
+pub fn App.is_export_stale(self) -> Bool {
+  @last_export is some(export) and export.plate.value != @plate
+}
+
+// Asks again, after a request has failed.
+pub fn App.reopen(edit self, request: Request, problem: Str) {
+  @form = match request {
+    :load(name) => Form { question: :load, answers: [name], problem }
+    :export(name) => Form { question: :export, answers: [name], problem }
+  }
+}

@@ -17,7 +17,7 @@ pub const escape = "\x1b"
 pub data Desk { app: App, session: ui.Session }
 
 pub fn Desk.new(size: (Int, Int) = (80, 24)) -> Desk {
-  Desk { app: App.new(Plate.new()), session: ui.Session.new(size) }
+  Desk { app: App.new("plate.json", Plate.new()), session: ui.Session.new(size) }
 }
 
 pub fn Desk.frame(edit self) -> Frame {
@@ -31,5 +31,5 @@ pub fn Desk.press(edit self, keys: Str) -> Text {
 }
 
 pub fn Desk.showing(sheet: Plate, size: (Int, Int) = (80, 24)) -> Desk {
-  Desk { app: App.new(sheet), session: ui.Session.new(size) }
+  Desk { app: App.new("plate.json", sheet), session: ui.Session.new(size) }
 }

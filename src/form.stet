@@ -1,6 +1,6 @@
 // The questions that a command asks before it acts.
 
-pub type Question = reading | reason | standards | samples | options
+pub type Question = reading | reason | standards | samples | options | load | export
 
 pub data Form {
   question: Question,
@@ -16,7 +16,11 @@ pub table title(question: Question) -> Str {
   :standards => "Standards"
   :samples   => "Samples"
   :options   => "Options"
+  :load      => "Load readings"
+  :export    => "Export figure data"
 }
+
+pub fn Question.is_about_block(self) -> Bool { self is :reading | :reason | :standards | :samples }
 
 pub fn Question.fields(self) -> List<Text> {
   match self {
@@ -25,6 +29,7 @@ pub fn Question.fields(self) -> List<Text> {
     :standards => ["Concentrations"]
     :samples => ["Group", "Specimens", "Dilutions"]
     :options => ["Unit", "Tolerance %"]
+    :load | :export => ["File"]
   }
 }
 
@@ -34,6 +39,8 @@ pub table hint(question: Question) -> Str {
   :standards => "One for the block, or one for each row, column or well, as in 12.5 25 50."
   :samples   => "Give one specimen, or one for each row, column or well, as in M1, M2, M3. Dilutions work the same way, as in 10 100. Wells with the same group and specimen count once in n."
   :options   => "The unit is that of the standards, such as ng/mL. A well is colored if it's further than the tolerance from the median of its repeats."
+  :load      => "A CSV or tab-separated file, with a grid of rows A to H or with lines such as A1,0.25. It replaces all of the readings, and keeps the labels."
+  :export    => "One CSV file in the working folder, with group means, spreads and every exclusion."
 }
 
 // What the user asked for can't be done, for a reason that she can act on.

@@ -8,12 +8,14 @@ const keys: List<(Text, Text)> = [
   ("Space  Esc", "start marking a block, or drop it"),
   ("b  s  p  n", "label the block: blank, standard, sample, none"),
   ("0-9  Enter", "type a reading, or edit it"),
+  ("l", "load readings from an instrument's file"),
   ("paste", "fill in readings copied from a spreadsheet"),
   ("Delete", "clear the block's readings"),
   ("x  i", "exclude the block with a reason, or include it"),
   ("v", "view readings, net, concentrations or labels"),
   ("Tab", "show other results (PgUp and PgDn scroll them)"),
   ("o", "set the unit and the tolerance for repeats"),
+  ("e", "export the figure data"),
   ("u  U", "undo or redo"),
   ("q", "quit"),
 ]

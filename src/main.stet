@@ -8,6 +8,7 @@ import screen_io { ScreenIo }
 import terminal
 import extra/term_ui as ui
 import ./app { App }
+import ./transfer
 import ./view
 import ./worksheet { Worksheet }
 
@@ -36,6 +37,7 @@ fn run_on_screen(path: Path, edit state: State) -> ui.Ending {
   (ending, received) = terminal.full_screen(time_to_stop, screen => with ScreenIo = screen.io() {
     ui.run(edit state, options, (edit draft, edit provider) => with ui.View = edit provider {
       view.show(edit draft.app)
+      transfer.serve(edit draft.app)
       autosave(path, edit draft)
     })
   })
@@ -44,6 +46,8 @@ fn run_on_screen(path: Path, edit state: State) -> ui.Ending {
   if received is some(signal) { Signals.exit_with_signal(signal) }
   ending
 }
+
+fn file_name(path: Str) -> Str { path.cut_last('/').1 else path }
 
 fn main() -> u8 {
   options = cli.read<Options>("assay") catch e { return cli.report(e) }
@@ -55,7 +59,7 @@ fn main() -> u8 {
     }
   }
 
-  var state = State { app: App.new(sheet), file }
+  var state = State { app: App.new(file_name(options.worksheet.text()), sheet), file }
   ending = run_on_screen(path, edit state) catch e {
     return io.report(1, "assay: can't use the terminal: {e}")
   }

@@ -114,3 +114,59 @@ test "the terminal is put back after q and after SIGTERM"
   expect Terminal.mode is :normal
   expect if is_signaled { Signals.exit_signal == :term } else { code == 0 }
 }
+
+const layout = "b\x1b[C \x1b[Cs0 100\r\x1b[C \x1b[C\x1b[CpTreated\rM1, M1, M2\r\r"
+const instrument_file = "Run 7\n,1,2,3,4,5,6\nA,0.1,0.1,1.1,0.3,0.9,0.5\n"
+
+test "a plate is labeled, loaded and exported, and again after an exclusion" with scenarios {
+  scenarios.run(main, autostart: false, () => {
+    write_file("run.csv", instrument_file)
+    program = start()
+    press(program, layout + "lrun.csv\r", "Loaded 6 readings.")
+    press(program, "e\r", "Exported plate-figure.csv, with 0 exclusions.")
+    expect (read_file("plate-figure.csv") else "").contains("Treated,2,45,")
+
+    press(program, "\x1b[Dxbubble\r", "changed since the export")
+    press(program, "e\r", "with 1 exclusion.")
+    exported = read_file("plate-figure.csv") else ""
+    expect exported.contains("Treated,2,30,") and exported.contains("A5,0.9,bubble,")
+    expect not screen(program).contains("changed since")
+  })
+}
+
+test "a load replaces every reading, unless that would change an excluded one" with scenarios {
+  scenarios.run(main, autostart: false, () => {
+    write_file("run.csv", "A1,0.5\nA3,0.7")
+    program = start()
+    press(program, "1\r2\r\x1b[Dxdust\rlnowhere.csv\r", "no such file")
+    press(program, "\x15run.csv\r", "A2 is excluded")
+    expect screen(program).contains("A 1.000 2.000x")
+    press(program, "\x1b", "? keys")
+    press(program, "ilrun.csv\r", "replaced or cleared 2")
+    expect screen(program).contains("A 0.500     · 0.700")
+  })
+}
+
+test "an export never replaces another file" with scenarios {
+  scenarios.run(main, autostart: false, () => {
+    write_file("run.csv", instrument_file)
+    write_file("other.csv", "\u{feff}Assay Plate Worksheet figure data,other.json\r\n")
+    program = start()
+    press(program, "1\r", "1.000")
+    wait(1s)
+    name = each("run.csv", "other.csv", "plate.json")
+    before = read_file(name)
+    press(program, "e\x15{name}\r", "Choose another name.")
+    expect read_file(name) == before
+    press(program, "\x15../up.csv\r", "Choose a name in the working folder.")
+  })
+}
+
+test "an export that fails says so" with scenarios {
+  scenarios.run(main, autostart: false, () => {
+    program = start()
+    main_host().edit_disk(disk => disk.free_bytes = 0)
+    press(program, "e\r", "full")
+    expect not screen(program).contains("Exported") and read_file("plate-figure.csv") is none
+  })
+}

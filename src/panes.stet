@@ -30,6 +30,10 @@ fn show_tabs(app: App) {
   }
 
   runs.push(Run { text: "  {app.plate.unit}" })
+  if app.is_export_stale() {
+    runs.push(Run { text: "  changed since the export", style: Style { color: :yellow } })
+  }
+
   ui.styled_text(runs, wraps: false)
 }
 

@@ -12,7 +12,7 @@ import ./repeats
 
 const alarm = Style { color: :red, bold: true }
 
-const main_keys = "Space mark  b blank  s standard  p sample  x exclude  ? keys"
+const main_keys = "Space mark  b blank  s standard  p sample  l load  x exclude  e export  ? keys"
 
 const arrows: List<(Key, Int, Int)> = [(:up, -1, 0), (:down, 1, 0), (:left, 0, -1), (:right, 0, 1)]
 
@@ -89,7 +89,8 @@ fn show_form(edit app: App) {
   place = app.block().name()
   edit asked = app.form else return
   var is_finished = false
-  ui.panel("{form.title(asked.question)} {place}", () => {
+  title = form.title(asked.question) + if asked.question.is_about_block() { " {place}" } else { "" }
+  ui.panel(title, () => {
     is_finished = show_fields(edit asked)
     ui.text(form.hint(asked.question), style: Style { dim: true })
     if not asked.problem.is_empty() { ui.text(asked.problem, style: alarm) }
@@ -141,6 +142,8 @@ fn handle_keys(edit app: App) {
   if ui.is_pressed(:char('s')) { app.ask_for_standards() }
   if ui.is_pressed(:char('p')) { app.ask_for_samples() }
   if ui.is_pressed(:char('n')) { app.label_block(:unlabeled) }
+  if ui.is_pressed(:char('l')) { app.ask_what_to_load() }
+  if ui.is_pressed(:char('e')) { app.ask_where_to_export() }
   if ui.is_pressed(:char('o')) { app.ask_for_options() }
   if ui.is_pressed(:char('v')) { app.next_face() }
   if ui.is_pressed(:char('x')) { app.ask_for_reason() }

@@ -1,0 +1,46 @@
+// Loads an instrument's file and exports the figure data, when the user asks.
+import io
+import system
+import ./app { App }
+import ./figure
+import ./form { Refusal }
+
+// Does what the last form asked for, if anything.
+pub fn serve(edit app: App) {
+  request = app.request.take() else return
+  match request {
+    :load(name) => app.load(read_typed_path(name))
+    :export(name) => export(edit app, name)
+  } catch e {
+    app.reopen(request, match e {
+      Refusal(refusal) => refusal.message
+      io.Error(problem) => problem.unquoted()
+    })
+  }
+}
+
+// The name was typed by the person at the keyboard, and her instrument's file could be anywhere.
+fn read_typed_path(name: Str) -> List<u8> {
+  if name.strip_prefix("~/") is some(rest) and Env.get("HOME") is some(home) {
+    return io.read(system.any_path("{home}/{rest}"))
+  }
+
+  io.read(system.any_path(name))
+}
+
+fn export(edit app: App, name: Str) {
+  working_folder: Path = "."
+  path = working_folder.inside(name)
+    else fail Refusal { message: "Choose a name in the working folder." }
+  own_first_line = figure.first_line(app.worksheet_name)
+  contents = figure.text(app.plate, app.worksheet_name).into_bytes()
+  io.update(path, wait: 2s, current => {
+    if current is some(found) and not found.starts_with(own_first_line) {
+      fail Refusal { message: "That file isn't this worksheet's figure data. Choose another name." }
+    }
+
+    copy contents
+  })
+
+  app.note_export(name)
+}
