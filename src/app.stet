@@ -12,7 +12,7 @@ pub type Notice = nothing | done(Text) | refused(Text)
 pub type Face = readings | net | concentrations | labels
 
 // Which results are shown below the grid.
-pub type Pane = groups | specimens | exclusions
+pub type Pane = groups | specimens | exclusions | line
 
 // Work on a file, which is left for the module that may use files.
 pub type Request = load(Text) | export(Text)

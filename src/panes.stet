@@ -7,6 +7,7 @@ import ./app { App, Pane }
 import ./groups { Group, Tally }
 import ./number { rounded }
 import ./plate { Plate }
+import ./plot
 import ./well { well_name }
 
 // A longer name would push the numbers off the screen. The figure data has it whole.
@@ -18,6 +19,7 @@ pub fn show(app: App, results: Analysis) {
     :groups => show_groups(groups.summarize(results))
     :specimens => show_specimens(groups.summarize(results))
     :exclusions => show_exclusions(app.plate)
+    :line => show_line(results)
   }
 }
 
@@ -84,6 +86,11 @@ fn show_exclusions(sheet: Plate) {
 
   if rows.is_empty() { return show_hint("No wells are excluded.") }
   show_table("exclusions", ["Well", "Label", "Reading", "Reason"], rows)
+}
+
+fn show_line(results: Analysis) {
+  :fitted(line) = results.calibration else return show_hint("There's no line to plot yet.")
+  ui.canvas((edit frame) => plot.draw(edit frame, line, results.points))
 }
 
 fn describe_wells(tally: Tally) -> Text {

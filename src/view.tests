@@ -185,3 +185,54 @@ test "a paste is one step, and can't change an excluded well" {
   screen = desk.press("uxbubble\r\x1b[200~5\t6\x1b[201~")
   expect screen.contains("B1 is excluded") and screen.contains("B 1.000x2.000")
 }
+
+test "the plot has the standards from the bottom left to the top right" {
+  var desk = Desk.showing(calibrated())
+  screen = desk.press("\t\t\t")
+  expect screen.count("●") == 3 and screen.contains("0.100│●")
+  expect line_of(screen, "  1.000│").ends_with("●")
+}
+
+type Columns = Int where 1 <= it <= 140
+type Rows = Int where 1 <= it <= 50
+
+test "no keys make it panic, or change a reading while it stays excluded" (
+  choices: List<u8>,
+  size: (Columns, Rows),
+) {
+  keys = [
+    up,
+    down,
+    left,
+    right,
+    shift_down,
+    shift_right,
+    escape,
+    delete,
+    " ",
+    "\t",
+    "\r",
+    "v",
+    "?",
+    "u",
+    "U",
+    "b",
+    "n",
+    "i",
+    "xwhy\r",
+    "s20\r",
+    "pg\ra\r\r",
+    "0.4\r",
+    "-1e30\r",
+    "1e-30\r",
+    "\x1b[200~1\t2\x1b[201~",
+  ]
+  var desk = Desk.showing(calibrated(), (size.0, size.1))
+  for choice in choices.first_items(40) {
+    before = copy desk.app.plate
+    _ = desk.press(keys[choice % keys.size])
+    for exclusion in before.exclusions() {
+      expect desk.app.plate.entries[exclusion.well].reading() == exclusion.reading
+    }
+  }
+}
