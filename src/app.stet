@@ -200,7 +200,7 @@ pub fn App.label_block(edit self, role: Role) { @apply_labels(labels.uniform(@bl
 
 pub fn App.ask_for_standards(edit self) { @ask(:standards, [""]) }
 
-pub fn App.ask_for_samples(edit self) { @ask(:samples, ["", "", "1"]) }
+pub fn App.ask_for_samples(edit self) { @ask(:samples, ["", "", ""]) }
 
 pub fn App.ask_for_options(edit self) { @ask(:options, [@plate.unit, "{@plate.tolerance}"]) }
 

@@ -86,7 +86,7 @@ fn concentration_text(result: WellResult, width: Int) -> Text {
     :below_range => "low"
     :above_range => "high"
     :overflow => "OVER"
-    :excluded => "excl"
+    :excluded => "--"
     :unlabeled | :no_reading | :no_line => "·"
   }
 }

@@ -21,7 +21,8 @@ pub fn standards(block: Block, concentrations: Str) -> List<Label> {
 pub fn samples(block: Block, group_name: Str, specimens: Str, dilutions: Str) -> List<Label> {
   group = parse_name(group_name, "group")
   names = spread(block, specimens.split(',').map(it => parse_name(it, "specimen")), "specimen")
-  folds = spread(block, numbers_in(dilutions).map(parse_dilution), "dilution")
+  typed = numbers_in(if dilutions.is_blank() { "1" } else { dilutions })
+  folds = spread(block, typed.map(parse_dilution), "dilution")
   var labels = List<Label>()
   for index, well in block.wells() {
     sample = Sample { group, specimen: names[index], dilution: folds[index] }

@@ -28,8 +28,12 @@ test "specimens and dilutions can run different ways" {
   }
 }
 
-test "a sample needs a group, a specimen and a dilution of at least 1" {
+test "a sample needs a group and a specimen, and a dilution is at least 1" {
   expect samples(b2_to_d3, " ", "a", "1") fails Refusal { .. }
   expect samples(b2_to_d3, "g", each("", "a,,c"), "1") fails Refusal { .. }
-  expect samples(b2_to_d3, "g", "a", each("", "0", "0.1", "2:10")) fails Refusal { .. }
+  expect samples(b2_to_d3, "g", "a", each("0", "0.1", "2:10")) fails Refusal { .. }
+}
+
+test "a sample with no dilution is undiluted" {
+  expect samples(b2_to_d3, "g", "a", "") == samples(b2_to_d3, "g", "a", "1")
 }

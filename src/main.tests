@@ -21,7 +21,7 @@ fn press(program: HostProcess, keys: Str, expected: Str) {
 
 fn start() -> HostProcess {
   program = start_command("plate.json", has_terminal: true)
-  press(program, "", "Assay")
+  press(program, "", "? keys")
   program
 }
 

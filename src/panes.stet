@@ -24,7 +24,7 @@ pub fn show(app: App, results: Analysis) {
 }
 
 fn show_tabs(app: App) {
-  var runs = List<Run>()
+  var runs: List<Run> = [Run { text: "Tab ", style: Style { bold: true } }]
   for pane in Pane.all {
     count = if pane is :exclusions { " ({app.plate.exclusions().size})" } else { "" }
     style = Style { reverse: pane == app.pane, dim: pane != app.pane }

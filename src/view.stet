@@ -21,7 +21,7 @@ pub fn show(edit app: App) { ui.with_size((_, rows) => show_screen(edit app, row
 
 fn show_screen(edit app: App, rows: Int) {
   ui.row(gap: 1, () => {
-    ui.label("Assay: {app.face.name}", style: Style { bold: true })
+    ui.label("v {app.face.name}", style: Style { bold: true })
     help.show_legend()
   })
 
@@ -66,7 +66,7 @@ fn describe_cursor(app: App, result: WellResult, disagrees: Bool) -> Text {
     else => {}
   }
 
-  if disagrees { facts.push("disagrees with its repeats") }
+  if disagrees { facts.push("disagrees") }
   if entry is :excluded(_, reason) { facts.push("excluded: {reason}") }
   facts.join("  ")
 }

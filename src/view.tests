@@ -80,7 +80,7 @@ test "undo and redo go a command at a time, and a new command ends the redoing" 
 test "blocks are labeled as blanks, standards and samples" {
   var desk = Desk.new()
   _ = desk.press("b" + right + shift_right + "s12.5 25\r" + right + shift_right)
-  screen = desk.press("pControl\rM1, mouse 2\r0\rvvv")
+  screen = desk.press("pControl\rM1, mouse 2\r10\rvvv")
   expect screen.contains("blank S12.5   S25    M1 …se 2")
   expect screen.contains("A5  Control / mouse 2 1:10")
   expect desk.press("n").contains("A5  unlabeled")
@@ -127,7 +127,7 @@ test "a well that disagrees is colored and marked, until it's excluded or tolera
   var desk = Desk.showing(sheet)
   expect desk.press("").contains("B 0.700!0.500 0.500")
   expect colored_text(desk.frame()) == ["0.700!"]
-  expect desk.press(down).contains("disagrees with its repeats")
+  expect desk.press(down).contains("→ 60  disagrees")
   _ = desk.press(each("xbubble\r", "o\r\x1560\r"))
   expect colored_text(desk.frame()).is_empty()
 }
