@@ -17,3 +17,30 @@
 4. An excluded well's reading affects no result, and no result on the screen is stale.
 5. Every exclusion is in the figure data, and no well leaves a result without the data saying so.
 6. My work isn't lost, and the program doesn't overwrite a file that isn't its own.
+
+## Other rules
+- A specimen is a name within a group. Case and spaces in either name are ignored. The same name in
+  two groups is a specimen in each.
+- There's no line without a blank, or without two different standards whose readings differ.
+- The fit is unweighted least squares over the standards' wells, with a free intercept. Blanks aren't
+  points on it. A standard of 0 is, and extends the range to 0. The line may fall.
+- The range of readings runs from the lowest to the highest mean of a standard's repeats, ends
+  included. "Below" and "above" are about concentration. Excluding standards can narrow the range.
+- Repeats are all the blanks, the standards of one concentration, or one specimen's wells at one
+  dilution. They're compared by net reading, or by raw reading until there's a line. A difference
+  within 1% of the strongest standard's net reading is never colored. A colored well still counts.
+- OVER, OVR, OVRFLW and OVERFLOW are readings. They're in no result, and count as out of range.
+- A number is 0, or from 1e-30 to 1e30 in size. A concentration isn't negative, and a dilution is at
+  least 1. Readings are exported in full, and results to 8 significant digits.
+- A list typed for a block goes by rows if its length fits, then by columns, then by wells.
+- Only a well with a reading can be excluded. It stays excluded when its label changes. Excluding a
+  block leaves earlier reasons alone, and `x` on one excluded well rewords its reason.
+- A load replaces all 96 readings, and a paste only those that it covers. Either is refused whole if
+  it would change an excluded reading, or has a cell that's doubtful or two readings for a well.
+- A decimal comma is read in a file with semicolons, or where some cell begins with "0,".
+- Undo goes back to the start of the session.
+- A change is saved within a quarter of a second, and at the end. If that fails, or something else
+  has written the worksheet, the screen says NOT SAVED. If it's still unsaved at the end, the
+  worksheet is printed, and the exit code is 1.
+- The figure data goes in or below the working folder, and replaces only an earlier export from a
+  worksheet of the same file name. Text that a spreadsheet would run as a formula gets a ' before it.
