@@ -37,6 +37,7 @@
   block leaves earlier reasons alone, and `x` on one excluded well rewords its reason.
 - A load replaces all 96 readings, and a paste only those that it covers. Either is refused whole if
   it would change an excluded reading, or has a cell that's doubtful or two readings for a well.
+- Only an ordinary file can be loaded, and not a device or a named pipe.
 - A decimal comma is read in a file with semicolons, or where some cell begins with "0,".
 - Undo goes back to the start of the session.
 - A change is saved within a quarter of a second, and at the end. If that fails, or something else

@@ -22,10 +22,19 @@ pub fn serve(edit app: App) {
 // The name was typed by the person at the keyboard, and her instrument's file could be anywhere.
 fn read_typed_path(name: Str) -> List<u8> {
   if name.strip_prefix("~/") is some(rest) and Env.get("HOME") is some(home) {
-    return io.read(system.any_path("{home}/{rest}"))
+    return read_ordinary_file(system.any_path("{home}/{rest}"))
   }
 
-  io.read(system.any_path(name))
+  read_ordinary_file(system.any_path(name))
+}
+
+// A device or a named pipe may never end, and the screen would hang while it was read.
+fn read_ordinary_file(path: Path) -> List<u8> {
+  if io.stat(path) is some(found) and found.kind is not :file {
+    fail Refusal { message: "That isn't an ordinary file." }
+  }
+
+  io.read(path)
 }
 
 fn export(edit app: App, name: Str) {

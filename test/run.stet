@@ -31,6 +31,10 @@ fn main() {
   wait_for(terminal, edit screen, "A1")
   terminal.add("\x1b[B".bytes)
   wait_for(terminal, edit screen, "B1")
+  terminal.add("l/dev/null\r".bytes)
+  wait_for(terminal, edit screen, "isn't an ordinary file")
+  terminal.add("\x1b".bytes)
+  wait_for(terminal, edit screen, "? keys")
   terminal.add("q".bytes)
 
   // Read to the end, since it can't end while the terminal's buffer is full.
