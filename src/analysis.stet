@@ -64,6 +64,7 @@ pub proof fn excluded_readings_affect_nothing(a: Plate, b: Plate) {
 
   claim identical(analyze(a), analyze(b))
 
+  // The analysis sees readings only as signals, and an excluded well's signal has no reading.
   prove identical(signals_of(a), signals_of(b))
 }
 
