@@ -13,6 +13,14 @@ test "the blanks' mean is subtracted, and a dilution is multiplied back" {
   expect is_about(result.status, 400.0)
 }
 
+test "the blank is the mean of unequal blanks, and not any one of them" {
+  var sheet = calibrated()
+  fill(edit sheet, 95, :blank, [0.16])
+  results = analyze(sheet)
+  expect results.blank is some(blank) and blank.is_near(0.12, 1e-12)
+  expect results.wells[4].net is some(net) and net.is_near(0.48, 1e-12)
+}
+
 test "readings outside the standards are labeled" {
   var sheet = calibrated()
   fill(edit sheet, 12, sample("g", "a"), [0.199, 0.2, 1.1, 1.101, 0.0])

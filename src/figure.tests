@@ -1,6 +1,6 @@
 import ./number { Number }
 import ./plate { Reason }
-import ./plates { calibrated, fill, sample }
+import ./plates { calibrated, fill, overflow, sample }
 import ./well { Well }
 
 test "the whole of a small plate's figure data" {
@@ -55,6 +55,49 @@ test "the whole of a small plate's figure data" {
     B5,1.5,1.4,,above range,,sample,,Treated,c,1
     B6,0.7,0.6,,unlabeled,,unlabeled,,,,
     """
+}
+
+// Returns the lines of a section, without its title and its headings.
+fn lines_under(title: Str, sheet: Plate) -> List<Text> {
+  written = text(sheet, "p.json").replace("\r\n", "\n")
+  rest = written.cut_text("\n\n{title}\n").1 else panic("there's no {title}")
+  rest.cut_text("\n\n").0.lines()[1..].map(line => Text(line))
+}
+
+test "a well that gives no concentration says why, and is counted under that" {
+  var sheet = calibrated()
+  fill(edit sheet, 12, sample("g", "a"), [0.15, 1.5])
+  overflow(edit sheet, 14, sample("g", "a"))
+  sheet.label(15, sample("g", "a"))
+  expect lines_under("Wells", sheet).last_items(4) == [
+    "B1,0.15,0.05,,below range,yes,sample,,g,a,1",
+    "B2,1.5,1.4,,above range,yes,sample,,g,a,1",
+    "B3,overflow,,,overflow,,sample,,g,a,1",
+    "B4,,,,no reading,,sample,,g,a,1",
+  ]
+  expect lines_under("Groups", sheet) == ["g,0,,,,,1,0,0,3,1"]
+  expect lines_under("Specimens", sheet) == ["g,a,,,B1 B2 B3 B4,0,0,3,1"]
+}
+
+test "a sample with no line to read it from says so" {
+  var sheet = Plate.new()
+  fill(edit sheet, 12, sample("g", "a"), [0.5])
+  expect lines_under("Wells", sheet) == ["B1,0.5,,,no calibration,,sample,,g,a,1"]
+  expect lines_under("Groups", sheet) == ["g,0,,,,,1,0,0,0,1"]
+}
+
+test "an excluded overflow is in the list of exclusions, whatever its label" {
+  (role, label) = each(
+    (Role.unlabeled, "unlabeled,,,,"),
+    (Role.blank, "blank,,,,"),
+    (Role.standard(5.0), "standard,5,,,"),
+    (sample("g", "a"), "sample,,g,a,1"),
+  )
+  var sheet = calibrated()
+  overflow(edit sheet, 95, role)
+  sheet.exclude(95, "glare")
+  expect lines_under("Exclusions", sheet) == ["H12,overflow,glare,{label}"]
+  expect lines_under("Wells", sheet).last_items(1) == ["H12,overflow,,,excluded,,{label}"]
 }
 
 test "an empty plate says that it has no exclusions and no line" {

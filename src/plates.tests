@@ -16,6 +16,13 @@ pub fn fill(edit sheet: Plate, first: Well, role: Role, readings: [Number]) {
   }
 }
 
+pub fn overflow(edit sheet: Plate, well: Well, role: Role) {
+  sheet.label(well, role)
+  sheet.set_readings([Update { well, reading: :overflow }]) catch _ {
+    panic("that well is excluded")
+  }
+}
+
 // Row A has two blanks and three standards in duplicate. A reading is 0.1 + concentration / 100,
 // from 10 to 100.
 pub fn calibrated() -> Plate {

@@ -29,6 +29,17 @@ test "noise in the blanks isn't flagged, but a dirty blank is" {
   expect flagged(sheet) == [12]
 }
 
+test "a difference of 1% of the strongest standard is never flagged, whichever way the line runs" {
+  // The blank is 3. The standards' net readings are 0.5 and 2, or else -0.5 and -2.
+  (weakest, strongest) = each((3.5, 5.0), (2.5, 1.0))
+  var sheet = Plate.new()
+  fill(edit sheet, 0, :standard(1.0), [weakest])
+  fill(edit sheet, 1, :standard(4.0), [strongest])
+  fill(edit sheet, 2, :blank, [3.0])
+  fill(edit sheet, 12, sample("g", "a"), [3.0, 3.0, 3.0, 3.019, 3.021])
+  expect flagged(sheet) == [16]
+}
+
 test "standards are compared too, even before there's a line" {
   var sheet = Plate.new()
   fill(edit sheet, 0, :standard(5.0), [1.0, 1.0, 2.0])
