@@ -1,5 +1,7 @@
+import random
+import ./model { Cell, Label, ModelWell, Raw }
 import ./number { Number }
-import ./plate { Reason }
+import ./plate { Reason, Update }
 import ./plates { calibrated, fill, overflow, sample }
 import ./well { Well }
 
@@ -131,4 +133,120 @@ test "every exclusion can be read back, whatever the plate holds" (
     row = listed.first_where(it => it[0] == name) else panic("{name} is missing")
     expect row[1].to_float() == reading and csv.unescape_formula(row[2]) == why
   }
+}
+
+fn pick<T: Copy + Owned>(edit rng: random.Rng, choices: [T]) -> T {
+  choices[rng.below(choices.size)]
+}
+
+// Few names and coarse readings, so that wells are often repeats, and often tie.
+fn random_wells(edit rng: random.Rng) -> List<ModelWell> {
+  filled = pick(edit rng, [10, 25, 50, 96])
+  (background, slope) = pick(edit rng, [(100, 10), (3000, -20), (-50, 5), (3000, 1), (500, 0)])
+  noise = pick(edit rng, [0, 1, 10, 50])
+  (groups, specimens): (List<Text>, List<Text>) =
+    (["Low dose", "lowdose", "High"], ["M 1", "m1", "M2", "M3"])
+  List.filled_by(96, well => {
+    name = "{"ABCDEFGH"[well / 12..well / 12 + 1]}{well % 12 + 1}"
+    if rng.below(96) >= filled {
+      return ModelWell { name, label: :none_yet, raw: :missing, reason: none }
+    }
+
+    level = pick(edit rng, [0, 10, 50, 100])
+    (label, amount): (Label, Int) = match rng.below(12) {
+      0 => (:none_yet, level)
+      1 | 2 => (:blank, 0)
+      3..=5 => (:standard(level), level)
+      else => (
+        :sample(pick(edit rng, groups), pick(edit rng, specimens), pick(edit rng, [1, 1, 4])),
+        pick(edit rng, [-5, 0, 10, 11, 45, 50, 55, 100, 105]),
+      )
+    }
+
+    raw: Raw = match rng.below(12) {
+      0 => :missing
+      1 => :overflow
+      else => :value(background + slope * amount + noise * (rng.below(7) - 3))
+    }
+
+    is_excluded = raw is not :missing and rng.below(6) == 0
+    ModelWell { name, label, raw, reason: if is_excluded { "smudge, \"{name}\"" } else { none } }
+  })
+}
+
+fn plate_of(wells: [ModelWell]) -> Plate {
+  var sheet = Plate.new()
+  for well, drawn in wells {
+    role: Role = match drawn.label {
+      :none_yet => :unlabeled
+      :blank => :blank
+      :standard(level) => :standard(F64(level))
+      :sample(group, specimen, fold) => sample(group, specimen, F64(fold))
+    }
+
+    match drawn.raw {
+      :missing => sheet.label(well, role)
+      :overflow => overflow(edit sheet, well, role)
+      :value(reading) => fill(edit sheet, well, role, [F64(reading) / 1000.0])
+    }
+
+    if drawn.reason is some(reason) { sheet.exclude(well, reason) }
+  }
+
+  sheet
+}
+
+// Results have 8 significant digits.
+fn agrees(written: Str, cell: Cell) -> Bool {
+  match cell {
+    :word(word) => written == word
+    :number(exact) =>
+      written.to_float() is some(x) and (x - exact).abs() <= exact.abs() * 6e-8 + 1e-10
+  }
+}
+
+// Returns the first row in which the figure data of a random plate isn't the model's.
+fn difference_from_model(seed: u64) -> Text? {
+  var rng = random.new(seed)
+  wells = random_wells(edit rng)
+  var sheet = plate_of(wells)
+  (sheet.unit, sheet.tolerance) = ("ng/mL", pick(edit rng, [1, 10, 25]))
+  parts = text(sheet, "p.json").split_text("\r\n\r\n").map(part => Text(part))
+  for index, (title, expected) in model.sections(wells, sheet.unit, sheet.tolerance) {
+    rows = csv.rows(parts[index + 1], ',')
+    found = rows[if title == "Calibration" { 1 } else { 2 }..]
+    if rows[0] != [title] or found.size != expected.size {
+      return "{title}: {rows}, not {expected}"
+    }
+
+    for at, row in found {
+      if row.size != expected[at].size { return "{title}: {row}, not {expected[at]}" }
+      for column, cell in row {
+        if not agrees(cell, expected[at][column]) { return "{title}: {row}, not {expected[at]}" }
+      }
+    }
+  }
+
+  none
+}
+
+test "a random plate's figure data is the plain model's, cell by cell" (seed: u64) {
+  expect difference_from_model(seed) is none
+}
+
+test "so is that of 200 fixed plates, which between them reach every outcome" {
+  var reached = Set<Text>()
+  for seed in 0..200 {
+    expect difference_from_model(u64(seed)) is none
+    var rng = random.new(u64(seed))
+    results = analysis.analyze(plate_of(random_wells(edit rng)))
+    reached.extend(results.wells.map(well => Text(analysis.status_text(well.status))))
+    reached.add(match results.calibration {
+      :fitted(line) => if line.slope > 0.0 { "rising" } else { "falling" }
+      :impossible(reason) => reason.name
+    })
+  }
+
+  // Eight statuses, two kinds of line, and three reasons for there to be none.
+  expect reached.size == 13
 }

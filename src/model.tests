@@ -1,0 +1,253 @@
+// A plain model of the figure data, written from SPEC.md and NOTES.md. It decides everything in
+// whole numbers, so ties are exact, and it calls none of the program's code.
+
+// Readings are in thousandths.
+pub type Raw = missing | overflow | value(Int)
+
+pub type Label = none_yet | blank | standard(Int) | sample(group: Text, specimen: Text, fold: Int)
+
+pub data ModelWell { name: Text, label: Label, raw: Raw, reason: Text? }
+
+// A cell of the figure data. A number may be rounded there.
+pub type Cell = word(Text) | number(F64)
+
+pub type Row = List<Cell>
+
+data Fraction { top: Int, bottom: Int } where bottom > 0
+
+fn Fraction.float(self) -> F64 { F64(@top) / F64(@bottom) }
+
+fn Fraction.is_below(self, other: Fraction) -> Bool { @top * other.bottom < other.top * @bottom }
+
+fn whole(number: Int) -> Fraction { Fraction { top: number, bottom: 1 } }
+
+fn average(values: [Int]) -> Fraction { Fraction { top: values.sum(), bottom: values.size } }
+
+fn ModelWell.counted(self) -> Int? {
+  if @reason is none and @raw is :value(reading) { reading } else { none }
+}
+
+fn plain(name: Str) -> Text { name.lower_ascii().replace(" ", "") }
+
+// Repeats have the same contents.
+fn ModelWell.contents(self) -> Label {
+  :sample(group, specimen, fold) = @label else return @label
+  :sample(plain(group), plain(specimen), fold)
+}
+
+fn readings_of(wells: [ModelWell], contents: Label) -> List<Int> {
+  wells.filter(well => well.contents() == contents).filter_map(well => well.counted())
+}
+
+// The textbook sums, over concentrations x and raw readings y. The last three are multiplied by n.
+data Sums { n: Int, x: Int, y: Int, xx: Int, xy: Int, yy: Int }
+
+data Fit { sums: Sums, weakest: Int, strongest: Int, dimmest: Fraction, brightest: Fraction }
+
+fn points_of(wells: [ModelWell]) -> List<(Int, Int)> {
+  wells.filter_map(well => if well.label is :standard(x) { (x, try well.counted()) } else { none })
+}
+
+fn fit_of(wells: [ModelWell]) -> Fit? {
+  points = points_of(wells)
+  (n, x, y) = (points.size, points.sum(it => it.0), points.sum(it => it.1))
+  sums = Sums {
+    n,
+    x,
+    y,
+    xx: n * points.sum(it => it.0 * it.0) - x * x,
+    xy: n * points.sum(it => it.0 * it.1) - x * y,
+    yy: n * points.sum(it => it.1 * it.1) - y * y,
+  }
+
+  if readings_of(wells, :blank).is_empty() or sums.xy == 0 { return none }
+  levels = points.map(it => it.0).sorted()
+  means = levels.map(it => average(readings_of(wells, :standard(it)))).sorted_by(it => it.float())
+  last = n - 1
+  Fit {
+    sums,
+    weakest: levels[0],
+    strongest: levels[last],
+    dimmest: means[0],
+    brightest: means[last],
+  }
+}
+
+data Outcome { well: ModelWell, status: Text, concentration: F64? = none }
+
+fn outcome_of(well: ModelWell, fit: Fit?) -> Outcome {
+  if well.reason is not none { return Outcome { well, status: "excluded" } }
+  if well.label is :none_yet { return Outcome { well, status: "unlabeled" } }
+  if well.raw is :overflow { return Outcome { well, status: "overflow" } }
+  :value(reading) = well.raw else return Outcome { well, status: "no reading" }
+  :sample(_, _, fold) = well.label else return Outcome { well, status: "used" }
+  line = fit else return Outcome { well, status: "no calibration" }
+  sums = line.sums
+  found = Fraction {
+    top: ((reading * sums.n - sums.y) * sums.xx + sums.x * sums.xy) * sums.xy.sign(),
+    bottom: sums.n * sums.xy.abs(),
+  }
+
+  (below, above) = ("below range", "above range")
+  (if_dim, if_bright) = if sums.xy > 0 { (below, above) } else { (above, below) }
+  if whole(reading).is_below(line.dimmest) { return Outcome { well, status: if_dim } }
+  if line.brightest.is_below(whole(reading)) { return Outcome { well, status: if_bright } }
+  if found.is_below(whole(line.weakest)) { return Outcome { well, status: below } }
+  if whole(line.strongest).is_below(found) { return Outcome { well, status: above } }
+  Outcome { well, status: "used", concentration: found.float() * F64(fold) }
+}
+
+// Whether `gap` is more than some percent of the distance between two readings.
+fn exceeds(gap: Fraction, percent: Int, a: Fraction, b: Fraction) -> Bool {
+  distance = (a.top * b.bottom - b.top * a.bottom).abs()
+  Fraction { top: distance * percent, bottom: a.bottom * b.bottom * 100 }.is_below(gap)
+}
+
+fn disagrees(well: ModelWell, wells: [ModelWell], fit: Fit?, tolerance: Int) -> Bool {
+  reading = well.counted() else return false
+  if well.label is :none_yet { return false }
+  repeats = readings_of(wells, well.contents()).sorted()
+  median = average([repeats[(repeats.size - 1) / 2], repeats[repeats.size / 2]])
+  gap = Fraction { top: (2 * reading - median.top).abs(), bottom: 2 }
+  line = fit else return exceeds(gap, tolerance, median, whole(0))
+  blank = average(readings_of(wells, :blank))
+  exceeds(gap, tolerance, median, blank)
+    and exceeds(gap, 1, line.dimmest, blank)
+    and exceeds(gap, 1, line.brightest, blank)
+}
+
+fn words(texts: [Text]) -> Row { texts.map(text => Cell.word(text)) }
+
+fn optional(value: F64?) -> Cell {
+  if value is some(x) { :number(x) } else { :word("") }
+}
+
+fn mean_of(values: [F64]) -> F64? {
+  if values.is_empty() { none } else { values.sum() / F64(values.size) }
+}
+
+fn deviation_of(values: [F64]) -> F64? {
+  if values.size < 2 { return none }
+  squares = values.sum(a => values.sum(b => (a - b) * (a - b)))
+  (squares / F64(2 * values.size * (values.size - 1))).sqrt()
+}
+
+fn label_cells(label: Label) -> Row {
+  match label {
+    :none_yet => words(["unlabeled", "", "", "", ""])
+    :blank => words(["blank", "", "", "", ""])
+    :standard(level) => words(["standard", "{level}", "", "", ""])
+    :sample(group, specimen, fold) => words(["sample", "", group, specimen, "{fold}"])
+  }
+}
+
+fn reading_text(raw: Raw) -> Text {
+  match raw {
+    :missing => ""
+    :overflow => "overflow"
+    :value(reading) => "{F64(reading) / 1000.0}"
+  }
+}
+
+fn tally_cells(outcomes: [Outcome]) -> Row {
+  kinds: List<List<Text>> = [
+    ["used"],
+    ["excluded"],
+    ["below range", "above range", "overflow"],
+    ["no reading", "no calibration"],
+  ]
+  kinds.map(kind => Cell.word("{outcomes.count(it => kind.has(it.status))}"))
+}
+
+fn Outcome.names(self) -> (Text, Text) {
+  :sample(group, specimen, _) = @well.label else panic("it isn't a sample")
+  (group, specimen)
+}
+
+// Splits them by a name, in the order of the first well that has each.
+fn split_by(outcomes: [Outcome], name: fn(Outcome) -> Text) -> List<List<Outcome>> {
+  var seen = List<Text>()
+  for outcome in outcomes { seen.push_unique(plain(name(outcome))) }
+  seen.map(key => outcomes.filter(it => plain(name(it)) == key))
+}
+
+fn concentrations_of(outcomes: [Outcome]) -> List<F64> {
+  outcomes.filter_map(it => it.concentration)
+}
+
+fn group_row(members: [Outcome], unit: Str) -> Row {
+  specimens = split_by(members, it => it.names().1)
+  values = specimens.filter_map(repeats => mean_of(concentrations_of(repeats)))
+  deviation = deviation_of(values)
+  words([members[0].names().0, "{values.size}"])
+    + [mean_of(values), deviation, deviation.map(it => it / F64(values.size).sqrt())].map(optional)
+    + words([unit, "{specimens.size - values.size}"])
+    + tally_cells(members)
+}
+
+fn specimen_rows(members: [Outcome]) -> List<Row> {
+  split_by(members, it => it.names().1).map(repeats => {
+    values = concentrations_of(repeats)
+    words([members[0].names().0, repeats[0].names().1])
+      + [mean_of(values), deviation_of(values)].map(optional)
+      + words([repeats.map(it => it.well.name).join(" ")])
+      + tally_cells(repeats)
+  })
+}
+
+fn numbers_row(title: Str, values: [F64?]) -> Row { words([title]) + values.map(optional) }
+
+fn line_rows(wells: [ModelWell], blank: F64?, fit: Fit?) -> List<Row> {
+  background = blank else return [words(["No line", "no blank has a reading that counts"])]
+  if Set.of(points_of(wells).map(it => it.0)).size < 2 {
+    return [words(["No line", "it needs readings for two different standards"])]
+  }
+
+  line =
+    fit else return [words(["No line", "the standards' readings don't change with concentration"])]
+
+  sums = line.sums
+  slope = F64(sums.xy) / F64(sums.xx) / 1000.0
+  intercept = (F64(sums.y) / 1000.0 - slope * F64(sums.x)) / F64(sums.n) - background
+  ends: List<F64?> = [line.dimmest, line.brightest].map(it => it.float() / 1000.0 - background)
+  [
+    numbers_row("Slope", [slope]),
+    numbers_row("Intercept", [intercept]),
+    numbers_row("R squared", [F64(sums.xy).powi(2) / F64(sums.xx) / F64(sums.yy)]),
+    words(["Standards from and to", "{line.weakest}", "{line.strongest}"]),
+    numbers_row("Net readings from and to", ends),
+  ]
+}
+
+// Each section's title and rows, without its headings.
+pub fn sections(wells: [ModelWell], unit: Str, tolerance: Int) -> List<(Text, List<Row>)> {
+  blank = mean_of(readings_of(wells, :blank).map(it => F64(it) / 1000.0))
+  fit = fit_of(wells)
+  outcomes = wells.map(well => outcome_of(well, fit))
+  groups = split_by(outcomes.filter(it => it.well.label is :sample(_, _, _)), it => it.names().0)
+  exclusions = wells.filter_map(well => {
+    words([well.name, reading_text(well.raw), try well.reason]) + label_cells(well.label)
+  })
+
+  settings: List<Row> = [
+    numbers_row("Blank mean", [blank]),
+    words(["Standard wells used", "{if blank is none { 0 } else { points_of(wells).size }}"]),
+    words(["Repeat tolerance (%)", "{tolerance}"]),
+  ]
+  listed = outcomes.filter(it => it.well.label is not :none_yet or it.well.raw is not :missing)
+  well_rows = listed.map(it => {
+    net = if it.well.counted() is some(y) { blank.map(b => F64(y) / 1000.0 - b) } else { none }
+    words([it.well.name, reading_text(it.well.raw)])
+      + [net, it.concentration].map(optional)
+      + words([it.status, if disagrees(it.well, wells, fit, tolerance) { "yes" } else { "" }])
+      + label_cells(it.well.label)
+  })
+
+  [
+    ("Groups", groups.map(members => group_row(members, unit))),
+    ("Exclusions", if exclusions.is_empty() { [words(["none"])] } else { exclusions }),
+    ("Specimens", groups.flat_map(specimen_rows)),
+    ("Calibration", settings + line_rows(wells, blank, fit)),
+    ("Wells", well_rows),
+  ]
+}
