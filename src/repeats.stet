@@ -39,13 +39,24 @@ pub fn disagreeing(results: Analysis, tolerance: Percent) -> List<Well> {
     }
   }
 
-  repeats.filter(repeat => is_outlier(repeat, repeats, tolerance, noise)).map(repeat => repeat.well)
+  repeats
+    .filter(repeat => is_outlier(repeat, repeats, tolerance, noise, background))
+    .map(repeat => repeat.well)
 }
 
 // One wild well doesn't move the median, so it doesn't make its good repeats look bad.
-fn is_outlier(repeat: Repeat, repeats: [Repeat], tolerance: Percent, noise: F64) -> Bool {
+fn is_outlier(
+  repeat: Repeat,
+  repeats: [Repeat],
+  tolerance: Percent,
+  noise: F64,
+  background: F64,
+) -> Bool {
   signals = repeats.filter_map(it => if it.contents == repeat.contents { it.signal } else { none })
   center = median(signals) else panic("a well is among its own repeats")
   allowed = max(center.abs() * F64(tolerance) / 100.0, noise)
-  difference((repeat.signal - center).abs(), allowed) > 0.0
+
+  // The readings were rounded at their own size, so that's the size at which to ignore rounding.
+  size = background.abs() + center.abs()
+  difference(size + (repeat.signal - center).abs(), size + allowed) > 0.0
 }

@@ -40,6 +40,15 @@ test "a difference of 1% of the strongest standard is never flagged, whichever w
   expect flagged(sheet) == [16]
 }
 
+test "the edge is allowed even where the blank is far larger than the net readings" {
+  var sheet = Plate.new()
+  fill(edit sheet, 0, :blank, [3.0])
+  fill(edit sheet, 1, :standard(0.0), [3.0])
+  fill(edit sheet, 2, :standard(100.0), [3.1])
+  fill(edit sheet, 12, sample("g", "a"), [3.01, 3.01, 3.01, 3.009, 3.011, 3.0111])
+  expect flagged(sheet) == [17]
+}
+
 test "standards are compared too, even before there's a line" {
   var sheet = Plate.new()
   fill(edit sheet, 0, :standard(5.0), [1.0, 1.0, 2.0])
