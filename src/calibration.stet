@@ -7,16 +7,27 @@ pub data Point { concentration: F64, net: F64 }
 // A number that misses an end of a range by this share of its width has only been rounded.
 const rounding = 1e-9
 
-pub data Range { low: F64, high: F64 } where low <= high
+pub data Range { low: F64, high: F64 } where low < high
+
+// Whether x misses an end of the range by more than a billionth of the range's width.
+pub spec fn Range.starts_after(self, x: F64) -> Bool { x < @low - (@high - @low) * 1e-9 }
+
+pub spec fn Range.ends_before(self, x: F64) -> Bool { x > @high + (@high - @low) * 1e-9 }
 
 fn Range.of_values(values: [F64]) -> Range? {
   claim if result is some(range) { values.has(range.low) and values.has(range.high) }
+  claim if result is some(range) {
+    every value in values { range.low <= value <= range.high }
+  }
 
   (low, high) = (try values.min(), try values.max())
   if low < high { Range { low, high } } else { none }
 }
 
 pub fn Range.covers(self, x: F64) -> Bool {
+  claim if @low <= x <= @high { result }
+  claim if @starts_after(x) or @ends_before(x) { not result }
+
   allowance = (@high - @low) * rounding
   @low - allowance <= x <= @high + allowance
 }
@@ -36,12 +47,32 @@ pub table NoLine    | message: Str {
   flat              | "the standards' readings don't change with concentration"
 }
 
+// The mean net reading of a standard's repeats.
+pub spec fn level_mean(points: [Point], concentration: F64) -> F64? {
+  mean(points.filter_map(it => if it.concentration == concentration { it.net } else { none }))
+}
+
+// The line's two ranges take in every standard, and end at standards.
+pub spec fn Line.spans(self, points: [Point]) -> Bool {
+  (every point in points {
+    @concentrations.low <= point.concentration <= @concentrations.high
+      and level_mean(points, point.concentration) is some(level)
+      and @nets.low <= level <= @nets.high
+  })
+    and (any point in points { point.concentration == @concentrations.low })
+    and (any point in points { point.concentration == @concentrations.high })
+    and (any point in points { level_mean(points, point.concentration) == @nets.low })
+    and (any point in points { level_mean(points, point.concentration) == @nets.high })
+}
+
 // Fits by least squares, with a point for each well and a free intercept.
 pub fn fit(points: [Point]) -> Line {
-  // The line's range ends at real standards.
-  claim if succeeds {
-    points.any(point => point.concentration == result.concentrations.low)
-      and points.any(point => point.concentration == result.concentrations.high)
+  claim if succeeds { result.spans(points) }
+
+  // Its range of readings reaches no further than a standard's own wells do.
+  claim if succeeds and points.all(point => not point.net.is_nan()) {
+    points.any(point => point.net <= result.nets.low)
+      and points.any(point => point.net >= result.nets.high)
   }
 
   xs = points.map(point => point.concentration)
@@ -80,7 +111,21 @@ pub fn Line.estimate(self, net: F64) -> Estimate {
   // Any other reading gets the line's concentration.
   spec on_line = difference(net, @intercept) / @slope
   claim if @nets.covers(net) and @concentrations.low <= on_line <= @concentrations.high {
-    if @concentrations.covers(on_line) { result is :within(found) and found == on_line }
+    result is :within(found) and found == on_line
+  }
+
+  // The label says which end was missed, by concentration.
+  claim if @nets.starts_after(net) {
+    if @slope > 0.0 { result is :below } else { result is :above }
+  }
+
+  claim if @nets.ends_before(net) {
+    if @slope > 0.0 { result is :above } else { result is :below }
+  }
+
+  claim if @nets.low <= net <= @nets.high {
+    (if @concentrations.starts_after(on_line) { result is :below })
+      and (if @concentrations.ends_before(on_line) { result is :above })
   }
 
   if not @nets.covers(net) {

@@ -3,6 +3,20 @@
 // Rounding can put a sum's quotient just outside the values, and then equal values would seem to
 // have a spread.
 pub fn mean(values: [F64]) -> F64? {
+  claim (result is none) == values.is_empty()
+
+  // It's the sum over the count, unless rounding has put that outside the values.
+  spec quotient = values.sum() / F64(values.size)
+  claim if result is some(center)
+      and values.any(it => it <= quotient)
+      and values.any(it => it >= quotient) {
+    center == quotient
+  }
+
+  claim if result is some(center) and not center.is_nan() and values.all(it => not it.is_nan()) {
+    values.any(it => it <= center) and values.any(it => it >= center)
+  }
+
   (low, high) = (try values.min(), try values.max())
   (values.sum() / F64(values.size)).clamp(low, high)
 }
@@ -24,6 +38,8 @@ pub fn standard_error(values: [F64]) -> F64? { (try deviation(values)) / F64(val
 
 // Subtracts, and gives zero where the two differ only by rounding, so that 1e-17 is never shown.
 pub fn difference(a: F64, b: F64) -> F64 {
+  claim identical(result, a - b) or (result == 0.0 and (a - b).abs() <= 1e-13 * a.abs())
+
   if (a - b).abs() <= 1e-13 * a.abs() { 0.0 } else { a - b }
 }
 
