@@ -2,7 +2,7 @@
 import ./calibration { Line, NoLine, Point }
 import ./plate { Entry, Plate, Role }
 import ./stats { difference, mean }
-import ./well { well_count }
+import ./well { Well, well_count }
 
 // All that the arithmetic is told about a well's entry, so it can't see an excluded reading.
 type Signal = missing | excluded | overflow | value(F64)
@@ -50,7 +50,47 @@ pub data Analysis {
   wells: List<WellResult>,
 } where wells.size == well_count
 
-pub fn analyze(sheet: Plate) -> Analysis { from_signals(sheet.roles, signals_of(sheet)) }
+// A reading counts if it's a number, and isn't excluded.
+spec fn counted_reading(sheet: Plate, well: Int) -> F64? {
+  if sheet.entries.get(well) is some(:included(:value(reading))) { reading } else { none }
+}
+
+spec fn counted_blanks(sheet: Plate) -> [F64] {
+  range_list(0, well_count).filter_map(well => {
+    if sheet.roles.get(well) is some(:blank) { counted_reading(sheet, well) } else { none }
+  })
+}
+
+spec fn net_reading(sheet: Plate, well: Int) -> F64? {
+  difference(try counted_reading(sheet, well), try mean(counted_blanks(sheet)))
+}
+
+spec fn counted_standards(sheet: Plate) -> [Point] {
+  range_list(0, well_count).filter_map(well => {
+    if sheet.roles.get(well) is some(:standard(concentration))
+        and net_reading(sheet, well) is some(net) {
+      Point { concentration, net }
+    } else {
+      none
+    }
+  })
+}
+
+pub fn analyze(sheet: Plate) -> Analysis {
+  // The blank is the mean of the blanks that count, and it's subtracted from every reading.
+  claim identical(result.blank, mean(counted_blanks(sheet)))
+  claim every well in 0..well_count {
+    identical(result.wells[well].role, sheet.roles[well])
+      and identical(result.wells[well].counted, counted_reading(sheet, well))
+      and identical(result.wells[well].net, net_reading(sheet, well))
+  }
+
+  // The line's ranges are those of the standards that count.
+  claim identical(result.points, counted_standards(sheet))
+  claim if result.calibration is :fitted(line) { line.spans(result.points) }
+
+  from_signals(sheet.roles, signals_of(sheet))
+}
 
 fn signals_of(sheet: Plate) -> List<Signal> { sheet.entries.map(signal_of) }
 
@@ -71,15 +111,9 @@ pub proof fn excluded_readings_affect_nothing(a: Plate, b: Plate) {
 fn from_signals(roles: [Role], signals: [Signal]) -> Analysis {
   require roles.size == well_count, signals.size == well_count
 
-  blank = blank_of(roles, signals)
+  blank = mean(blanks_of(roles, signals))
   nets = signals.map(signal => net_of(signal, blank))
-  var points = List<Point>()
-  for well, role in roles {
-    if role is :standard(concentration) and nets[well] is some(net) {
-      points.push(Point { concentration, net })
-    }
-  }
-
+  points = points_of(roles, nets)
   fitted = calibrate(blank, points)
   wells = List.filled_by(well_count, well => WellResult {
     role: roles[well],
@@ -91,13 +125,44 @@ fn from_signals(roles: [Role], signals: [Signal]) -> Analysis {
   Analysis { blank, points, calibration: fitted, wells }
 }
 
-fn blank_of(roles: [Role], signals: [Signal]) -> F64? {
+fn blanks_of(roles: [Role], signals: [Signal]) -> List<F64> {
+  require roles.size == well_count, signals.size == well_count
+
+  claim identical(result, range_list(0, well_count).filter_map(well => {
+    if roles.get(well) is some(:blank) and signals.get(well) is some(:value(reading)) {
+      reading
+    } else {
+      none
+    }
+  }))
+
   var readings = List<F64>()
   for well, role in roles {
     if role is :blank and signals[well] is :value(reading) { readings.push(reading) }
   }
 
-  mean(readings)
+  readings
+}
+
+fn points_of(roles: [Role], nets: [F64?]) -> List<Point> {
+  require roles.size == well_count, nets.size == well_count
+
+  claim identical(result, range_list(0, well_count).filter_map(well => {
+    if roles.get(well) is some(:standard(concentration)) and nets.get(well) is some(some(net)) {
+      Point { concentration, net }
+    } else {
+      none
+    }
+  }))
+
+  var points = List<Point>()
+  for well, role in roles {
+    if role is :standard(concentration) and nets[well] is some(net) {
+      points.push(Point { concentration, net })
+    }
+  }
+
+  points
 }
 
 fn net_of(signal: Signal, blank: F64?) -> F64? {
