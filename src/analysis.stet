@@ -76,6 +76,24 @@ spec fn counted_standards(sheet: Plate) -> [Point] {
   })
 }
 
+spec fn is_status_of(status: Status, sheet: Plate, well: Well, fitted: Calibration) -> Bool {
+  match (sheet.entries[well], sheet.roles[well]) {
+    (:excluded(_, _), _) => status is :excluded
+    (_, :unlabeled) => status is :unlabeled
+    (:empty, _) => status is :no_reading
+    (:included(:overflow), _) => status is :overflow
+    (_, :blank | :standard(_)) => status is :calibrates
+    (_, :sample(sample)) => match (fitted, net_reading(sheet, well)) {
+      (:fitted(line), some(net)) => match line.estimate(net) {
+        :within(found) => identical(status, :measured(found * sample.dilution))
+        :below => status is :below_range
+        :above => status is :above_range
+      }
+      else => status is :no_line
+    }
+  }
+}
+
 pub fn analyze(sheet: Plate) -> Analysis {
   // The blank is the mean of the blanks that count, and it's subtracted from every reading.
   claim identical(result.blank, mean(counted_blanks(sheet)))
@@ -89,10 +107,68 @@ pub fn analyze(sheet: Plate) -> Analysis {
   claim identical(result.points, counted_standards(sheet))
   claim if result.calibration is :fitted(line) { line.spans(result.points) }
 
+  // There's a line whenever there's a blank and one can be fitted.
+  claim (result.calibration is :fitted(_))
+    == (result.blank is not none and calibration.fit(result.points) returns _)
+
+  claim every well in 0..well_count {
+    is_status_of(result.wells[well].status, sheet, well, result.calibration)
+  }
+
   from_signals(sheet.roles, signals_of(sheet))
 }
 
 fn signals_of(sheet: Plate) -> List<Signal> { sheet.entries.map(signal_of) }
+
+// A sample that reads less than every standard's mean, or more, is labeled and has no
+// concentration.
+pub proof fn a_sample_outside_the_range_is_labeled(sheet: Plate, well: Well) {
+  require sheet.roles[well] is :sample(_)
+
+  spec results = analyze(sheet)
+  spec status = results.wells[well].status
+  claim if results.calibration is :fitted(line) and net_reading(sheet, well) is some(net) {
+    (if line.nets.starts_after(net) {
+      status == if line.slope > 0.0 { :below_range } else { :above_range }
+    })
+      and (if line.nets.ends_before(net) {
+        status == if line.slope > 0.0 { :above_range } else { :below_range }
+      })
+  }
+}
+
+// No concentration is extrapolated: before its dilution, it lies between two standards that count.
+pub proof fn a_concentration_lies_between_standards(sheet: Plate, well: Well) {
+  spec results = analyze(sheet)
+  claim if results.wells[well].status is :measured(concentration) {
+    sheet.roles[well] is :sample(sample)
+      and results.calibration is :fitted(line)
+      and net_reading(sheet, well) is some(net)
+      and line.estimate(net) is :within(found)
+      and identical(concentration, found * sample.dilution)
+      and any other in 0..well_count {
+        counted_level(sheet, other) is some(level) and level <= found
+      }
+      and any other in 0..well_count {
+        counted_level(sheet, other) is some(level) and level >= found
+      }
+  }
+
+  prove every point in counted_standards(sheet) {
+    any other in 0..well_count {
+      counted_level(sheet, other) is some(level) and identical(level, point.concentration)
+    }
+  }
+}
+
+// The concentration of a standard that counts.
+spec fn counted_level(sheet: Plate, well: Well) -> F64? {
+  if sheet.roles[well] is :standard(level) and sheet.entries[well] is :included(:value(_)) {
+    level
+  } else {
+    none
+  }
+}
 
 // Whatever an excluded well read, and for whatever reason it's excluded, the results are the same.
 pub proof fn excluded_readings_affect_nothing(a: Plate, b: Plate) {
