@@ -20,11 +20,22 @@ pub data Group {
   tally: Tally,
 }
 
+// Each specimen that has a concentration gives the group one value, however many wells it has.
+spec fn Group.weighs_specimens_equally(self) -> Bool {
+  values = @specimens.filter_map(specimen => specimen.mean)
+  @n == values.size
+    and identical(@mean, stats.mean(values))
+    and identical(@deviation, stats.deviation(values))
+    and identical(@standard_error, stats.standard_error(values))
+}
+
 // `specimen` is the key that all spellings of the specimen's name share.
 data SampleWell { well: Well, sample: Sample, specimen: Text, status: Status }
 
 // Groups and their specimens are in the order of their first wells, and are spelled as those are.
 pub fn summarize(results: Analysis) -> List<Group> {
+  claim every group in result { group.weighs_specimens_equally() }
+
   var wells = List<SampleWell>()
   for well in 0..well_count {
     result = results.wells[well]
@@ -50,12 +61,31 @@ fn group_of(wells: [SampleWell]) -> Group {
 
   // Repeats alone never make a sample size.
   claim if wells.all(it => it.specimen == wells[0].specimen) { result.n <= 1 }
+  claim result.weighs_specimens_equally()
 
-  names = Set.of(wells.filter(it => it.status is :measured(_)).map(it => it.specimen))
-  means = names.map(name => {
-    stats.mean(concentrations(wells.filter(it => it.specimen == name)))
-      else panic("the specimen has a measured well")
-  })
+  by_name = wells.group_by(it => it.specimen)
+  specimens = by_name.map((_, repeats) => specimen_of(repeats))
+  means = specimens.filter_map(specimen => specimen.mean)
+
+  spec names = wells.filter(it => it.status is :measured(_)).map(it => it.specimen)
+  spec entries = by_name.entry_list()
+  spec keys = entries.map(entry => entry.key)
+  prove every at in 0..specimens.size {
+    (specimens[at].mean is not none) == names.has(keys[at])
+  } by {
+    prove (specimens[at].mean is not none) == entries[at].value.any(it => it.status is :measured(_))
+    prove identical(entries[at].value, wells.filter(it => it.specimen == keys[at]))
+    prove names.has(keys[at])
+      == wells.any(it => it.specimen == keys[at] and it.status is :measured(_))
+  }
+
+  prove means.size == keys.count(key => names.has(key))
+  prove keys.all_distinct(key => key)
+  prove every name in names { keys.has(name) }
+  proof count_of_different_names(keys, names)
+  prove if wells.all(it => it.specimen == wells[0].specimen) { keys.size <= 1 } by {
+    prove every key in keys { key == wells[0].specimen }
+  }
 
   Group {
     name: wells[0].sample.group,
@@ -63,13 +93,31 @@ fn group_of(wells: [SampleWell]) -> Group {
     mean: stats.mean(means),
     deviation: stats.deviation(means),
     standard_error: stats.standard_error(means),
-    specimens: wells.group_by(it => it.specimen).map((_, repeats) => specimen_of(repeats)),
+    specimens,
     tally: tally_of(wells),
+  }
+}
+
+// If `keys` has each of the names once, then counting them there gives the number of different
+// names.
+proof fn count_of_different_names(keys: [Text], names: [Text]) {
+  require keys.all_distinct(key => key), every name in names { keys.has(name) }
+  require names.size <= 1 << 48
+
+  claim if Set.of(names) returns different { different.size == keys.count(key => names.has(key)) }
+
+  spec counted = keys.filter(key => names.has(key))
+  prove counted.all_distinct(key => key)
+  if Set.of(names) returns different {
+    pigeonhole(counted, key => key, different.keys())
+    pigeonhole(different.keys(), key => key, counted)
   }
 }
 
 fn specimen_of(wells: [SampleWell]) -> Specimen {
   require not wells.is_empty()
+
+  claim (result.mean is not none) == wells.any(it => it.status is :measured(_))
 
   Specimen {
     name: wells[0].sample.specimen,
@@ -87,7 +135,10 @@ fn concentrations(wells: [SampleWell]) -> List<F64> {
 fn tally_of(wells: [SampleWell]) -> Tally {
   // No well goes uncounted.
   claim result.used + result.excluded + result.out_of_range + result.without_result == wells.size
+  claim result.used == wells.count(it => it.status is :measured(_))
   claim result.excluded == wells.count(it => it.status is :excluded)
+  claim result.out_of_range
+    == wells.count(it => it.status is :below_range | :above_range | :overflow)
 
   var tally = Tally { used: 0, excluded: 0, out_of_range: 0, without_result: 0 }
   for sample in wells {
