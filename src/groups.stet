@@ -1,4 +1,6 @@
 // Averages wells into specimens, and specimens into groups.
+part proofs/groups
+
 import ./analysis { Analysis, Status }
 import ./plate { Sample }
 import ./stats
@@ -7,9 +9,18 @@ import ./well { Well, well_count }
 // What became of some sample wells.
 pub data Tally { used: Size, excluded: Size, out_of_range: Size, without_result: Size }
 
-pub data Specimen { name: Text, wells: List<Well>, mean: F64?, deviation: F64?, tally: Tally }
+// A `key` is what all spellings of the name share.
+pub data Specimen {
+  key: Text,
+  name: Text,
+  wells: List<Well>,
+  mean: F64?,
+  deviation: F64?,
+  tally: Tally,
+}
 
 pub data Group {
+  key: Text,
   name: Text,
   // The specimens that have a concentration. The mean and the spreads are over those.
   n: Size,
@@ -29,27 +40,132 @@ spec fn Group.weighs_specimens_equally(self) -> Bool {
     and identical(@standard_error, stats.standard_error(values))
 }
 
-// `specimen` is the key that all spellings of the specimen's name share.
-data SampleWell { well: Well, sample: Sample, specimen: Text, status: Status }
+// `group` and `specimen` are the keys of the sample's names.
+data SampleWell { well: Well, sample: Sample, group: Text, specimen: Text, status: Status }
+
+spec fn Tally.counts(self, wells: [SampleWell]) -> Bool {
+  @used == wells.count(it => it.status is :measured(_))
+    and @excluded == wells.count(it => it.status is :excluded)
+    and @out_of_range == wells.count(it => it.status is :below_range | :above_range | :overflow)
+    and @used + @excluded + @out_of_range + @without_result == wells.size
+}
+
+spec fn Specimen.is_made_of(self, repeats: [SampleWell]) -> Bool {
+  values = repeats.filter_map(it => if it.status is :measured(value) { value } else { none })
+  repeats.size > 0
+    and @key == repeats[0].specimen
+    and @name == repeats[0].sample.specimen
+    and @wells == repeats.map(it => it.well)
+    and identical(@mean, stats.mean(values))
+    and identical(@deviation, stats.deviation(values))
+    and @tally.counts(repeats)
+}
+
+// It has one specimen for each key among these wells, made of all the wells with that key.
+spec fn Group.is_made_of(self, members: [SampleWell]) -> Bool {
+  members.size > 0
+    and @key == members[0].group
+    and @name == members[0].sample.group
+    and @tally.counts(members)
+    and @specimens.all_distinct(specimen => specimen.key)
+    and (every member in members { @specimens.any(specimen => specimen.key == member.specimen) })
+    and (every specimen in @specimens {
+      specimen.is_made_of(members.filter(it => it.specimen == specimen.key))
+    })
+}
 
 // Groups and their specimens are in the order of their first wells, and are spelled as those are.
 pub fn summarize(results: Analysis) -> List<Group> {
-  claim every group in result { group.weighs_specimens_equally() }
-
-  var wells = List<SampleWell>()
-  for well in 0..well_count {
-    result = results.wells[well]
-    if result.role is :sample(sample) {
-      wells.push(SampleWell {
-        well,
-        sample,
-        specimen: sample.specimen_key(),
-        status: result.status,
-      })
+  // Each sample well of the plate reaches its own group and specimen.
+  claim every well in 0..well_count {
+    if results.wells[well].role is :sample(sample) {
+      any group in result {
+        group.key == sample.group_key() and any specimen in group.specimens {
+          specimen.key == sample.specimen_key() and specimen.wells.has(well)
+        }
+      }
     }
   }
 
-  wells.group_by(it => it.sample.group_key()).map((_, members) => group_of(members))
+  // A specimen has no other wells, and none of them twice.
+  claim every group in result {
+    every specimen in group.specimens {
+      specimen.wells.all_distinct(well => well) and every well in specimen.wells {
+        results.wells[well].role is :sample(sample)
+          and sample.group_key() == group.key
+          and sample.specimen_key() == specimen.key
+      }
+    }
+  }
+
+  // No group or specimen is listed twice, which would add to n.
+  claim result.all_distinct(group => group.key)
+  claim every group in result { group.specimens.all_distinct(specimen => specimen.key) }
+
+  // Means, spreads and counts of wells are those of its own wells.
+  claim every group in result {
+    group.is_made_of(sample_wells(results).filter(it => it.group == group.key))
+      and group.weighs_specimens_equally()
+  }
+
+  wells = sample_wells(results)
+  summary = sort_into_groups(wells)
+  prove every group in summary {
+    every specimen in group.specimens { specimen.has_just_its_own(wells, group.key) }
+  } by {
+    specimen_has_just_its_own(specimen, wells, group.key)
+  }
+
+  prove every member in wells {
+    any group in summary {
+      group.key == member.group and any specimen in group.specimens {
+        specimen.key == member.specimen and specimen.wells.has(member.well)
+      }
+    }
+  } by {
+    if summary.first_where(it => it.key == member.group) is some(group) {
+      prove wells.filter(it => it.group == group.key).any(it => it.specimen == member.specimen)
+      prove group.specimens.any(it => it.key == member.specimen)
+    }
+  }
+
+  summary
+}
+
+fn sample_wells(results: Analysis) -> List<SampleWell> {
+  // It has each sample well once, with its own names and status.
+  claim every well in 0..well_count {
+    if results.wells[well].role is :sample(_) { result.any(it => it.well == well) }
+  }
+
+  claim result.all_distinct(it => it.well)
+  claim every listed in result {
+    identical(results.wells[listed.well].role, :sample(listed.sample))
+      and identical(results.wells[listed.well].status, listed.status)
+      and listed.group == listed.sample.group_key()
+      and listed.specimen == listed.sample.specimen_key()
+  }
+
+  var wells = List<SampleWell>()
+  for well in 0..well_count {
+    found = results.wells[well]
+    if found.role is :sample(sample) {
+      (group, specimen) = (sample.group_key(), sample.specimen_key())
+      wells.push(SampleWell { well, sample, group, specimen, status: found.status })
+    }
+  }
+
+  wells
+}
+
+fn sort_into_groups(wells: [SampleWell]) -> List<Group> {
+  // There's one group for each key, made of all the wells with that key.
+  claim result.all_distinct(group => group.key)
+  claim every member in wells { result.any(group => group.key == member.group) }
+  claim every group in result { group.is_made_of(wells.filter(it => it.group == group.key)) }
+  claim every group in result { group.weighs_specimens_equally() }
+
+  wells.group_by(it => it.group).map((_, members) => group_of(members))
 }
 
 fn group_of(wells: [SampleWell]) -> Group {
@@ -62,6 +178,7 @@ fn group_of(wells: [SampleWell]) -> Group {
   // Repeats alone never make a sample size.
   claim if wells.all(it => it.specimen == wells[0].specimen) { result.n <= 1 }
   claim result.weighs_specimens_equally()
+  claim result.is_made_of(wells)
 
   by_name = wells.group_by(it => it.specimen)
   specimens = by_name.map((_, repeats) => specimen_of(repeats))
@@ -88,6 +205,7 @@ fn group_of(wells: [SampleWell]) -> Group {
   }
 
   Group {
+    key: wells[0].group,
     name: wells[0].sample.group,
     n: means.size,
     mean: stats.mean(means),
@@ -98,28 +216,14 @@ fn group_of(wells: [SampleWell]) -> Group {
   }
 }
 
-// If `keys` has each of the names once, then counting them there gives the number of different
-// names.
-proof fn count_of_different_names(keys: [Text], names: [Text]) {
-  require keys.all_distinct(key => key), every name in names { keys.has(name) }
-  require names.size <= 1 << 48
-
-  claim if Set.of(names) returns different { different.size == keys.count(key => names.has(key)) }
-
-  spec counted = keys.filter(key => names.has(key))
-  prove counted.all_distinct(key => key)
-  if Set.of(names) returns different {
-    pigeonhole(counted, key => key, different.keys())
-    pigeonhole(different.keys(), key => key, counted)
-  }
-}
-
 fn specimen_of(wells: [SampleWell]) -> Specimen {
   require not wells.is_empty()
 
+  claim result.is_made_of(wells)
   claim (result.mean is not none) == wells.any(it => it.status is :measured(_))
 
   Specimen {
+    key: wells[0].specimen,
     name: wells[0].sample.specimen,
     wells: wells.map(it => it.well),
     mean: stats.mean(concentrations(wells)),
@@ -133,12 +237,7 @@ fn concentrations(wells: [SampleWell]) -> List<F64> {
 }
 
 fn tally_of(wells: [SampleWell]) -> Tally {
-  // No well goes uncounted.
-  claim result.used + result.excluded + result.out_of_range + result.without_result == wells.size
-  claim result.used == wells.count(it => it.status is :measured(_))
-  claim result.excluded == wells.count(it => it.status is :excluded)
-  claim result.out_of_range
-    == wells.count(it => it.status is :below_range | :above_range | :overflow)
+  claim result.counts(wells)
 
   var tally = Tally { used: 0, excluded: 0, out_of_range: 0, without_result: 0 }
   for sample in wells {
