@@ -40,6 +40,17 @@ pub type App {
   // Whether Space began the block, so that plain arrows stretch it.
   is_marking: Bool = false,
 }
+  claim leads_to(@past, @plate) and leads_to(@undone, @plate)
+  // No command changes the reading of a well that's excluded before it or after it, and nor does
+  // undo or redo.
+  claim every method { (old @plate).shares_excluded_readings(@plate) }
+
+// No step through these plates, and on to the current one, changes an excluded reading.
+spec fn leads_to(plates: [Frozen<Plate>], current: Plate) -> Bool {
+  (every at in 1..plates.size {
+    plates[at - 1].value.shares_excluded_readings(plates[at].value)
+  }) and (if plates.last() is some(latest) { latest.value.shares_excluded_readings(current) })
+}
 
 pub fn App.new(worksheet_name: Str, plate: Plate) -> App { App { worksheet_name, plate } }
 
@@ -65,6 +76,8 @@ pub fn App.next_pane(edit self) { @pane = Pane.all[(Int(@pane) + 1) % Pane.all.s
 
 // Every command changes the plate through here, so that it's one step to undo.
 fn App.commit(edit self, take changed: Plate) {
+  proved require @plate.shares_excluded_readings(changed)
+
   @notice = :nothing
   @drop_block()
   if changed == @plate { return }
@@ -180,7 +193,14 @@ pub fn App.ask_for_reason(edit self) {
 fn App.exclude(edit self, text: Str) {
   reason = Reason.of(text) else fail Refusal { message: "An exclusion needs a reason." }
   var changed = copy @plate
-  for well in @wells_to_exclude() { changed.exclude(well, reason) }
+  for well in @wells_to_exclude() {
+    invariant every other in 0..well_count {
+      identical(changed.entries[other].reading(), @plate.entries[other].reading())
+    }
+
+    changed.exclude(well, reason)
+  }
+
   @commit(changed)
 }
 

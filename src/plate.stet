@@ -32,6 +32,9 @@ pub type Reason = Text where says_something(it)
 pub type Entry = empty | included(Reading) | excluded(reading: Reading, reason: Reason)
 
 pub fn Entry.reading(self) -> Reading? {
+  claim (result is none) == (self is :empty)
+  claim if self is :included(reading) | :excluded(reading, _) { identical(result, some(reading)) }
+
   match self {
     :empty => none
     :included(reading) | :excluded(reading, _) => reading
@@ -90,6 +93,15 @@ pub type Plate {
     }
   }
 
+// A well that's excluded in either plate has the same reading in both.
+pub spec fn Plate.shares_excluded_readings(self, other: Plate) -> Bool {
+  every well in 0..well_count {
+    if @entries[well] is :excluded(_, _) or other.entries[well] is :excluded(_, _) {
+      identical(@entries[well].reading(), other.entries[well].reading())
+    }
+  }
+}
+
 pub Plate is Json { is_saved = true }
 
 pub fn Plate.new() -> Plate {
@@ -101,6 +113,7 @@ pub fn Plate.new() -> Plate {
 
 pub fn Plate.label(edit self, well: Well, role: Role) {
   claim identical(@entries, old @entries)
+  claim identical(@roles, (old @roles).with_item_at(well, role))
 
   @roles[well] = role
 }
@@ -122,6 +135,13 @@ pub fn Plate.set_readings(edit self, updates: [Update]) {
     if (old @entries)[well] is :excluded(_, _) { identical(@entries[well], (old @entries)[well]) }
   }
 
+  // It excludes no well, and changes only those that it's given.
+  claim every well in 0..well_count {
+    if @entries[well] is :excluded(_, _) or not updates.any(update => update.well == well) {
+      identical(@entries[well], (old @entries)[well])
+    }
+  }
+
   if updates.first_where(update => @refuses(update)) is some(refused) {
     fail WellIsExcluded { well: refused.well }
   }
@@ -138,11 +158,20 @@ pub fn Plate.exclude(edit self, well: Well, reason: Reason) {
     @entries[well] is :excluded(_, why) and why == reason
   }
 
+  claim every other in 0..well_count {
+    identical(@entries[other].reading(), (old @entries)[other].reading())
+      and (other == well or identical(@entries[other], (old @entries)[other]))
+  }
+
   if @entries[well].reading() is some(reading) { @entries[well] = :excluded(reading, reason) }
 }
 
 pub fn Plate.include(edit self, well: Well) {
   claim @entries[well] is not :excluded(_, _)
+  claim every other in 0..well_count {
+    identical(@entries[other].reading(), (old @entries)[other].reading())
+      and (other == well or identical(@entries[other], (old @entries)[other]))
+  }
 
   if @entries[well] is :excluded(reading, _) { @entries[well] = :included(reading) }
 }

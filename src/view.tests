@@ -1,5 +1,6 @@
 import extra/tui
 import ./desk { Desk, delete, down, escape, left, right, shift_down, shift_right, up }
+import ./plate { Plate }
 import ./plates { calibrated, fill, sample }
 
 test "the plate has eight rows and twelve columns" {
@@ -75,6 +76,41 @@ test "undo and redo go a command at a time, and a new command ends the redoing" 
   expect desk.press("U").contains("1.000 2.000")
   expect desk.press("uuu").contains("nothing to undo")
   expect desk.press("3\rU").contains("nothing to redo")
+}
+
+test "undo retraces every kind of command to the start of the session, and redo comes back" {
+  commands = [
+    "b",
+    "s5\r",
+    "pg\ra\r\r",
+    "xwhy\r",
+    "xother\r",
+    "i",
+    "n",
+    delete,
+    "oM\r\r",
+    "\x1b[200~1\t2\x1b[201~",
+  ]
+  var desk = Desk.showing(calibrated())
+  _ = desk.press(right.repeat(2))
+  var plates: List<Plate> = [desk.app.plate]
+  for _ in 0..15 {
+    for keys in commands {
+      _ = desk.press(keys.replace("M", "M{plates.size}"))
+      expect desk.app.plate != plates.last()
+      plates.push(desk.app.plate)
+    }
+  }
+
+  for earlier in reverse plates[..plates.size - 1] {
+    desk.app.undo()
+    expect desk.app.plate == earlier
+  }
+
+  for later in plates[1..] {
+    desk.app.redo()
+    expect desk.app.plate == later
+  }
 }
 
 test "blocks are labeled as blanks, standards and samples" {
