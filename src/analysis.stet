@@ -38,6 +38,11 @@ pub table status_text(status: Status) -> Str {
   :above_range                => "above range"
 }
 
+// The figure data never calls a well used if it's in no result.
+claim every status: Status {
+  (status_text(status) == "used") == (status is :calibrates | :measured(_))
+}
+
 pub type Calibration = fitted(Line) | impossible(NoLine)
 
 // `counted` is the reading, unless it's excluded or isn't a number.

@@ -24,6 +24,9 @@ pub fn first_line(worksheet_name: Str) -> Text {
 }
 
 pub fn text(sheet: Plate, worksheet_name: Str) -> Text {
+  claim result.contains(section("Exclusions", exclusion_rows(sheet)))
+  claim result.contains(section("Wells", well_rows(analysis.analyze(sheet), sheet)))
+
   results = analysis.analyze(sheet)
   summary = groups.summarize(results)
   first_line(worksheet_name)
@@ -62,6 +65,18 @@ fn group_rows(summary: [Group], unit: Str) -> List<Cells> {
 }
 
 fn exclusion_rows(sheet: Plate) -> List<Cells> {
+  // Every excluded well has a row, with its own reading and reason.
+  claim every well in 0..well_count {
+    if sheet.entries[well] is :excluded(reading, reason) {
+      any row in result {
+        row.size > 2
+          and row[0] == well_name(well)
+          and row[1] == reading.written()
+          and row[2] == reason
+      }
+    }
+  }
+
   headings: Cells = ["Well", "Original reading", "Reason"]
   var rows: List<Cells> = [headings + role_headings]
   for exclusion in sheet.exclusions() {
@@ -122,6 +137,19 @@ fn calibration_rows(results: Analysis, sheet: Plate) -> List<Cells> {
 
 // A well that has a reading and no label is listed too, so taking a label off hides nothing.
 fn well_rows(results: Analysis, sheet: Plate) -> List<Cells> {
+  // Every well with a label or a reading has a row, with its status, and with no concentration
+  // unless it was measured.
+  claim every well in 0..well_count {
+    if results.wells[well].role is not :unlabeled or sheet.entries[well] is not :empty {
+      any row in result {
+        row.size > 4
+          and row[0] == well_name(well)
+          and row[4] == analysis.status_text(results.wells[well].status)
+          and (results.wells[well].status is :measured(_) or row[3] == "")
+      }
+    }
+  }
+
   disagreeing = repeats.disagreeing(results, sheet.tolerance)
   headings: Cells = ["Well", "Reading", "Net", "Concentration", "Status", "Disagrees with repeats"]
   var rows: List<Cells> = [headings + role_headings]
