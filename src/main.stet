@@ -37,7 +37,7 @@ fn run_on_screen(path: Path, edit state: State) -> ui.Ending {
   (ending, received) = terminal.full_screen(time_to_stop, screen => with ScreenIo = screen.io() {
     ui.run(edit state, options, (edit draft, edit provider) => with ui.View = edit provider {
       view.show(edit draft.app)
-      transfer.serve(edit draft.app)
+      transfer.serve(edit draft.app, path)
       autosave(path, edit draft)
     })
   })

@@ -19,8 +19,8 @@ fn press(program: HostProcess, keys: Str, expected: Str) {
   expect becomes_true(2s, () => screen(program).contains(expected))
 }
 
-fn start() -> HostProcess {
-  program = start_command("plate.json", has_terminal: true)
+fn start(worksheet_path: Str = "plate.json") -> HostProcess {
+  program = start_command(worksheet_path, has_terminal: true)
   press(program, "", "? keys")
   program
 }
@@ -159,6 +159,17 @@ test "an export never replaces another file" with scenarios {
     press(program, "e\x15{name}\r", "Choose another name.")
     expect read_file(name) == before
     press(program, "\x15../up.csv\r", "Choose a name in the working folder.")
+  })
+}
+
+test "an export doesn't take the place of a worksheet that hasn't been saved yet" with scenarios {
+  scenarios.run(main, autostart: false, () => {
+    program = start(each("plate.json", "./plate.json"))
+    press(program, "e\x15plate.json\r", "That's the worksheet.")
+    press(program, "\x1b", "? keys")
+    press(program, "0.25\r", "0.250")
+    wait(1s)
+    expect saved().contains("\"value\":0.25")
   })
 }
 

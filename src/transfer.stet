@@ -6,11 +6,11 @@ import ./figure
 import ./form { Refusal }
 
 // Does what the last form asked for, if anything.
-pub fn serve(edit app: App) {
+pub fn serve(edit app: App, worksheet: Path) {
   request = app.request.take() else return
   match request {
     :load(name) => app.load(read_typed_path(name))
-    :export(name) => export(edit app, name)
+    :export(name) => export(edit app, name, worksheet)
   } catch e {
     app.reopen(request, match e {
       Refusal(refusal) => refusal.message
@@ -37,10 +37,16 @@ fn read_ordinary_file(path: Path) -> List<u8> {
   io.read(path)
 }
 
-fn export(edit app: App, name: Str) {
+fn export(edit app: App, name: Str, worksheet: Path) {
   working_folder: Path = "."
   path = working_folder.inside(name)
     else fail Refusal { message: "Choose a name in the working folder." }
+
+  // A new worksheet has no file yet, so the test of the file's first line wouldn't protect it.
+  if io.is_within(path, worksheet) {
+    fail Refusal { message: "That's the worksheet. Choose another name." }
+  }
+
   own_first_line = figure.first_line(app.worksheet_name)
   contents = figure.text(app.plate, app.worksheet_name).into_bytes()
   io.update(path, wait: 2s, current => {
