@@ -18,6 +18,9 @@ data Options { worksheet: cli.File }
 
 Options is cli.Cli { worksheet as "WORKSHEET" }
 
+// Only these two write files, and each looks at what it would replace.
+claim never uses files except [files.read, Worksheet.save, transfer.export]
+
 // How long the program has to finish after a signal such as SIGTERM.
 const time_to_stop = 5s
 const save_interval = 250ms

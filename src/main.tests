@@ -6,6 +6,7 @@ import extra/tui
 import server/scenarios {
   HostProcess, becomes_true, main_host, read_file, run_command, start_command, wait, write_file,
 }
+import ./plates
 
 fn screen(program: HostProcess) -> Text {
   var pane = tui.Pane.new(80, 24, 0)
@@ -31,7 +32,7 @@ test "the work is saved however the program ends, and is there the next time" wi
   scenarios.run(main, autostart: false, () => {
     first = start()
     press(first, "b0.25\r\x1b[Dxdust\r", "excluded: dust")
-    match each(0..4) {
+    match each(0..6) {
       0 => {
         first.type_text("q")
         expect first.wait_for_exit(1s) == 0
@@ -41,6 +42,8 @@ test "the work is saved however the program ends, and is there the next time" wi
         expect first.wait_for_exit(1s) == 130
       }
       2 => first.signal(:term)
+      3 => first.signal(:hup)
+      4 => first.close_input()
       else => {
         wait(1s)
         first.signal(:kill)
@@ -49,6 +52,41 @@ test "the work is saved however the program ends, and is there the next time" wi
 
     wait(1s)
     press(start(), "", "A1  blank  0.25  excluded: dust")
+  })
+}
+
+test "a change is saved within a quarter of a second, even while she goes on typing"
+    with scenarios {
+  scenarios.run(main, autostart: false, () => {
+    program = start()
+    program.type_text("0.25\r")
+    more_keys = each("", "1\r", "7")
+    for _ in 0..5 {
+      wait(50ms)
+      program.type_text(more_keys)
+    }
+
+    wait(20ms)
+    expect saved().contains("\"value\":0.25")
+  })
+}
+
+test "every kind of change is saved, even if it's the only one" with scenarios {
+  scenarios.run(main, autostart: false, () => {
+    program = start()
+    press(program, "1\r\x1b[Dxdust\r", "excluded: dust")
+    wait(1s)
+    (keys, expected) = each(
+      ("b", `"blank"`),
+      ("x on it\r", "dust on it"),
+      ("u", `"included"`),
+      ("ong/mL\r\r", "ng/mL"),
+      ("o\r\x1537\r", `"tolerance":37`),
+    )
+    expect not saved().contains(expected)
+    program.type_text(keys)
+    wait(1s)
+    expect saved().contains(expected)
   })
 }
 
@@ -89,6 +127,15 @@ test "a file that isn't a worksheet is left alone" with scenarios {
     result = run_command("plate.json")
     expect result.exit_code == 1 and result.stderr.contains("isn't a valid worksheet")
     expect saved() == contents
+  })
+}
+
+test "a worksheet that can't be read isn't taken for an empty plate" with scenarios {
+  scenarios.run(main, autostart: false, () => {
+    write_file("plate.json", worksheet.encode(plates.calibrated()))
+    main_host().edit_disk(disk => disk.denied = ["plate.json"])
+    result = run_command("plate.json")
+    expect result.exit_code == 1 and result.stderr.contains("can't read the worksheet")
   })
 }
 
@@ -151,10 +198,12 @@ test "an export never replaces another file" with scenarios {
   scenarios.run(main, autostart: false, () => {
     write_file("run.csv", instrument_file)
     write_file("other.csv", "\u{feff}Assay Plate Worksheet figure data,other.json\r\n")
+    write_file("longer.csv", "\u{feff}Assay Plate Worksheet figure data,plate.json.old\r\n")
+    write_file("empty.csv", "")
     program = start()
     press(program, "1\r", "1.000")
     wait(1s)
-    name = each("run.csv", "other.csv", "plate.json")
+    name = each("run.csv", "other.csv", "longer.csv", "empty.csv", "plate.json")
     before = read_file(name)
     press(program, "e\x15{name}\r", "Choose another name.")
     expect read_file(name) == before
@@ -170,6 +219,31 @@ test "an export doesn't take the place of a worksheet that hasn't been saved yet
     press(program, "0.25\r", "0.250")
     wait(1s)
     expect saved().contains("\"value\":0.25")
+  })
+}
+
+test "a worksheet in another folder exports to the working folder" with scenarios {
+  scenarios.run(main, autostart: false, () => {
+    write_file("runs/may/plate.json", worksheet.encode(plates.calibrated()))
+    press(start("runs/may/plate.json"), "e\r", "Exported plate-figure.csv")
+    expect (read_file("plate-figure.csv") else "").contains("figure data,plate.json\r\n")
+  })
+}
+
+test "any change after an export is shown, until it's undone" with scenarios {
+  scenarios.run(main, autostart: false, () => {
+    program = start()
+    press(program, "e\r", "Exported")
+    press(program, each("b", "1\r", "oM\r\r", "o\r\x1537\r"), "changed since the export")
+    press(program, "u", "Undone.")
+    expect not screen(program).contains("changed since")
+  })
+}
+
+test "a file to load can be in the home folder" with scenarios {
+  scenarios.run(main, autostart: false, settings: ["HOME=/home/ada"], () => {
+    write_file("/home/ada/run.csv", instrument_file)
+    press(start(), "l~/run.csv\r", "Loaded 6 readings.")
   })
 }
 

@@ -35,6 +35,17 @@ test "a save that fails at any step is made by the next try, even after an undo"
   expect open("p.json").1 == wanted and file.has_saved(wanted)
 }
 
+test "an older version that someone has put back isn't overwritten" {
+  var file = open("p.json").0, sheet = calibrated()
+  file.save("p.json", sheet)
+  sheet.exclude(0, "bubble")
+  file.save("p.json", sheet)
+  io.save("p.json", encode(calibrated()))
+  sheet.exclude(1, "dust")
+  expect file.save("p.json", sheet) fails io.Error { reason: :changed, .. }
+  expect open("p.json").1 == calibrated() and not file.has_saved(sheet)
+}
+
 test "a power cut during a save leaves the old plate or the new one" {
   var file = open("p.json").0, sheet = calibrated()
   file.save("p.json", sheet)
