@@ -1,7 +1,7 @@
 import extra/tui
 import ./desk { Desk, delete, down, escape, left, right, shift_down, shift_right, up }
 import ./plate { Plate }
-import ./plates { calibrated, fill, sample }
+import ./plates { calibrated, fill, overflow, sample }
 
 test "the plate has eight rows and twelve columns" {
   var desk = Desk.new()
@@ -197,6 +197,73 @@ test "excluding a well updates its specimen, its group and the list of exclusion
   expect line_of(desk.press("\t"), "Treated") == "Treated a 20 0 2 used, 1 excluded"
   expect desk.press("\t").contains("B1    Treated / a 1:1  0.9      bubble")
   expect desk.press("i").contains("No wells are excluded.")
+}
+
+// Specimen a has two wells in range. Those of b are below it, above it, overflowed, excluded and
+// unread.
+fn with_every_status() -> Plate {
+  var sheet = calibrated()
+  fill(edit sheet, 12, sample("Treated", "b"), [0.15, 2.0, 0.5])
+  overflow(edit sheet, 15, sample("Treated", "b"))
+  sheet.label(16, sample("Treated", "b"))
+  sheet.exclude(14, "bubble")
+  fill(edit sheet, 24, sample("Treated", "a"), [0.49, 0.51])
+  sheet
+}
+
+test "the results count each well that's left out, and a specimen with no value isn't in n" {
+  var desk = Desk.showing(with_every_status(), (100, 24))
+  left_out = "1 excluded, 3 out of range, 1 no result"
+  expect line_of(desk.press(""), "Treated") == "Treated 1 of 2 40 - - 2 used, {left_out}"
+  screen = desk.press("\t")
+  expect line_of(screen, "Treated  b") == "Treated b - - 0 used, {left_out}"
+  expect line_of(screen, "Treated  a") == "Treated a 40 1.414 2 used"
+}
+
+test "a well with no concentration is labeled in the grid and under it" {
+  var desk = Desk.showing(with_every_status())
+  expect line_of(desk.press("vv"), "B ").starts_with("B low< high> --x OVER · ·")
+  expect line_of(desk.press(down), "B1") == "B1 Treated / b 1:1 0.15 net 0.05 below range disagrees"
+  expect line_of(desk.press(right), "B2") == "B2 Treated / b 1:1 2 net 1.9 above range disagrees"
+  struck = desk.frame().runs().flat_map(line => line).filter(run => run.style.strike)
+  expect struck.map(run => Text(run.text.trim())) == ["--x"]
+}
+
+test "the screen lists every exclusion, whatever its label and its reading" {
+  var sheet = calibrated()
+  overflow(edit sheet, 12, sample("g", "a"))
+  fill(edit sheet, 95, :unlabeled, [0.123456789])
+  for well in [0, 2, 12, 95] { sheet.exclude(well, "spot {well}") }
+  var desk = Desk.showing(sheet)
+  screen = desk.press(down + down + "\t\t")
+  expect screen.contains("exclusions (4)")
+  expect ["A1", "A3", "B1", "H12"].map(name => line_of(screen, name)) == [
+    "A1 blank 0.099 spot 0",
+    "A3 standard 10 0.2 spot 2",
+    "B1 g / a 1:1 overflow spot 12",
+    "H12 unlabeled 0.123456789 spot 95",
+  ]
+}
+
+test "the line's equation has the signs of its slope and its intercept" {
+  var sheet = Plate.new()
+  fill(edit sheet, 0, :blank, [3.0])
+  fill(edit sheet, 1, :standard(1.0), [2.25])
+  fill(edit sheet, 2, :standard(3.0), [1.25])
+  var desk = Desk.showing(sheet)
+  expect desk.press("").contains("net = -0.5 × conc - 0.25 ")
+}
+
+test "after any edits, the screen is what a new session would show for that plate" (
+  choices: List<u8>,
+) {
+  commands = ["xwhy\r", "i", "u", "U", "b", "n", "s20\r", "pTreated\ra\r\r", delete, "o\r\x151\r"]
+  var desk = Desk.showing(with_every_status())
+  for choice in choices.first_items(12) {
+    _ = desk.press(right.repeat(choice / 10 % 5) + commands[choice % 10] + escape)
+    var fresh = Desk.showing(desk.app.plate)
+    expect desk.press(left.repeat(12)) == fresh.press("")
+  }
 }
 
 test "a long list of results scrolls" {
