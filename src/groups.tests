@@ -1,4 +1,4 @@
-import ./plate { Plate }
+import ./plate { Name, Plate }
 import ./plates { calibrated, fill, sample }
 
 fn groups_of(sheet: Plate) -> List<Group> { summarize(analysis.analyze(sheet)) }
@@ -21,6 +21,28 @@ test "other dilutions, blocks and spellings of a specimen are still one specimen
   [group] = groups_of(sheet) else panic("there's one group")
   expect group.name == "Control" and group.n == 1 and is_about(group.mean, 80.0)
   expect group.deviation is none and group.standard_error is none
+}
+
+// Returns the n of each group, for two wells whose specimens differ, and then whose groups do.
+fn sizes_with(name: Name, other: Name) -> List<List<Size>> {
+  [sample(name, other), sample(other, name)].map(second => {
+    var sheet = calibrated()
+    fill(edit sheet, 12, sample(name, name), [0.3])
+    fill(edit sheet, 13, second, [0.5])
+    groups_of(sheet).map(group => group.n)
+  })
+}
+
+test "names are the same whatever their case, their spaces or how an accent was typed" {
+  (name, other) =
+    each(("Épi 1", "épi1"), ("é", "e\u{301}"), ("M 1", "M\u{a0}1"), ("M1", "M\u{200b}1"))
+  expect sizes_with(name, other) == [[1], [1]]
+}
+
+test "any other difference makes two names" {
+  (name, other) =
+    each(("1.1", "11"), ("KO-", "KO"), ("KO+", "KO-"), ("α", "β"), ("é", "e"), ("1", "01"))
+  expect sizes_with(name, other) == [[2], [1, 1]]
 }
 
 test "one name in two groups is a specimen in each" {

@@ -6,6 +6,7 @@ fn with_a1_excluded() -> Plate {
 }
 
 expect parse_reading("0.5") == :value(0.5) and parse_reading(" OVRFLW") == :overflow
+expect ["OVER", "Ovr", "overflow"].all(word => parse_reading(word) == :overflow)
 expect parse_reading("n/a") is none
 expect ["", " \t", "\u{a0}", "\u{200b}", "\x07"].all(text => Reason.of(text) is none)
 expect Reason.of("气泡") is not none

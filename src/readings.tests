@@ -53,6 +53,7 @@ test "a decimal comma is read only where it can't be a thousands mark" {
   expect found_in("A1;1,234") == "A1=1.234"
   expect found_in("A1\t1,234\nA2\t0,5") == "A1=1.234 A2=0.5"
   expect found_in("A1\t1,234").contains("isn't a reading")
+  expect found_in("A1\t10,234").contains("isn't a reading")
   expect found_in("A1,1,234").contains("more than a well")
 }
 
@@ -65,6 +66,12 @@ test "a doubtful file is refused, and says why" {
   expect found_in(",11,12,13\nA,1,2,3").contains("more than 96 wells")
   expect found_in("B2,n/a").contains(`B2 has "n/a"`)
   expect found_in(each("", "1,2,3", "A1,", "hello")).contains("no grid")
+}
+
+test "a bare grid with a row or a cell missing is refused, since its wells can't be told" {
+  row = List.filled(12, "0.5").join(",") + "\n"
+  expect found_in(row.repeat(7)).contains("no grid")
+  expect found_in(row.repeat(7) + row.trim_prefix("0.5,")).contains("no grid")
 }
 
 test "a paste lands at the cursor, unless it names its wells" {

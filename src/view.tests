@@ -1,6 +1,6 @@
 import extra/tui
 import ./desk { Desk, delete, down, escape, left, right, shift_down, shift_right, up }
-import ./plate { Plate }
+import ./plate { Entry, Plate }
 import ./plates { calibrated, fill, overflow, sample }
 
 test "the plate has eight rows and twelve columns" {
@@ -68,6 +68,37 @@ test "excluding a block keeps earlier reasons, and passes over empty wells" {
   expect desk.app.plate.entries[0] == :excluded(:value(1.0), "edge")
   expect desk.app.plate.entries[1] == :excluded(:value(2.0), "bubble")
   expect desk.app.plate.entries[2] == :empty
+}
+
+test "a whole block is excluded, overflows and all, and is included and cleared" {
+  var desk = Desk.new()
+  _ = desk.press("1\r\rover\r3\r" + left.repeat(3) + shift_right + "xedge\r")
+  expect desk.app.plate.exclusions().map(it => it.well) == [0, 1]
+  _ = desk.press(left + shift_right + "i")
+  expect desk.app.plate.entries[..2] == [Entry.included(:value(1.0)), :included(:overflow)]
+  _ = desk.press(left + shift_right + delete)
+  expect desk.app.plate.entries[..3] == [Entry.empty, :empty, :included(:value(3.0))]
+}
+
+test "opening a reading and accepting it changes nothing, and isn't a step to undo" {
+  var desk = Desk.new()
+  _ = desk.press(each("0.123456789012", "-1e-30", "\rover") + "\r" + left)
+  typed = copy desk.app.plate
+  _ = desk.press("\r\r")
+  expect desk.app.plate == typed and desk.app.cursor == 1
+  _ = desk.press("u")
+  expect desk.app.plate == Plate.new()
+}
+
+test "typing doesn't run on from the last well to the first" {
+  var desk = Desk.new()
+  _ = desk.press(down.repeat(7) + right.repeat(11) + "1\r2\r")
+  expect desk.app.plate.entries[0] == :empty
+}
+
+test "a paste begins at the top left of a marked block" {
+  var desk = Desk.new()
+  expect desk.press(shift_down + shift_right + "\x1b[200~1\t2\x1b[201~").contains("A 1.000 2.000")
 }
 
 test "undo and redo go a command at a time, and a new command ends the redoing" {
