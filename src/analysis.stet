@@ -38,7 +38,7 @@ pub table status_text(status: Status) -> Str {
   :above_range                => "above range"
 }
 
-// The figure data never calls a well used if it's in no result.
+// Only a sample with a concentration, or a blank or a standard that counts, is called used.
 claim every status: Status {
   (status_text(status) == "used") == (status is :calibrates | :measured(_))
 }

@@ -110,6 +110,8 @@ pub fn summarize(results: Analysis) -> List<Group> {
 
   wells = sample_wells(results)
   summary = sort_into_groups(wells)
+
+  // A specimen's wells are the plate's sample wells, filtered by group and then by specimen.
   prove every group in summary {
     every specimen in group.specimens { specimen.has_just_its_own(wells, group.key) }
   } by {
@@ -124,7 +126,6 @@ pub fn summarize(results: Analysis) -> List<Group> {
     }
   } by {
     if summary.first_where(it => it.key == member.group) is some(group) {
-      prove wells.filter(it => it.group == group.key).any(it => it.specimen == member.specimen)
       prove group.specimens.any(it => it.key == member.specimen)
     }
   }
@@ -184,6 +185,7 @@ fn group_of(wells: [SampleWell]) -> Group {
   specimens = by_name.map((_, repeats) => specimen_of(repeats))
   means = specimens.filter_map(specimen => specimen.mean)
 
+  // The keys that have a mean are the measured wells' names, each once, so that's what n counts.
   spec names = wells.filter(it => it.status is :measured(_)).map(it => it.specimen)
   spec entries = by_name.entry_list()
   spec keys = entries.map(entry => entry.key)

@@ -10,7 +10,6 @@ proof fn count_of_different_names(keys: [Text], names: [Text]) {
   claim if Set.of(names) returns different { different.size == keys.count(key => names.has(key)) }
 
   spec counted = keys.filter(key => names.has(key))
-  prove counted.all_distinct(key => key)
   if Set.of(names) returns different {
     pigeonhole(counted, key => key, different.keys())
     pigeonhole(different.keys(), key => key, counted)
