@@ -26,6 +26,8 @@
   points on it. A standard of 0 is, and extends the range to 0. The line may fall.
 - The range of readings runs from the lowest to the highest mean of a standard's repeats, ends
   included. "Below" and "above" are about concentration. Excluding standards can narrow the range.
+  A miss of up to a billionth of a range's width is taken for rounding, and counts as its end.
+- In the figure data, a blank or a standard that counts is "used" even when there's no line.
 - Repeats are all the blanks, the standards of one concentration, or one specimen's wells at one
   dilution. They're compared by net reading, or by raw reading until there's a line. A difference
   within 1% of the strongest standard's net reading is never colored. A colored well still counts.
@@ -44,4 +46,5 @@
   has written the worksheet, the screen says NOT SAVED. If it's still unsaved at the end, the
   worksheet is printed, and the exit code is 1.
 - The figure data goes in or below the working folder, and replaces only an earlier export from a
-  worksheet of the same file name. Text that a spreadsheet would run as a formula gets a ' before it.
+  worksheet of the same file name. It never takes the worksheet's own name, even before that's saved.
+  Text that a spreadsheet would run as a formula gets a ' before it.

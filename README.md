@@ -41,19 +41,49 @@ column numbers, a bare grid of 8 by 12, or lines such as `A1,0.25`.
 6. Press `e` and Enter, which writes plate-figure.csv.
 
 ## What's proved
-- A group's n is the number of different specimens that have a concentration, however many wells
-  each has. Matching the spellings of names, and sorting wells into groups, are only tested.
-- A concentration read off the line is never below the lowest standard or above the highest, before
-  it's multiplied by the dilution. A reading outside the line's range of readings gets none. Working
-  out that range, and the allowance for rounding at its ends, are only tested.
-- No edit of the plate changes an excluded well's reading. Undo and reopening are only tested.
+These hold for every plate. Each says where its proof stops.
+
+**Specimens and n**
+- Each sample well reaches its own group and specimen, once, and no other. No group or specimen is
+  listed twice. Which spellings make the same name is only tested.
+- A group's n is the number of its specimens that have a concentration, however many wells each has.
+- A specimen's value is the mean of its wells' concentrations. A group's mean, SD and SEM are taken
+  over one such value for each specimen. The formulas for SD and SEM are only tested.
+- Each sample well is counted as used, excluded, out of range or with no result. An overflow is out
+  of range.
+
+**The blank and the range**
+- The blank is the mean of the blanks that count, which are those with a number that isn't excluded.
+  It's subtracted from every reading that counts.
+- The line's ranges come from the standards that count: from the lowest concentration to the highest,
+  and from the lowest mean reading of a standard to the highest.
+- If there's a line, a sample that's outside either range is labeled below or above, on the right
+  side, and gets no concentration. One that's inside both gets the line's, times its dilution. A
+  miss of a billionth of a range's width or less is left to rounding, and may go either way.
+- No concentration, before its dilution, is below the lowest standard that counts or above the
+  highest.
+- The line's slope, intercept and R², and when the standards are enough for a line, are only tested.
+
+**Exclusions**
+- No command, undo or redo changes the reading of a well that's excluded, and nor does excluding it
+  or including it again. That it's the same after reopening the worksheet is only tested.
 - The blank, the line and every well's result are the same whatever an excluded well read. Groups
   and colors are worked out from those alone.
-- The list of exclusions has every excluded well, with its own reading and reason. Writing it to the
-  screen and the file is only tested.
+- The figure data has a row for every excluded well, with its own reading and reason. It has one for
+  every well with a label or a reading, with its status. Only a sample with a concentration, or a
+  blank or a standard that counts, is "used". Spelling out well names, numbers and the other
+  statuses, writing the rows as CSV, and the figure data's other sections are only tested.
 
+**Files**
+- Only saving the worksheet and exporting write files. That those two don't replace another file is
+  only tested.
+
+## What's checked or tested
 That a reason isn't blank is checked whenever one is typed or read from a worksheet.
 
-The rest is tested: the fit, means and spreads (also against exact arithmetic on a full plate), the
-colors, reading files, the screen, and saving through full disks, power cuts and a second session.
+The rest is tested. Every result in the figure data, with the wells that disagree, is compared with
+a plain model on random plates (src/model.tests), and the built program's group results are compared
+with exact arithmetic on a full plate. Other tests cover reading files, the screen, undo, how soon a
+change is saved, and saving through signals, full disks, power cuts and a second session.
+
 NOTES.md has the open questions and the finer rules.
