@@ -74,6 +74,30 @@ test "a bare grid with a row or a cell missing is refused, since its wells can't
   expect found_in(row.repeat(7) + row.trim_prefix("0.5,")).contains("no grid")
 }
 
+const one_to_twelve = "1,2,3,4,5,6,7,8,9,10,11,12"
+const twelve_readings = "0.1,0.2,0.3,0.4,0.5,0.6,0.7,0.8,0.9,1.1,1.2,1.3"
+
+test "part of a 384-well plate isn't taken for this one" {
+  (file, line) = each(
+    ("A12,0.5\nA13,0.6\nB1,0.7", 2),
+    ("H1,0.5\nI1,0.6", 2),
+    (",1,2\nH,0.5,0.6\nI,0.7,0.8", 3),
+    (",13,14,15,16,17,18,19,20,21,22,23,24\nA,{twelve_readings}", 1),
+  )
+  expect found_in(file).starts_with("Line {line} seems to have readings")
+}
+
+test "a line of readings isn't passed over as a note" {
+  (file, line) = each(
+    (",,{one_to_twelve}\n450 nm,A,{twelve_readings}\n,B,{twelve_readings}", 2),
+    ("A,{twelve_readings}\n,{twelve_readings}\nB,{twelve_readings}", 2),
+    ("C1,0.5\nC2,0.6\nS1,0.7", 3),
+    ("A1,0.5\nA 2,6\nA3,0.7", 2),
+    ("A1,0.5\nA2,0.6\nB2; 3", 1),
+  )
+  expect found_in(file).starts_with("Line {line} seems to have readings")
+}
+
 test "a paste lands at the cursor, unless it names its wells" {
   expect listed(from_paste("1\t2\r3\t4\r", 13)) == "B2=1 B3=2 C2=3 C3=4"
   expect listed(from_paste("1\n\n3", 0)) == "A1=1 C1=3"
