@@ -1,3 +1,4 @@
+import random
 import ./number { Number }
 
 fn listed(updates: [Update]) -> Text {
@@ -96,6 +97,65 @@ test "a line of readings isn't passed over as a note" {
     ("A1,0.5\nA2,0.6\nB2; 3", 1),
   )
   expect found_in(file).starts_with("Line {line} seems to have readings")
+}
+
+// What an instrument or a person may do to a file's lines.
+type Quirk = plain | caption | other_separator | garbled_name | second_reading
+
+// A file, and all the readings that were written in it, as `listed` gives them.
+data Drawn { text: Text, readings: Text, fits_plate: Bool }
+
+// Writes some rows of a 96-well or 384-well plate, between notes that have numbers too.
+fn drawn_file(seed: u64, is_list: Bool, quirk: Quirk) -> Drawn {
+  var rng = random.new(seed)
+  (rows, columns) = ([3, 8, 16][rng.below(3)], [2, 7, 12][rng.below(3)])
+  (top, left) = (rng.below(2) * rng.below(17 - rows), [0, 0, 5, 12][rng.below(4)])
+  var lines = List<List<Text>>(), readings = List<Text>()
+  for row in top..top + rows {
+    letter = "ABCDEFGHIJKLMNOP"[row..row + 1]
+    var cells: List<Text> = [letter]
+    for column in left + 1..=left + columns {
+      value = "{row + 20}.{column}5"
+      readings.push("{letter}{column}={value}")
+      if is_list { lines.push(["{letter}{column}", value]) } else { cells.push(value) }
+    }
+
+    if not is_list { lines.push(cells) }
+  }
+
+  at = rng.below(3)
+  (separator, other) = ([",", ";", "\t"][at], [";", "\t", ","][at])
+  var written_lines = lines.map(cells => cells.join(separator))
+  (any_line, inner_line) = (rng.below(lines.size), 1 + rng.below(lines.size - 2))
+  match quirk {
+    :plain => {}
+    :caption => written_lines[any_line].insert(0, "450 nm{separator}")
+    :other_separator => written_lines[any_line] = lines[any_line].join(other)
+    :garbled_name => written_lines[inner_line].insert(0, "*")
+    :second_reading => {
+      written_lines.insert(inner_line, "{separator}0.04".repeat(if is_list { 1 } else { columns }))
+      readings.push("another")
+    }
+  }
+
+  heading = List.filled_by(columns, it => "{separator}{left + it + 1}").join("")
+  Drawn {
+    text: "Wavelength{separator}450\n{if is_list { "Well{separator}OD" } else { heading }}\n"
+      + "{written_lines.join("\n")}\n\nTemperature{separator}25.1\n",
+    readings: readings.join(" "),
+    fits_plate: top + rows <= 8 and left + columns <= 12,
+  }
+}
+
+test "a file gives every one of its readings, each to its own well, or it's refused" (seed: u64) {
+  quirk = each(Quirk.all)
+  drawn = drawn_file(seed, is_list: each(false, true), quirk)
+  updates = from_file(drawn.text) catch _ {
+    expect quirk is not :plain or not drawn.fits_plate
+    return
+  }
+
+  expect listed(updates) == drawn.readings
 }
 
 test "a paste lands at the cursor, unless it names its wells" {
