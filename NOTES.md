@@ -39,6 +39,8 @@
   block leaves earlier reasons alone, and `x` on one excluded well rewords its reason.
 - A load replaces all 96 readings, and a paste only those that it covers. Either is refused whole if
   it would change an excluded reading, or has a cell that's doubtful or two readings for a well.
+- Titles and notes in a file are passed over. It's refused if one seems to hold readings: it has a
+  number and is among the readings, or has 12 numbers, or has a number after a name such as I or A13.
 - Only an ordinary file can be loaded, and not a device or a named pipe.
 - A decimal comma is read in a file with semicolons, or where some cell begins with "0,".
 - Undo goes back to the start of the session.

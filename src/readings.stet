@@ -54,29 +54,76 @@ fn cells_of(line: Str, separator: csv.Separator) -> List<Text> {
 
 // Finds rows that begin with a row's letter or a well's name, and passes over titles and notes.
 fn named_cells(rows: [List<Text>]) -> List<Cell> {
-  var found = List<Cell>(), heading = List<Text>()
+  var found = List<Cell>(), heading = List<Text>(), heading_index = 0, used = Set<Int>()
   for index, cells in rows {
     first = cells.find_where(cell => not cell.is_empty()) else continue
     if cells.size > 1 and parse_row(cells[first]) is some(row) {
       found.append(lettered_row(row, cells, first + 1, heading, index + 1))
+      if has_column_number(heading) { used.add(heading_index) }
+      used.add(index)
     } else if cells.size > 1 and parse_well(cells[first]) is some(well) {
       if cells.size > first + 2 and cells[first + 2..].any(cell => not cell.is_empty()) {
         fail Refusal { message: "Line {index + 1} has more than a well and its reading." }
       }
 
       found.push(Cell { well, text: cells.get(first + 1) else "" })
+      used.add(index)
     } else {
-      heading = cells
+      (heading, heading_index) = (cells, index)
     }
   }
 
+  refuse_lost_readings(rows, used)
   found
 }
+
+fn has_column_number(line: [Text]) -> Bool { line.any(cell => parse_column(cell) is not none) }
+
+// Every line that wasn't used has to be a title or a note. One that comes before the readings or
+// after them may have a few numbers, such as a wavelength.
+fn refuse_lost_readings(rows: [List<Text>], used: Set<Int>) {
+  (some(first), some(last)) = (used.keys().min(), used.keys().max()) else return
+  for index, cells in rows {
+    if used.has(index) or is_column_heading(cells) { continue }
+    allowed = if first < index < last { 0 } else { column_count - 1 }
+    if cells.count(cell => is_reading(cell)) > allowed or has_named_reading(cells) {
+      fail Refusal {
+        message: "Line {index + 1} seems to have readings that can't be placed on a 96-well plate.",
+      }
+    }
+  }
+}
+
+// Whether it ends with the numbers 1 to 12.
+fn is_column_heading(cells: [Text]) -> Bool {
+  numbers = cells.filter(cell => is_reading(cell)).map(cell => parse_column(cell))
+  numbers.last_items(column_count) == List.filled_by(column_count, column => Column.of(column))
+}
+
+// The line may have another separator than the rest of the file.
+fn has_named_reading(cells: [Text]) -> Bool {
+  pieces = cells.join(",").split_in(ascii_set(",;\t")).map(piece => Text(piece.trim()))
+  filled = pieces.filter(piece => not piece.is_empty())
+  for at in 1..filled.size {
+    if is_name_on_some_plate(filled[at - 1]) and is_reading(filled[at]) { return true }
+  }
+
+  false
+}
+
+// That's a letter, with or without a column's number. The widest plates have 48 columns.
+fn is_name_on_some_plate(text: Str) -> Bool {
+  (some(letter), some(digits)) = (text.get(0), text.slice(1, text.size)) else return false
+  letter.is_letter()
+    and (digits.is_empty() or (digits.parse_digits(10) is some(column) and 1 <= column <= 48))
+}
+
+fn is_reading(text: Str) -> Bool { parse_reading(text.replace(",", ".")) is not none }
 
 // The line above the grid says which column each cell is in, since an instrument may have read
 // only some of them. One cell after column 12 is a note, such as the wavelength.
 fn lettered_row(row: Row, cells: [Text], start: Size, heading: [Text], line: Int) -> List<Cell> {
-  if not heading.any(cell => parse_column(cell) is not none) {
+  if not has_column_number(heading) {
     if cells.size == start + column_count { return placed([copy cells[start..]], well_at(row, 0)) }
     fail Refusal { message: "Line {line} needs 12 readings, or column numbers above it." }
   }
@@ -85,7 +132,7 @@ fn lettered_row(row: Row, cells: [Text], start: Size, heading: [Text], line: Int
     fail Refusal { message: "That plate has more than 96 wells." }
   }
 
-  if heading.first_items(start).any(cell => parse_column(cell) is not none) {
+  if has_column_number(heading.first_items(start)) {
     fail Refusal { message: "Line {line} doesn't line up with the column numbers above it." }
   }
 

@@ -99,6 +99,18 @@ test "a line of readings isn't passed over as a note" {
   expect found_in(file).starts_with("Line {line} seems to have readings")
 }
 
+test "titles, notes and repeated column numbers are still passed over" {
+  whole_row = found_in("A,{twelve_readings}")
+  expect found_in(
+    each(
+      "450,{one_to_twelve}\nA,{twelve_readings}\n,{one_to_twelve}",
+      ",{one_to_twelve}\nAbsorbance\nA,{twelve_readings}",
+      "A450,1.5\nTemperature,25\nA,{twelve_readings}\nMean,0.7",
+    )
+  ) == whole_row
+  expect found_in(",1\nA,0.5\nRight half\n,7\nA,0.6") == "A1=0.5 A7=0.6"
+}
+
 // What an instrument or a person may do to a file's lines.
 type Quirk = plain | caption | other_separator | garbled_name | second_reading
 
