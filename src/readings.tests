@@ -170,6 +170,25 @@ test "a file gives every one of its readings, each to its own well, or it's refu
   expect listed(updates) == drawn.readings
 }
 
+test "a row with a cell too few or too many is refused, since its readings may have moved" {
+  first_rows = ",{one_to_twelve}\nA,{twelve_readings}\n"
+  expect found_in(
+    first_rows
+      + "B,"
+      + each(
+        twelve_readings.replace("0.2,", ""),
+        twelve_readings.replace("0.2", "1,234"),
+        "0.1,0.2,0.",
+      )
+  ).starts_with("Line 3 ")
+}
+
+test "column numbers with no row letters aren't taken for readings" {
+  cells = "{one_to_twelve}\n" + "{twelve_readings}\n".repeat(7)
+  expect found_in(cells).contains("column numbers")
+  expect from_paste(cells.replace(",", "\t"), 0) fails Refusal { .. }
+}
+
 test "a paste lands at the cursor, unless it names its wells" {
   expect listed(from_paste("1\t2\r3\t4\r", 13)) == "B2=1 B3=2 C2=3 C3=4"
   expect listed(from_paste("1\n\n3", 0)) == "A1=1 C1=3"
