@@ -189,6 +189,34 @@ test "column numbers with no row letters aren't taken for readings" {
   expect from_paste(cells.replace(",", "\t"), 0) fails Refusal { .. }
 }
 
+type Line = Int where 0 <= it < 8
+type Place = Int where 0 <= it < 12
+
+test "no lost or extra cell puts a reading in another well" (line: Line, place: Place) {
+  (has_heading, has_letters, has_notes) = (each(true, false), each(true, false), each(true, false))
+  var grid = List.filled_by(8, row => List.filled_by(12, column => "{row * 12 + column + 100}"))
+  if has_notes {
+    for edit cells in grid { cells.push("450") }
+  }
+
+  match each(0..3) {
+    0 => _ = grid[line].remove(place)
+    1 => grid[line].insert(place, "77")
+    else => _ = grid.pop()
+  }
+
+  if has_letters {
+    for row, edit cells in grid { cells.insert(0, "ABCDEFGH"[row..row + 1]) }
+  }
+
+  heading = if has_letters { ",{one_to_twelve}\n" } else { "{one_to_twelve}\n" }
+  text = (if has_heading { heading } else { "" }) + grid.map(cells => cells.join(",")).join("\n")
+  updates = from_file(text) catch _ { return }
+  for update in updates {
+    expect update.reading is none or update.reading == :value(F64(update.well + 100))
+  }
+}
+
 test "a paste lands at the cursor, unless it names its wells" {
   expect listed(from_paste("1\t2\r3\t4\r", 13)) == "B2=1 B3=2 C2=3 C3=4"
   expect listed(from_paste("1\n\n3", 0)) == "A1=1 C1=3"
