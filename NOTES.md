@@ -41,6 +41,8 @@
   it would change an excluded reading, or has a cell that's doubtful or two readings for a well.
 - Titles and notes in a file are passed over. It's refused if one seems to hold readings: it has a
   number and is among the readings, or has 12 numbers, or has a number after a name such as I or A13.
+- A row with readings needs a cell under every column number, even if that's empty. A number after
+  column 12 is a note only if every such row has one. The numbers 1 to 12 need row letters below them.
 - Only an ordinary file can be loaded, and not a device or a named pipe.
 - A decimal comma is read in a file with semicolons, or where some cell begins with "0,".
 - Undo goes back to the start of the session.

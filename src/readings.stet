@@ -12,6 +12,9 @@ const separators: List<csv.Separator> = ['\t', ';', ',']
 
 data Cell { well: Well, text: Text }
 
+// A line that begins with a row's letter. Its note is what follows column 12.
+data GridRow { line: Int, cells: List<Cell>, note: Text = "" }
+
 // Returns an update for every well, so that no reading is left over from another file.
 pub fn from_file(bytes: [u8]) -> List<Update> {
   text = decode(bytes)
@@ -32,7 +35,7 @@ pub fn from_file(bytes: [u8]) -> List<Update> {
 pub fn from_paste(text: Str, corner: Well) -> List<Update> {
   rows = lines_of(text).map(line => cells_of(line, '\t'))
   named = named_cells(rows)
-  parse_cells(if named.is_empty() { placed(rows, corner) } else { named }, '\t')
+  parse_cells(if named.is_empty() { unnamed_cells(rows, corner) } else { named }, '\t')
 }
 
 // Instruments' programs write UTF-8, UTF-16 or a Windows code page. The readings are ASCII in all.
@@ -54,11 +57,14 @@ fn cells_of(line: Str, separator: csv.Separator) -> List<Text> {
 
 // Finds rows that begin with a row's letter or a well's name, and passes over titles and notes.
 fn named_cells(rows: [List<Text>]) -> List<Cell> {
-  var found = List<Cell>(), heading = List<Text>(), heading_index = 0, used = Set<Int>()
+  var found = List<Cell>(), grid = List<GridRow>(), used = Set<Int>()
+  var heading = List<Text>(), heading_index = 0
   for index, cells in rows {
     first = cells.find_where(cell => not cell.is_empty()) else continue
     if cells.size > 1 and parse_row(cells[first]) is some(row) {
-      found.append(lettered_row(row, cells, first + 1, heading, index + 1))
+      lettered = lettered_row(row, cells, first + 1, heading, index + 1)
+      found.extend(lettered.cells)
+      grid.push(lettered)
       if has_column_number(heading) { used.add(heading_index) }
       used.add(index)
     } else if cells.size > 1 and parse_well(cells[first]) is some(well) {
@@ -74,6 +80,7 @@ fn named_cells(rows: [List<Text>]) -> List<Cell> {
   }
 
   refuse_lost_readings(rows, used)
+  refuse_uneven_rows(grid)
   found
 }
 
@@ -90,6 +97,20 @@ fn refuse_lost_readings(rows: [List<Text>], used: Set<Int>) {
       fail Refusal {
         message: "Line {index + 1} seems to have readings that can't be placed on a 96-well plate.",
       }
+    }
+  }
+}
+
+// A number after column 12 is a note only if every row has one. Otherwise some row has lost or
+// gained a cell, and its readings have moved.
+fn refuse_uneven_rows(rows: [GridRow]) {
+  whole = rows.filter(
+    row => row.cells.any(cell => not cell.text.is_empty())
+      and row.cells.any(cell => column_of(cell.well) == column_count - 1)
+  )
+  if whole.first_where(row => is_reading(row.note) != is_reading(whole[0].note)) is some(odd) {
+    fail Refusal {
+      message: "Line {odd.line} doesn't have as many numbers as line {whole[0].line}.",
     }
   }
 }
@@ -122,9 +143,12 @@ fn is_reading(text: Str) -> Bool { parse_reading(text.replace(",", ".")) is not 
 
 // The line above the grid says which column each cell is in, since an instrument may have read
 // only some of them. One cell after column 12 is a note, such as the wavelength.
-fn lettered_row(row: Row, cells: [Text], start: Size, heading: [Text], line: Int) -> List<Cell> {
+fn lettered_row(row: Row, cells: [Text], start: Size, heading: [Text], line: Int) -> GridRow {
   if not has_column_number(heading) {
-    if cells.size == start + column_count { return placed([copy cells[start..]], well_at(row, 0)) }
+    if cells.size == start + column_count {
+      return GridRow { line, cells: placed([copy cells[start..]], well_at(row, 0)) }
+    }
+
     fail Refusal { message: "Line {line} needs 12 readings, or column numbers above it." }
   }
 
@@ -136,26 +160,39 @@ fn lettered_row(row: Row, cells: [Text], start: Size, heading: [Text], line: Int
     fail Refusal { message: "Line {line} doesn't line up with the column numbers above it." }
   }
 
-  var found = List<Cell>(), has_note = false
+  has_readings = cells[start..].any(cell => not cell.is_empty())
+  if has_readings and heading.size > cells.size and has_column_number(heading[cells.size..]) {
+    fail Refusal { message: "Line {line} has fewer cells than there are column numbers above it." }
+  }
+
+  var found = List<Cell>(), note = ""
   for at in start..cells.size {
     if heading.get(at) is some(number) and parse_column(number) is some(column) {
       found.push(Cell { well: well_at(row, column), text: cells[at] })
     } else if not cells[at].is_empty() {
-      if has_note or not heading.first_items(at).has("12") {
+      if not note.is_empty() or not heading.first_items(at).has("12") {
         fail Refusal { message: "Line {line} has a cell with no column number above it." }
       }
 
-      has_note = true
+      note = cells[at]
     }
   }
 
-  found
+  GridRow { line, cells: found, note }
 }
 
 fn bare_grid(rows: [List<Text>]) -> List<Cell> {
   filled = rows.filter(cells => cells != [""])
   is_whole = filled.size == row_count and filled.all(cells => cells.size == column_count)
-  if is_whole { placed(filled, 0) } else { [] }
+  if is_whole { unnamed_cells(filled, 0) } else { [] }
+}
+
+fn unnamed_cells(rows: [List<Text>], corner: Well) -> List<Cell> {
+  if rows.size > 1 and is_column_heading(rows[0]) {
+    fail Refusal { message: "It has column numbers, but no row letters. Give both, or neither." }
+  }
+
+  placed(rows, corner)
 }
 
 fn placed(rows: [List<Text>], corner: Well) -> List<Cell> {
