@@ -58,6 +58,11 @@ test "a decimal comma is read only where it can't be a thousands mark" {
   expect found_in("A1,1,234").contains("more than a well")
 }
 
+test "a file with both points and commas is refused, since one of them marks thousands" {
+  expect found_in(each("A1;987,5\nA2;1.234", "A1;0.5\nA2;1,234", "A1\t0,5\nA2\t12.345"))
+    .contains("both points and commas")
+}
+
 test "a doubtful file is refused, and says why" {
   expect found_in(",1\nA,1\n\n,1\nA,2").contains("two readings for A1")
   expect found_in("A,1,2,3").contains("Line 1 needs 12 readings")
