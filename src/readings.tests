@@ -63,6 +63,28 @@ test "a file with both points and commas is refused, since one of them marks tho
     .contains("both points and commas")
 }
 
+type Count = Int where 0 <= it < 100_000
+
+test "whichever marks a spreadsheet uses, a reading is its own size or is refused" (
+  counts: List<Count>,
+) {
+  // The first reading shows which mark is the decimal one.
+  (decimal, thousands) = each((".", ","), (",", "."), (".", ""), (",", ""))
+  separator = each(";", "\t")
+  var text = "A1{separator}0{decimal}5", expected = "A1=0.5"
+  for index, count in counts.first_items(95) {
+    text.add("\n{well_name(index + 1)}{separator}{count.with_commas().replace(",", thousands)}")
+    expected.add(" {well_name(index + 1)}={count}")
+  }
+
+  updates = from_file(text) catch _ {
+    expect thousands != "" and counts.any(count => count >= 1000)
+    return
+  }
+
+  expect listed(updates) == expected
+}
+
 test "a doubtful file is refused, and says why" {
   expect found_in(",1\nA,1\n\n,1\nA,2").contains("two readings for A1")
   expect found_in("A,1,2,3").contains("Line 1 needs 12 readings")
