@@ -44,7 +44,8 @@
 - A row with readings needs a cell under every column number, even if that's empty. A number after
   column 12 is a note only if every such row has one. The numbers 1 to 12 need row letters below them.
 - Only an ordinary file can be loaded, and not a device or a named pipe.
-- A decimal comma is read in a file with semicolons, or where some cell begins with "0,".
+- A decimal comma is read in a file with semicolons, or where some cell begins with "0,". A file or
+  a paste with points in some readings and commas in others is refused.
 - Undo goes back to the start of the session.
 - A change is saved within a quarter of a second, and at the end. If that fails, or something else
   has written the worksheet, the screen says NOT SAVED. If it's still unsaved at the end, the

@@ -211,6 +211,13 @@ fn placed(rows: [List<Text>], corner: Well) -> List<Cell> {
 }
 
 fn parse_cells(cells: [Cell], separator: csv.Separator) -> List<Update> {
+  numbers = cells.filter(cell => is_reading(cell.text))
+  if numbers.any(cell => cell.text.has('.')) and numbers.any(cell => cell.text.has(',')) {
+    fail Refusal {
+      message: "Its numbers have both points and commas. Take out the thousands marks.",
+    }
+  }
+
   // Without one of these signs, 1,234 could be a thousand times what it seems.
   has_decimal_commas = separator == ';' or cells.any(cell => cell.text.starts_with("0,"))
   var updates = List<Update>()
