@@ -109,6 +109,18 @@ test "a second session doesn't overwrite the first one's work, or lose its own" 
   })
 }
 
+test "work isn't lost if the worksheet is replaced after its last save" with scenarios {
+  scenarios.run(main, autostart: false, () => {
+    program = start()
+    press(program, "0.25\r", "0.250")
+    wait(1s)
+    write_file("plate.json", worksheet.encode(plates.calibrated()))
+    program.type_text("q")
+    expect program.wait_for_exit(3s) == 1
+    expect program.terminal_output().contains("\"value\":0.25")
+  })
+}
+
 test "a full disk is shown until a save works" with scenarios {
   scenarios.run(main, autostart: false, () => {
     program = start()
