@@ -4,8 +4,10 @@ import system { FakeDisk, FakeEnv, FakeLog, FakeStdin, FakeStdout }
 import unix { FakeTerminal }
 import extra/tui
 import server/scenarios {
-  HostProcess, becomes_true, main_host, read_file, run_command, start_command, wait, write_file,
+  HostProcess, becomes_true, main_host, read_file, remove_file, run_command, start_command, wait,
+  write_file,
 }
+import ./plate { Plate }
 import ./plates
 
 fn screen(program: HostProcess) -> Text {
@@ -118,6 +120,41 @@ test "work isn't lost if the worksheet is replaced after its last save" with sce
     program.type_text("q")
     expect program.wait_for_exit(3s) == 1
     expect program.terminal_output().contains("\"value\":0.25")
+  })
+}
+
+test "whatever happens to the file, her work ends up in it or is printed" with scenarios {
+  scenarios.run(main, autostart: false, () => {
+    original = worksheet.encode(plates.calibrated())
+    write_file("plate.json", original)
+    program = start()
+    press(program, "0.25\r", "0.250")
+    wait(each(0s, 1s))
+    theirs: Text? = each(none, "", original[..100], worksheet.encode(Plate.new()), original)
+    if theirs is some(text) { write_file("plate.json", text) } else { remove_file("plate.json") }
+    program.type_text(each("", "b"))
+    match each(0..3) {
+      0 => program.type_text("q")
+      1 => program.type_text("\x03")
+      else => program.signal(:term)
+    }
+
+    wait(3s)
+    if saved().contains("\"value\":0.25") {
+      expect theirs is none or theirs == original
+    } else {
+      expect program.terminal_output().contains("\"value\":0.25") and saved() == theirs
+    }
+  })
+}
+
+test "a session that changes nothing leaves the file to others" with scenarios {
+  scenarios.run(main, autostart: false, () => {
+    write_file("plate.json", worksheet.encode(plates.calibrated()))
+    program = start()
+    write_file("plate.json", "theirs")
+    program.type_text("vq")
+    expect program.wait_for_exit(3s) == 0 and saved() == "theirs"
   })
 }
 
