@@ -47,9 +47,10 @@
 - A decimal comma is read in a file with semicolons, or where some cell begins with "0,". A file or
   a paste with points in some readings and commas in others is refused.
 - Undo goes back to the start of the session.
-- A change is saved within a quarter of a second, and at the end. If that fails, or something else
-  has written the worksheet, the screen says NOT SAVED. If it's still unsaved at the end, the
-  worksheet is printed, and the exit code is 1.
+- A change is saved within a quarter of a second, and at the end. If that fails, or finds that
+  something else has written the worksheet, the screen says NOT SAVED. If it's still unsaved at the
+  end, the worksheet is printed, and the exit code is 1. That also happens if something else wrote
+  the file after this session's last save. A file that was removed after it is made again.
 - The figure data goes in or below the working folder, and replaces only an earlier export from a
   worksheet of the same file name. It never takes the worksheet's own name, even before that's saved.
   Text that a spreadsheet would run as a formula gets a ' before it.

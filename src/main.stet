@@ -67,7 +67,7 @@ fn main() -> u8 {
     return io.report(1, "assay: can't use the terminal: {e}")
   }
 
-  state.file.save(path, state.app.plate) catch e {
+  state.file.save_finally(path, state.app.plate) catch e {
     Console.print(worksheet.encode(state.app.plate))
     return io.report(1, "assay: can't save the worksheet, so it's printed above: {e}")
   }

@@ -9,6 +9,7 @@ pub type Worksheet {
   // What the file may hold if nobody else has written it. A save that failed may still have been
   // made, so there can be several.
   expected: List<List<u8>>,
+  has_written: Bool = false,
 }
 
 // A file that's missing is an empty plate, and isn't made until the plate changes.
@@ -37,7 +38,20 @@ pub fn Worksheet.save(edit self, path: Path, sheet: Plate) {
     copy contents
   })
 
-  (@saved, @expected) = (sheet, [contents])
+  (@saved, @expected, @has_written) = (sheet, [contents], true)
+}
+
+// Saves at the end of a session. If the file has since lost what this session wrote there, the
+// session has the only copy, so that counts as unsaved.
+pub fn Worksheet.save_finally(edit self, path: Path, sheet: Plate) {
+  if @has_written and not @is_as_expected(path) { @saved = none }
+  @save(path, sheet)
+}
+
+// If the file can't be read, the save that follows makes it again or says what's wrong.
+fn Worksheet.is_as_expected(self, path: Path) -> Bool {
+  found = io.read(path) catch _ { return false }
+  @expected.has(found)
 }
 
 pub fn encode(sheet: Plate) -> Text { json.encode(sheet) + "\n" }
