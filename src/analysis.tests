@@ -49,3 +49,13 @@ test "excluding a blank moves every net reading, and there's no line without one
   expect analyze(sheet).calibration is :impossible(:no_blank)
   expect analyze(sheet).wells[12].status is :no_line
 }
+
+test "a reading below every standard is labeled, however many decades they span" {
+  var sheet = Plate.new()
+  fill(edit sheet, 0, :blank, [0.0])
+  fill(edit sheet, 1, :standard(0.001), [0.001])
+  fill(edit sheet, 2, :standard(1e6), [1e6])
+  fill(edit sheet, 12, sample("g", "a"), [0.0001, 0.001])
+  wells = analyze(sheet).wells
+  expect wells[12].status is :below_range and is_about(wells[13].status, 0.001)
+}
