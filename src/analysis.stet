@@ -142,6 +142,20 @@ pub proof fn a_sample_outside_the_range_is_labeled(sheet: Plate, well: Well) {
   }
 }
 
+// With no allowance for rounding, a sample that reads less than every standard well, or more, is
+// labeled.
+pub proof fn a_sample_beyond_every_standard_well_is_labeled(sheet: Plate, well: Well) {
+  require sheet.roles[well] is :sample(_)
+
+  spec results = analyze(sheet)
+  claim if results.calibration is :fitted(_) and net_reading(sheet, well) is some(net) {
+    if (every point in counted_standards(sheet) { net < point.net })
+        or (every point in counted_standards(sheet) { net > point.net }) {
+      results.wells[well].status is :below_range | :above_range
+    }
+  }
+}
+
 // No concentration is extrapolated: before its dilution, it lies between two standards that count.
 pub proof fn a_concentration_lies_between_standards(sheet: Plate, well: Well) {
   spec results = analyze(sheet)
