@@ -26,7 +26,8 @@
   points on it. A standard of 0 is, and extends the range to 0. The line may fall.
 - The range of readings runs from the lowest to the highest mean of a standard's repeats, ends
   included. "Below" and "above" are about concentration. Excluding standards can narrow the range.
-  A miss of up to a billionth of a range's width is taken for rounding, and counts as its end.
+  A miss of up to a billionth of a range's width is taken for rounding, and counts as its end, unless
+  the reading is beyond that of every standard well.
 - In the figure data, a blank or a standard that counts is "used" even when there's no line.
 - Repeats are all the blanks, the standards of one concentration, or one specimen's wells at one
   dilution. They're compared by net reading, or by raw reading until there's a line. A difference

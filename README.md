@@ -59,7 +59,8 @@ These hold for every plate. Each says where its proof stops.
   and from the lowest mean reading of a standard to the highest.
 - If there's a line, a sample that's outside either range is labeled below or above, on the right
   side, and gets no concentration. One that's inside both gets the line's, times its dilution. A
-  miss of a billionth of a range's width or less is left to rounding, and may go either way.
+  miss of a billionth of a range's width or less is left to rounding, and may go either way. But a
+  sample that reads less than every standard well, or more, is always labeled.
 - No concentration, before its dilution, is below the lowest standard that counts or above the
   highest.
 - The line's slope, intercept and R², and when the standards are enough for a line, are only tested.

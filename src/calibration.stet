@@ -39,6 +39,8 @@ pub type Line {
   pub readonly concentrations: Range,
   // From the lowest to the highest mean of a standard's repeats.
   pub readonly nets: Range,
+  // From the lowest to the highest reading of a standard well.
+  pub readonly well_nets: Range,
 }
 
 pub table NoLine    | message: Str {
@@ -52,7 +54,7 @@ pub spec fn level_mean(points: [Point], concentration: F64) -> F64? {
   mean(points.filter_map(it => if it.concentration == concentration { it.net } else { none }))
 }
 
-// The line's two ranges take in every standard, and end at standards.
+// The line's ranges take in every standard, and end at standards.
 pub spec fn Line.spans(self, points: [Point]) -> Bool {
   (every point in points {
     @concentrations.low <= point.concentration <= @concentrations.high
@@ -63,6 +65,10 @@ pub spec fn Line.spans(self, points: [Point]) -> Bool {
     and (any point in points { point.concentration == @concentrations.high })
     and (any point in points { level_mean(points, point.concentration) == @nets.low })
     and (any point in points { level_mean(points, point.concentration) == @nets.high })
+    and (any point in points { point.net == @well_nets.low })
+    and (any point in points { point.net == @well_nets.high })
+    and @well_nets.low <= @nets.low
+    and @nets.high <= @well_nets.high
 }
 
 // Fits by least squares, with a point for each well and a free intercept.
@@ -78,14 +84,20 @@ pub fn fit(points: [Point]) -> Line {
   xs = points.map(point => point.concentration)
   concentrations = Range.of_values(xs) else fail NoLine.too_few_standards
   nets = Range.of_values(level_means(points)) else fail NoLine.flat
-  (mean_x, mean_y) = (average(xs), average(points.map(point => point.net)))
+  ys = points.map(point => point.net)
+  well_nets = Range.of_values(ys) else fail NoLine.flat
+  prove any point in points { level_mean(points, point.concentration) == nets.low }
+  prove any point in points { level_mean(points, point.concentration) == nets.high }
+  prove well_nets.low <= nets.low and nets.high <= well_nets.high
+  (mean_x, mean_y) = (average(xs), average(ys))
   xx = points.sum(point => (point.concentration - mean_x).powi(2))
   yy = points.sum(point => (point.net - mean_y).powi(2))
   xy = points.sum(point => (point.concentration - mean_x) * (point.net - mean_y))
   slope = xy / xx
   r_squared = slope * xy / yy
   if r_squared < rounding { fail NoLine.flat }
-  Line { slope, intercept: difference(mean_y, slope * mean_x), r_squared, concentrations, nets }
+  intercept = difference(mean_y, slope * mean_x)
+  Line { slope, intercept, r_squared, concentrations, nets, well_nets }
 }
 
 fn level_means(points: [Point]) -> List<F64> {
@@ -101,16 +113,25 @@ pub type Estimate = within(F64) | below | above
 
 pub fn Line.net_at(self, concentration: F64) -> F64 { @intercept + @slope * concentration }
 
+// Rounding can put a reading just outside a mean that it equals, but not outside all of its wells.
+fn Line.covers(self, net: F64) -> Bool {
+  @nets.covers(net) and @well_nets.low <= net <= @well_nets.high
+}
+
 pub fn Line.estimate(self, net: F64) -> Estimate {
   // A reading outside the standards' readings gets no concentration.
-  claim if not @nets.covers(net) { result is :below | :above }
+  claim if not @nets.covers(net) or net < @well_nets.low or net > @well_nets.high {
+    result is :below | :above
+  }
 
   // However badly the line fits, no concentration lies beyond the standards.
   claim if result is :within(found) { @concentrations.low <= found <= @concentrations.high }
 
   // Any other reading gets the line's concentration.
   spec on_line = difference(net, @intercept) / @slope
-  claim if @nets.covers(net) and @concentrations.low <= on_line <= @concentrations.high {
+  claim if @nets.covers(net)
+      and @well_nets.low <= net <= @well_nets.high
+      and @concentrations.low <= on_line <= @concentrations.high {
     result is :within(found) and found == on_line
   }
 
@@ -123,12 +144,12 @@ pub fn Line.estimate(self, net: F64) -> Estimate {
     if @slope > 0.0 { result is :above } else { result is :below }
   }
 
-  claim if @nets.low <= net <= @nets.high {
+  claim if @nets.low <= net <= @nets.high and @well_nets.low <= net <= @well_nets.high {
     (if @concentrations.starts_after(on_line) { result is :below })
       and (if @concentrations.ends_before(on_line) { result is :above })
   }
 
-  if not @nets.covers(net) {
+  if not @covers(net) {
     return if (net > @nets.high) == (@slope > 0.0) { :above } else { :below }
   }
 
