@@ -126,6 +126,14 @@ test "a line of readings isn't passed over as a note" {
   expect found_in(file).starts_with("Line {line} seems to have readings")
 }
 
+test "a line of small counts between two rows isn't taken for column numbers" {
+  expect found_in(",1,2\nA,500,600\n,7,3\nB,700,800").starts_with("Line 3 seems to have readings")
+}
+
+test "a no-break space beside a well's name doesn't hide its line" {
+  expect found_in("A1\u{a0},0.5\nA2,0.6") == "A1=0.5 A2=0.6"
+}
+
 test "titles, notes and repeated column numbers are still passed over" {
   whole_row = found_in("A,{twelve_readings}")
   expect found_in(
