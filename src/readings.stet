@@ -1,6 +1,7 @@
 // Finds the readings in an instrument's file, or in cells pasted from a spreadsheet. A reading in
 // the wrong well is worse than none, so anything doubtful is refused.
 import csv
+import unicode
 import ./form { Refusal }
 import ./plate { Update, parse_reading }
 import ./well {
@@ -51,8 +52,8 @@ fn lines_of(text: Str) -> List<Text> {
 // A line that isn't valid CSV, as a title with a stray quote isn't, is split as it stands.
 fn cells_of(line: Str, separator: csv.Separator) -> List<Text> {
   parsed = csv.rows(line, separator) catch _ { [] }
-  if parsed.first() is some(cells) { return cells.map(cell => Text(cell.trim())) }
-  line.split(separator).map(cell => Text(cell.trim()))
+  if parsed.first() is some(cells) { return cells.map(cell => Text(unicode.trim(cell))) }
+  line.split(separator).map(cell => Text(unicode.trim(cell)))
 }
 
 // Finds rows that begin with a row's letter or a well's name, and passes over titles and notes.
@@ -65,7 +66,7 @@ fn named_cells(rows: [List<Text>]) -> List<Cell> {
       lettered = lettered_row(row, cells, first + 1, heading, index + 1)
       found.extend(lettered.cells)
       grid.push(lettered)
-      if has_column_number(heading) { used.add(heading_index) }
+      if has_columns_in_order(heading) { used.add(heading_index) }
       used.add(index)
     } else if cells.size > 1 and parse_well(cells[first]) is some(well) {
       if cells.size > first + 2 and cells[first + 2..].any(cell => not cell.is_empty()) {
@@ -85,6 +86,10 @@ fn named_cells(rows: [List<Text>]) -> List<Cell> {
 }
 
 fn has_column_number(line: [Text]) -> Bool { line.any(cell => parse_column(cell) is not none) }
+
+fn has_columns_in_order(line: [Text]) -> Bool {
+  has_column_number(line) and line.filter_map(cell => parse_column(cell)).is_sorted()
+}
 
 // Every line that wasn't used has to be a title or a note. One that comes before the readings or
 // after them may have a few numbers, such as a wavelength.
@@ -123,7 +128,7 @@ fn is_column_heading(cells: [Text]) -> Bool {
 
 // The line may have another separator than the rest of the file.
 fn has_named_reading(cells: [Text]) -> Bool {
-  pieces = cells.join(",").split_in(ascii_set(",;\t")).map(piece => Text(piece.trim()))
+  pieces = cells.join(",").split_in(ascii_set(",;\t")).map(piece => Text(unicode.trim(piece)))
   filled = pieces.filter(piece => not piece.is_empty())
   for at in 1..filled.size {
     if is_name_on_some_plate(filled[at - 1]) and is_reading(filled[at]) { return true }
