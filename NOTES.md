@@ -9,6 +9,19 @@
 - **When does a well "disagree with its repeats"?** When it's more than 10% from their median. She
   can change the 10%.
 - **Which "spread"?** The figure data has both the sample SD and the SEM, across specimens.
+- **Should case matter in a group's name?** It doesn't, so that "control" joins "Control". But the
+  genotypes AA, Aa and aa become one group too, with no warning. They need names that differ more.
+- **May an export replace that of a worksheet with the same name in another folder?** It does, with
+  no warning, if may/plate.json and june/plate.json are opened from one folder. Telling them apart
+  would put the worksheet's path in a file that goes to a journal.
+- **May it write through a link that leads out of the working folder?** The limits in package.stet
+  forbid it, so a worksheet that's named that way opens, but is NOT SAVED. Its real path works.
+- **Is 1.234 ever a thousand?** Not if no reading has a comma, even in a file with semicolons. So
+  whole counts with a point for thousands are misread. Refusing them would refuse good decimals too.
+- **Which way does a list go in a square block?** By rows, without asking. Three specimens that run
+  by columns in a block of 3 by 3 have to be given well by well, or labeled a column at a time.
+- **Is a standard "used" when there's no line?** The figure data says so of each blank or standard
+  that counts, even beside "Standard wells used,0". It could say "no calibration", as samples do.
 
 ## Rules that must always hold
 1. Repeated wells from one specimen count once in n, and weigh as one specimen in the mean.
@@ -28,14 +41,14 @@
   included. "Below" and "above" are about concentration. Excluding standards can narrow the range.
   A miss of up to a billionth of a range's width is taken for rounding, and counts as its end, unless
   the reading is beyond that of every standard well.
-- In the figure data, a blank or a standard that counts is "used" even when there's no line.
 - Repeats are all the blanks, the standards of one concentration, or one specimen's wells at one
   dilution. They're compared by net reading, or by raw reading until there's a line. A difference
   within 1% of the strongest standard's net reading is never colored. A colored well still counts.
 - OVER, OVR, OVRFLW and OVERFLOW are readings. They're in no result, and count as out of range.
 - A number is 0, or from 1e-30 to 1e30 in size. A concentration isn't negative, and a dilution is at
   least 1. Readings are exported in full, and results to 8 significant digits.
-- A list typed for a block goes by rows if its length fits, then by columns, then by wells.
+- A list typed for a block goes by rows if its length fits, then by columns, then by wells. Only commas
+  separate specimens, so a column that's pasted from a spreadsheet is one name.
 - Only a well with a reading can be excluded. It stays excluded when its label changes. Excluding a
   block leaves earlier reasons alone, and `x` on one excluded well rewords its reason.
 - A load replaces all 96 readings, and a paste only those that it covers. Either is refused whole if
@@ -52,6 +65,7 @@
   something else has written the worksheet, the screen says NOT SAVED. If it's still unsaved at the
   end, the worksheet is printed, and the exit code is 1. That also happens if something else wrote
   the file after this session's last save. A file that was removed after it is made again.
+- Ctrl-Z suspends the program, and a save that's due waits until it's resumed.
 - The figure data goes in or below the working folder, and replaces only an earlier export from a
   worksheet of the same file name. It never takes the worksheet's own name, even before that's saved.
   Text that a spreadsheet would run as a formula gets a ' before it.

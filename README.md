@@ -28,7 +28,8 @@ A well is marked `!` if it disagrees with its repeats, `x` if it's excluded, and
 outside the standards' range.
 
 A readings file is separated by commas, semicolons or tabs. It holds a grid with row letters and
-column numbers, a bare grid of 8 by 12, or lines such as `A1,0.25`.
+column numbers, a bare grid of 8 by 12, or lines such as `A1,0.25`. Titles and notes are passed over.
+A file is refused if some of its readings have no place on the plate, or a row is too short.
 
 ## An example
 1. Press `l`, type `demo/readings.csv` and press Enter.

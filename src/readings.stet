@@ -87,6 +87,7 @@ fn named_cells(rows: [List<Text>]) -> List<Cell> {
 
 fn has_column_number(line: [Text]) -> Bool { line.any(cell => parse_column(cell) is not none) }
 
+// Small counts look like column numbers too, but they come in any order.
 fn has_columns_in_order(line: [Text]) -> Bool {
   has_column_number(line) and line.filter_map(cell => parse_column(cell)).is_sorted()
 }
@@ -120,7 +121,7 @@ fn refuse_uneven_rows(rows: [GridRow]) {
   }
 }
 
-// Whether it ends with the numbers 1 to 12.
+// Whether its last numbers are 1 to 12. A wavelength may come before them.
 fn is_column_heading(cells: [Text]) -> Bool {
   numbers = cells.filter(cell => is_reading(cell)).map(cell => parse_column(cell))
   numbers.last_items(column_count) == List.filled_by(column_count, column => Column.of(column))
