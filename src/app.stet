@@ -4,6 +4,7 @@ import ./form { Form, Question, Refusal }
 import ./labels { Label }
 import ./plate { Percent, Plate, Reason, Role, Update, parse_reading }
 import ./readings
+import ./spellings
 import ./well { Block, Well, moved, well_at, well_count, well_name }
 
 pub type Notice = nothing | done(Text) | refused(Text)
@@ -77,6 +78,7 @@ pub fn App.next_pane(edit self) { @pane = Pane.all[(Int(@pane) + 1) % Pane.all.s
 // Every command changes the plate through here, so that it's one step to undo.
 fn App.commit(edit self, take changed: Plate) {
   proved require @plate.shares_excluded_readings(changed)
+  proved require spellings.adds_no_second_spelling(@plate, changed)
 
   @notice = :nothing
   @drop_block()

@@ -3,7 +3,6 @@ import ./analysis
 import ./desk { Desk, escape, left, right, shift_right }
 import ./groups
 import ./number { rounded }
-import ./plate { Plate }
 import ./plates { fill, sample }
 import ./worksheet
 
@@ -87,4 +86,57 @@ test "a worksheet with mixed spellings keeps its results, and gains no more of t
   _ = refusal(edit desk, 7, 7, "CONTROL", "M3")
   accept(edit desk, 7, 7, "Control", "M3")
   accept(edit desk, 8, 9, "control", "M1, m1")
+}
+
+// A plain model of which labels are refused. The first three of these spell one name, and the rest
+// another.
+const names: List<Text> = ["ab", "Ab", "a b", "c", "C"]
+
+type NameIndex = Int where 0 <= it < 5
+type Column = Int where 1 <= it <= 4
+
+data Names { group: NameIndex, specimen: NameIndex }
+
+fn is_merged(a: NameIndex, b: NameIndex) -> Bool { (a < 3) == (b < 3) }
+
+fn is_new_spelling(name: NameIndex, outside: [NameIndex], listed: [NameIndex]) -> Bool {
+  not outside.has(name)
+    and (outside + listed).any(other => other != name and is_merged(other, name))
+}
+
+fn is_refused(group: NameIndex, specimens: [NameIndex], outside: [Names]) -> Bool {
+  in_group = outside.filter(it => is_merged(it.group, group)).map(it => it.specimen)
+  is_new_spelling(group, outside.map(it => it.group), [])
+    or specimens.any(specimen => is_new_spelling(specimen, in_group, specimens))
+}
+
+fn labeled(wells: [Names?]) -> Plate {
+  var sheet = Plate.new()
+  for well, drawn in wells {
+    if drawn is some(it) {
+      sheet.label(well, sample(names[it.group], names[it.specimen]))
+    }
+  }
+
+  sheet
+}
+
+test "a label is refused just when it brings in a new spelling, whatever the worksheet had" (
+  saved: [Names?; 4],
+  steps: List<(Column, Column, NameIndex, [NameIndex; 4])>,
+) {
+  var wells = saved, desk = Desk.showing(labeled(saved))
+  for (corner, opposite, group, drawn) in steps.first_items(3) {
+    (first, last) = (min(corner, opposite), max(corner, opposite))
+    specimens = drawn[first - 1..last]
+    typed = specimens.map(it => names[it]).join(", ")
+    if is_refused(group, specimens, (wells[..first - 1] + wells[last..]).filter_map(it => it)) {
+      _ = refusal(edit desk, first, last, names[group], typed)
+    } else {
+      accept(edit desk, first, last, names[group], typed)
+      for well in first - 1..last { wells[well] = Names { group, specimen: drawn[well] } }
+    }
+
+    expect desk.app.plate == labeled(wells)
+  }
 }
