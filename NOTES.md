@@ -9,8 +9,6 @@
 - **When does a well "disagree with its repeats"?** When it's more than 10% from their median. She
   can change the 10%.
 - **Which "spread"?** The figure data has both the sample SD and the SEM, across specimens.
-- **Should case matter in a group's name?** It doesn't, so that "control" joins "Control". But the
-  genotypes AA, Aa and aa become one group too, with no warning. They need names that differ more.
 - **May an export replace that of a worksheet with the same name in another folder?** It does, with
   no warning, if may/plate.json and june/plate.json are opened from one folder. Telling them apart
   would put the worksheet's path in a file that goes to a journal.
@@ -30,10 +28,16 @@
 4. An excluded well's reading affects no result, and no result on the screen is stale.
 5. Every exclusion is in the figure data, and no well leaves a result without the data saying so.
 6. My work isn't lost, and the program doesn't overwrite a file that isn't its own.
+7. Nothing that I type gives a group or a specimen a second spelling.
 
 ## Other rules
-- A specimen is a name within a group. Case and spaces in either name are ignored. The same name in
-  two groups is a specimen in each.
+- A specimen is a name within a group. The same name in two groups is a specimen in each.
+- Spellings are of one name if they differ only in case, spaces, characters that can't be seen, or how
+  an accent was typed. A label is refused if it has a spelling that no well outside the block has, and
+  there's another spelling of that name outside the block or in the same list. Groups are compared
+  across the plate, and specimens within their group. The form stays open, and gives both spellings.
+- In a worksheet that already has several spellings of a name, they count as one, which is spelled as
+  its first well is. Any of them can be used again, and undo brings back one that was replaced.
 - There's no line without a blank, or without two different standards whose readings differ.
 - The fit is unweighted least squares over the standards' wells, with a free intercept. Blanks aren't
   points on it. A standard of 0 is, and extends the range to 0. The line may fall.

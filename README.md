@@ -31,6 +31,13 @@ A readings file is separated by commas, semicolons or tabs. It holds a grid with
 column numbers, a bare grid of 8 by 12, or lines such as `A1,0.25`. Titles and notes are passed over.
 A file is refused if some of its readings have no place on the plate, or a row is too short.
 
+## Limits
+- Case and spaces don't tell names apart, so each name has one spelling. With a group AA on the plate,
+  a label with Aa is refused, and so are the specimens `cage 1 12` and `cage 11 2` in one group. Type
+  the name as it stands, or one that differs more, such as `Aa het`. To respell a name, label all of
+  its wells at once, or take their labels off first. If a worksheet already has several spellings of a
+  name, they count as one.
+
 ## An example
 1. Press `l`, type `demo/readings.csv` and press Enter.
 2. Mark A1 to A3 with Space and the arrows, and press `b`.
@@ -47,6 +54,9 @@ These hold for every plate. Each says where its proof stops.
 **Specimens and n**
 - Each sample well reaches its own group and specimen, once, and no other. No group or specimen is
   listed twice. Which spellings make the same name is only tested.
+- No command gives a group a second spelling, or a specimen within its group: if the plate then has
+  two, it had both before. Undo and redo only bring back earlier plates. That no other label is
+  refused is only tested.
 - A group's n is the number of its specimens that have a concentration, however many wells each has.
 - A specimen's value is the mean of its wells' concentrations. A group's mean, SD and SEM are taken
   over one such value for each specimen. The formulas for SD and SEM are only tested.

@@ -213,12 +213,12 @@ pub fn App.include(edit self) {
 }
 
 fn App.apply_labels(edit self, new_labels: [Label]) {
-  var changed = copy @plate
-  for label in new_labels { changed.label(label.well, label.role) }
-  @commit(changed)
+  @commit(spellings.with_labels(@plate, new_labels))
 }
 
-pub fn App.label_block(edit self, role: Role) { @apply_labels(labels.uniform(@block(), role)) }
+pub fn App.label_block(edit self, role: Role) {
+  @apply_labels(labels.uniform(@block(), role)) catch refusal { @refuse(refusal.message) }
+}
 
 pub fn App.ask_for_standards(edit self) { @ask(:standards, [""]) }
 

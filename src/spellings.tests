@@ -95,7 +95,7 @@ const names: List<Text> = ["ab", "Ab", "a b", "c", "C"]
 type NameIndex = Int where 0 <= it < 5
 type Column = Int where 1 <= it <= 4
 
-data Names { group: NameIndex, specimen: NameIndex }
+data Drawn { group: NameIndex, specimen: NameIndex }
 
 fn is_merged(a: NameIndex, b: NameIndex) -> Bool { (a < 3) == (b < 3) }
 
@@ -104,13 +104,13 @@ fn is_new_spelling(name: NameIndex, outside: [NameIndex], listed: [NameIndex]) -
     and (outside + listed).any(other => other != name and is_merged(other, name))
 }
 
-fn is_refused(group: NameIndex, specimens: [NameIndex], outside: [Names]) -> Bool {
+fn is_refused(group: NameIndex, specimens: [NameIndex], outside: [Drawn]) -> Bool {
   in_group = outside.filter(it => is_merged(it.group, group)).map(it => it.specimen)
   is_new_spelling(group, outside.map(it => it.group), [])
     or specimens.any(specimen => is_new_spelling(specimen, in_group, specimens))
 }
 
-fn labeled(wells: [Names?]) -> Plate {
+fn labeled(wells: [Drawn?]) -> Plate {
   var sheet = Plate.new()
   for well, drawn in wells {
     if drawn is some(it) {
@@ -122,7 +122,7 @@ fn labeled(wells: [Names?]) -> Plate {
 }
 
 test "a label is refused just when it brings in a new spelling, whatever the worksheet had" (
-  saved: [Names?; 4],
+  saved: [Drawn?; 4],
   steps: List<(Column, Column, NameIndex, [NameIndex; 4])>,
 ) {
   var wells = saved, desk = Desk.showing(labeled(saved))
@@ -134,7 +134,7 @@ test "a label is refused just when it brings in a new spelling, whatever the wor
       _ = refusal(edit desk, first, last, names[group], typed)
     } else {
       accept(edit desk, first, last, names[group], typed)
-      for well in first - 1..last { wells[well] = Names { group, specimen: drawn[well] } }
+      for well in first - 1..last { wells[well] = Drawn { group, specimen: drawn[well] } }
     }
 
     expect desk.app.plate == labeled(wells)
