@@ -260,6 +260,62 @@ test "an export never replaces another file" with scenarios {
   })
 }
 
+fn figure_data() -> Text { read_file("plate-figure.csv") else "" }
+
+const question = "Replace plate-figure.csv?"
+
+// Exports may/plate.json, and then opens june/plate.json from the same folder.
+fn start_june_after_may() -> HostProcess {
+  for name in ["may", "june"] {
+    write_file("{name}/plate.json", worksheet.encode(Plate.new()))
+  }
+
+  may = start("may/plate.json")
+  press(may, "1\r\x1b[Dxbubble\re\r", "Exported plate-figure.csv, with 1 exclusion.")
+  may.type_text("q")
+  expect may.wait_for_exit(1s) == 0
+  june = start("june/plate.json")
+  press(june, "2\r", "2.000")
+  june
+}
+
+test "another plate's export is replaced only after a y" with scenarios {
+  scenarios.run(main, autostart: false, () => {
+    june = start_june_after_may()
+    of_may = figure_data()
+    june.type_text("e\r")
+    wait(1s)
+    expect figure_data() == of_may and screen(june).contains(question)
+    june.type_text("q")
+    wait(1s)
+    expect screen(june).contains("Export figure data") and not screen(june).contains(question)
+    expect figure_data() == of_may
+    press(june, "\r", question)
+    press(june, "y", "Exported plate-figure.csv, with 0 exclusions.")
+    expect figure_data().contains("A1,2,") and not figure_data().contains("bubble")
+    expect not figure_data().contains("june") and not of_may.contains("may")
+  })
+}
+
+test "this run's export is replaced with no question, until something else changes it"
+    with scenarios {
+  scenarios.run(main, autostart: false, () => {
+    june = start_june_after_may()
+    press(june, "e\ry", "Exported")
+    press(june, "\x1b[D3\r", "changed since the export")
+    press(june, "e\r", "Exported")
+    expect figure_data().contains("A1,3,")
+    annotated = figure_data() + "Checked by Ada\r\n"
+    write_file("plate-figure.csv", annotated)
+    press(june, "e\r", question)
+    expect figure_data() == annotated
+
+    write_file("notes.csv", "milk\neggs\n")
+    press(june, "n\x15notes.csv\r", "Choose another name.")
+    expect not screen(june).contains("Replace") and read_file("notes.csv") == "milk\neggs\n"
+  })
+}
+
 test "an export doesn't take the place of a worksheet that hasn't been saved yet" with scenarios {
   scenarios.run(main, autostart: false, () => {
     program = start(each("plate.json", "./plate.json"))
