@@ -9,9 +9,6 @@
 - **When does a well "disagree with its repeats"?** When it's more than 10% from their median. She
   can change the 10%.
 - **Which "spread"?** The figure data has both the sample SD and the SEM, across specimens.
-- **May an export replace that of a worksheet with the same name in another folder?** It does, with
-  no warning, if may/plate.json and june/plate.json are opened from one folder. Telling them apart
-  would put the worksheet's path in a file that goes to a journal.
 - **May it write through a link that leads out of the working folder?** The limits in package.stet
   forbid it, so a worksheet that's named that way opens, but is NOT SAVED. Its real path works.
 - **Is 1.234 ever a thousand?** Not if no reading has a comma, even in a file with semicolons. So
@@ -29,6 +26,7 @@
 5. Every exclusion is in the figure data, and no well leaves a result without the data saying so.
 6. My work isn't lost, and the program doesn't overwrite a file that isn't its own.
 7. Nothing that I type gives a group or a specimen a second spelling.
+8. An export never replaces anything but what this run last wrote there, unless I've said yes.
 
 ## Other rules
 - A specimen is a name within a group. The same name in two groups is a specimen in each.
@@ -70,6 +68,11 @@
   end, the worksheet is printed, and the exit code is 1. That also happens if something else wrote
   the file after this session's last save. A file that was removed after it is made again.
 - Ctrl-Z suspends the program, and a save that's due waits until it's resumed.
-- The figure data goes in or below the working folder, and replaces only an earlier export from a
-  worksheet of the same file name. It never takes the worksheet's own name, even before that's saved.
+- The figure data goes in or below the working folder, and names the worksheet without its folder.
   Text that a spreadsheet would run as a formula gets a ' before it.
+- An export is refused, with no question, if the file is there and doesn't begin as an export from a
+  worksheet of the same file name does. It never takes the worksheet's own name, even before that's
+  saved.
+- Otherwise it asks before replacing a file, unless that holds just what this run last exported to it.
+  Only a small `y` replaces it. Any other key, even Esc or Ctrl-C, or a paste, only returns to the
+  form. A yes is for one try, and for the file as it was: if that has changed, it's judged again.

@@ -31,6 +31,10 @@ A readings file is separated by commas, semicolons or tabs. It holds a grid with
 column numbers, a bare grid of 8 by 12, or lines such as `A1,0.25`. Titles and notes are passed over.
 A file is refused if some of its readings have no place on the plate, or a row is too short.
 
+An export replaces a file unasked only if that still holds just what this run last exported to it. If
+it's other figure data from a worksheet of the same file name, the screen asks, and only `y` replaces
+it. Any other file is refused.
+
 ## Limits
 - Case and spaces don't tell names apart, so each name has one spelling. With a group AA on the plate,
   a label with Aa is refused, and so are the specimens `cage 1 12` and `cage 11 2` in one group. Type
@@ -87,8 +91,8 @@ These hold for every plate. Each says where its proof stops.
   statuses, writing the rows as CSV, and the figure data's other sections are only tested.
 
 **Files**
-- Only saving the worksheet and exporting write files. That those two don't replace another file is
-  only tested.
+- Only saving the worksheet and exporting write files. That those two don't replace another file, and
+  that an export asks when it should, is only tested.
 
 ## What's checked or tested
 That a reason isn't blank is checked whenever one is typed or read from a worksheet.

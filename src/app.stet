@@ -15,8 +15,17 @@ pub type Face = readings | net | concentrations | labels
 // Which results are shown below the grid.
 pub type Pane = groups | specimens | exclusions | line
 
-// Work on a file, which is left for the module that may use files.
-pub type Request = load(Text) | export(Text)
+// A file that an export would replace, and that isn't as this run left it.
+pub data Obstacle {
+  name: Text,
+  contents: Frozen<List<u8>>,
+  // Whether she has just agreed to replace it, when it held something else.
+  has_changed: Bool,
+}
+
+// Work on a file, which is left for the module that may use files. `replace` is an export over a
+// file that she has agreed to replace.
+pub type Request = load(Text) | export(Text) | replace(Obstacle)
 
 data Export { name: Text, plate: Frozen<Plate> }
 
@@ -25,6 +34,10 @@ pub type App {
   pub readonly worksheet_name: Text,
   pub request: Request? = none,
   last_export: Export? = none,
+  // What this run last exported to each file, by the file's real path.
+  exported: Map<Text, Frozen<List<u8>>> = Map(),
+  // The file that the screen is asking about.
+  pub obstacle: Obstacle? = none,
   pub readonly plate: Plate,
   past: List<Frozen<Plate>> = [],
   undone: List<Frozen<Plate>> = [],
@@ -244,20 +257,35 @@ pub fn App.ask_where_to_export(edit self) {
   @ask(:export, [@last_export?.name else "{@worksheet_name.trim_suffix(".json")}-figure.csv"])
 }
 
-pub fn App.note_export(edit self, name: Str) {
+pub fn App.note_export(edit self, name: Str, real_path: Str, take contents: List<u8>) {
+  @exported[real_path] = Frozen.of(contents)
   @last_export = Export { name, plate: Frozen.of(@plate) }
   count = @plate.exclusions().size.with_noun("exclusion", "exclusions")
   @notice = :done("Exported {name}, with {count}.")
+}
+
+pub fn App.last_exported(self, real_path: Str, contents: [u8]) -> Bool {
+  @exported.get(real_path) is some(written) and written.value == contents
+}
+
+// A no returns to the form.
+pub fn App.answer(edit self, is_yes: Bool) {
+  obstacle = @obstacle.take() else return
+  if is_yes { @request = :replace(obstacle) } else { @reopen(:export(obstacle.name), "") }
 }
 
 pub fn App.is_export_stale(self) -> Bool {
   @last_export is some(export) and export.plate.value != @plate
 }
 
-// Asks again, after a request has failed.
+// Asks again, after a request that wasn't carried out.
 pub fn App.reopen(edit self, request: Request, problem: Str) {
   @form = match request {
     :load(name) => Form { question: :load, answers: [name], problem }
-    :export(name) => Form { question: :export, answers: [name], problem }
+    :export(name) | :replace(Obstacle { name, .. }) => Form {
+      question: :export,
+      answers: [name],
+      problem,
+    }
   }
 }

@@ -297,6 +297,55 @@ test "another plate's export is replaced only after a y" with scenarios {
   })
 }
 
+test "any other answer only returns to the form" with scenarios {
+  scenarios.run(main, autostart: false, () => {
+    june = start_june_after_may()
+    of_may = figure_data()
+    press(june, "e", "Enter accept")
+    form = screen(june)
+    press(june, "\r", question)
+    (escape, ctrl_c, ctrl_y, backspace, pasted_y) =
+      ("\x1b", "\x03", "\x19", "\x7f", "\x1b[200~y\x1b[201~")
+    june.type_text(
+      each("Y", "n", "u", "\r", "\t", "\x1b[B", escape, ctrl_c, ctrl_y, backspace, pasted_y)
+    )
+    wait(1s)
+    expect screen(june) == form and figure_data() == of_may
+    press(june, "\x15june.csv\r", "Exported june.csv")
+  })
+}
+
+test "a yes isn't kept if the export fails" with scenarios {
+  scenarios.run(main, autostart: false, () => {
+    june = start_june_after_may()
+    of_may = figure_data()
+    wait(1s)
+    main_host().edit_disk(disk => disk.free_bytes = 0)
+    press(june, "e\ry", "full")
+    main_host().edit_disk(disk => disk.free_bytes = 1_000_000)
+    press(june, "\r", question)
+    expect figure_data() == of_may
+  })
+}
+
+test "of two runs that export to one file at once, one writes it and the other asks"
+    with scenarios {
+  scenarios.run(main, autostart: false, () => {
+    for name in ["may", "june"] {
+      write_file("{name}/plate.json", worksheet.encode(Plate.new()))
+    }
+
+    (may, june) = (start("may/plate.json"), start("june/plate.json"))
+    may.type_text("1\re\r")
+    june.type_text("2\re\r")
+    wait(3s)
+    (first, second) = if figure_data().contains("A1,1,") { (may, june) } else { (june, may) }
+    expect screen(first).contains("Exported") and screen(second).contains(question)
+    press(second, "y", "Exported")
+    press(first, "e\r", question)
+  })
+}
+
 test "this run's export is replaced with no question, until something else changes it"
     with scenarios {
   scenarios.run(main, autostart: false, () => {

@@ -1,7 +1,7 @@
 // Loads an instrument's file and exports the figure data, when the user asks.
 import io
 import system
-import ./app { App }
+import ./app { App, Obstacle }
 import ./figure
 import ./form { Refusal }
 
@@ -10,12 +10,14 @@ pub fn serve(edit app: App, worksheet: Path) {
   request = app.request.take() else return
   match request {
     :load(name) => app.load(read_typed_path(name))
-    :export(name) => export(edit app, name, worksheet)
+    :export(name) => export(edit app, name, none, worksheet)
+    :replace(agreed) => export(edit app, agreed.name, agreed.contents.value, worksheet)
   } catch e {
-    app.reopen(request, match e {
-      Refusal(refusal) => refusal.message
-      io.Error(problem) => problem.unquoted()
-    })
+    match e {
+      Obstacle(obstacle) => app.obstacle = obstacle
+      Refusal(refusal) => app.reopen(request, refusal.message)
+      io.Error(problem) => app.reopen(request, problem.unquoted())
+    }
   }
 }
 
@@ -37,7 +39,8 @@ fn read_ordinary_file(path: Path) -> List<u8> {
   io.read(path)
 }
 
-fn export(edit app: App, name: Str, worksheet: Path) {
+// `agreed` is what the file held when she was asked about it, if she said yes.
+fn export(edit app: App, name: Str, agreed: [u8]?, worksheet: Path) {
   working_folder: Path = "."
   path = working_folder.inside(name)
     else fail Refusal { message: "Choose a name in the working folder." }
@@ -50,12 +53,17 @@ fn export(edit app: App, name: Str, worksheet: Path) {
   own_first_line = figure.first_line(app.worksheet_name)
   contents = figure.text(app.plate, app.worksheet_name).into_bytes()
   io.update(path, wait: 2s, current => {
-    if current is some(found) and not found.starts_with(own_first_line) {
+    found = current else return copy contents
+    if not found.starts_with(own_first_line) {
       fail Refusal { message: "That file isn't this worksheet's figure data. Choose another name." }
+    }
+
+    if found != agreed and not app.last_exported(io.real_path(path), found) {
+      fail Obstacle { name, contents: Frozen.of(copy found), has_changed: agreed is not none }
     }
 
     copy contents
   })
 
-  app.note_export(name)
+  app.note_export(name, io.real_path(path), contents)
 }

@@ -77,7 +77,7 @@ fn check_exports(steps: [Step]) {
             break
           }
 
-          expect asks
+          expect asks and screen.contains("It changed while") == (agreed_to is not none)
           agreed_to = found
           if not has_meddled and meanwhile is some(meddling) {
             meddle(target.file, meddling, history)

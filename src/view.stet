@@ -33,6 +33,7 @@ fn show_screen(edit app: App, rows: Int) {
   grid.show(app, results, disagreeing, rows)
   ui.text(describe_cursor(app, results.wells[app.cursor], disagreeing.has(app.cursor)))
   show_calibration(results.calibration)
+  if app.obstacle is not none { return ask_to_replace(edit app) }
   if app.form is not none { return show_form(edit app) }
   panes.show(app, results)
   handle_keys(edit app)
@@ -100,6 +101,28 @@ fn show_form(edit app: App) {
   ui.label("Enter accept  Esc cancel", style: Style { dim: true })
   if is_finished { app.submit() }
   if ui.is_pressed(:escape) { app.form = none }
+}
+
+// It takes every key, even Ctrl-C, so that the answer does nothing else.
+fn ask_to_replace(edit app: App) {
+  obstacle = app.obstacle else return
+  ui.panel(form.title(:export), () => {
+    ui.text("Replace {obstacle.name}?", style: alarm)
+    ui.text(
+      if obstacle.has_changed {
+        "It changed while you were being asked, so it hasn't been replaced."
+      } else {
+        "It may be another plate's figure data, or have been edited since it was exported."
+      }
+    )
+  })
+
+  ui.spacer()
+  ui.label("y replace it  Any other key leave it alone", style: Style { dim: true })
+  ui.intercept_keys(event => {
+    app.answer(is_yes: event is :key(:char('y'), :plain))
+    true
+  })
 }
 
 // Enter moves to the next field. Returns true when it's pressed in the last.
