@@ -88,6 +88,28 @@ test "a sample with no line to read it from says so" {
   expect lines_under("Groups", sheet) == ["g,0,,,,,1,0,0,0,1"]
 }
 
+test "standards aren't used until there's a blank" {
+  var sheet = Plate.new()
+  fill(edit sheet, 0, :standard(1.0), [1.0])
+  fill(edit sheet, 1, :standard(2.0), [2.0])
+  expect lines_under("Wells", sheet)
+    == ["A1,1,,,no calibration,,standard,1,,,", "A2,2,,,no calibration,,standard,2,,,"]
+  expect lines_under("Calibration", sheet).has("Standard wells used,0")
+  fill(edit sheet, 2, :blank, [0.0])
+  expect lines_under("Wells", sheet)
+    == ["A1,1,1,,used,,standard,1,,,", "A2,2,2,,used,,standard,2,,,", "A3,0,0,,used,,blank,,,,"]
+  expect lines_under("Calibration", sheet).has("Standard wells used,2")
+}
+
+test "with one standard there's no line, and only the blank is used" {
+  var sheet = Plate.new()
+  fill(edit sheet, 0, :blank, [0.1])
+  fill(edit sheet, 1, :standard(5.0), [1.0])
+  expect lines_under("Wells", sheet)
+    == ["A1,0.1,0,,used,,blank,,,,", "A2,1,0.9,,no calibration,,standard,5,,,"]
+  expect lines_under("Calibration", sheet).has("Standard wells used,0")
+}
+
 test "an excluded overflow is in the list of exclusions, whatever its label" {
   (role, label) = each(
     (Role.unlabeled, "unlabeled,,,,"),
