@@ -87,7 +87,12 @@ spec fn is_status_of(status: Status, sheet: Plate, well: Well, fitted: Calibrati
     (_, :unlabeled) => status is :unlabeled
     (:empty, _) => status is :no_reading
     (:included(:overflow), _) => status is :overflow
-    (_, :blank | :standard(_)) => status is :calibrates
+    (_, :blank) => status is :calibrates
+    (_, :standard(_)) => if fitted is :fitted(_) {
+      status is :calibrates
+    } else {
+      status is :no_line
+    }
     (_, :sample(sample)) => match (fitted, net_reading(sheet, well)) {
       (:fitted(line), some(net)) => match line.estimate(net) {
         :within(found) => identical(status, :measured(found * sample.dilution))
@@ -177,6 +182,15 @@ pub proof fn a_concentration_lies_between_standards(sheet: Plate, well: Well) {
     any other in 0..well_count {
       counted_level(sheet, other) is some(level) and identical(level, point.concentration)
     }
+  }
+}
+
+// With no line, nothing is called used but a blank.
+pub proof fn without_a_line_only_blanks_are_used(sheet: Plate, well: Well) {
+  spec results = analyze(sheet)
+  claim if results.calibration is :impossible(_)
+      and status_text(results.wells[well].status) == "used" {
+    sheet.roles[well] is :blank
   }
 }
 

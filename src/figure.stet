@@ -25,6 +25,7 @@ pub fn first_line(worksheet_name: Str) -> Text {
 
 pub fn text(sheet: Plate, worksheet_name: Str) -> Text {
   claim result.contains(section("Exclusions", exclusion_rows(sheet)))
+  claim result.contains(section("Calibration", calibration_rows(analysis.analyze(sheet), sheet)))
   claim result.contains(section("Wells", well_rows(analysis.analyze(sheet), sheet)))
 
   results = analysis.analyze(sheet)
@@ -108,6 +109,13 @@ fn specimen_rows(summary: [Group]) -> List<Cells> {
 }
 
 fn calibration_rows(results: Analysis, sheet: Plate) -> List<Cells> {
+  // With no line, no standard is counted as used.
+  claim if results.calibration is :impossible(_) {
+    any row in result {
+      row.size == 2 and row[0] == "Standard wells used" and row[1] == "0"
+    }
+  }
+
   var rows: List<Cells> = [
     ["Blank mean", number_cell(results.blank)],
     ["Standard wells used", "{results.points.size}"],

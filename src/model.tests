@@ -80,8 +80,9 @@ fn outcome_of(well: ModelWell, fit: Fit?) -> Outcome {
   if well.label is :none_yet { return Outcome { well, status: "unlabeled" } }
   if well.raw is :overflow { return Outcome { well, status: "overflow" } }
   :value(reading) = well.raw else return Outcome { well, status: "no reading" }
-  :sample(_, _, fold) = well.label else return Outcome { well, status: "used" }
+  if well.label is :blank { return Outcome { well, status: "used" } }
   line = fit else return Outcome { well, status: "no calibration" }
+  :sample(_, _, fold) = well.label else return Outcome { well, status: "used" }
   sums = line.sums
   found = Fraction {
     top: ((reading * sums.n - sums.y) * sums.xx + sums.x * sums.xy) * sums.xy.sign(),
@@ -229,9 +230,10 @@ pub fn sections(wells: [ModelWell], unit: Str, tolerance: Int) -> List<(Text, Li
     words([well.name, reading_text(well.raw), try well.reason]) + label_cells(well.label)
   })
 
+  used = outcomes.count(it => it.well.label is :standard(_) and it.status == "used")
   settings: List<Row> = [
     numbers_row("Blank mean", [blank]),
-    words(["Standard wells used", "{if blank is none { 0 } else { points_of(wells).size }}"]),
+    words(["Standard wells used", "{used}"]),
     words(["Repeat tolerance (%)", "{tolerance}"]),
   ]
   listed = outcomes.filter(it => it.well.label is not :none_yet or it.well.raw is not :missing)
