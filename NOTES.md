@@ -15,8 +15,6 @@
   whole counts with a point for thousands are misread. Refusing them would refuse good decimals too.
 - **Which way does a list go in a square block?** By rows, without asking. Three specimens that run
   by columns in a block of 3 by 3 have to be given well by well, or labeled a column at a time.
-- **Is a standard "used" when there's no line?** The figure data says so of each blank or standard
-  that counts, even beside "Standard wells used,0". It could say "no calibration", as samples do.
 
 ## Rules that must always hold
 1. Repeated wells from one specimen count once in n, and weigh as one specimen in the mean.
@@ -27,6 +25,7 @@
 6. My work isn't lost, and the program doesn't overwrite a file that isn't its own.
 7. Nothing that I type gives a group or a specimen a second spelling.
 8. An export never replaces anything but what this run last wrote there, unless I've said yes.
+9. With no line, the figure data calls no standard used.
 
 ## Other rules
 - A specimen is a name within a group. The same name in two groups is a specimen in each.
@@ -36,7 +35,8 @@
   across the plate, and specimens within their group. The form stays open, and gives both spellings.
 - In a worksheet that already has several spellings of a name, they count as one, which is spelled as
   its first well is. Any of them can be used again, and undo brings back one that was replaced.
-- There's no line without a blank, or without two different standards whose readings differ.
+- There's no line without a blank, or without two different standards whose readings differ. A standard
+  that counts is then "no calibration", and "Standard wells used" is 0. A blank that counts is "used".
 - The fit is unweighted least squares over the standards' wells, with a free intercept. Blanks aren't
   points on it. A standard of 0 is, and extends the range to 0. The line may fall.
 - The range of readings runs from the lowest to the highest mean of a standard's repeats, ends

@@ -87,8 +87,9 @@ These hold for every plate. Each says where its proof stops.
   and colors are worked out from those alone.
 - The figure data has a row for every excluded well, with its own reading and reason. It has one for
   every well with a label or a reading, with its status. Only a sample with a concentration, or a
-  blank or a standard that counts, is "used". Spelling out well names, numbers and the other
-  statuses, writing the rows as CSV, and the figure data's other sections are only tested.
+  blank or a standard that counts, is "used". With no line, no standard is, and "Standard wells used"
+  is 0. Spelling out well names, numbers and the other statuses, writing the rows as CSV, and the rest
+  of the figure data are only tested.
 
 **Files**
 - Only saving the worksheet and exporting write files. That those two don't replace another file, and

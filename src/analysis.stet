@@ -21,7 +21,7 @@ pub type Status =
   | no_reading
   | excluded
   | overflow
-  | calibrates  // a blank or a standard that counts
+  | calibrates  // a blank that counts, or a standard that counts when there's a line
   | no_line
   | below_range
   | above_range
@@ -38,7 +38,7 @@ pub table status_text(status: Status) -> Str {
   :above_range                => "above range"
 }
 
-// Only a sample with a concentration, or a blank or a standard that counts, is called used.
+// Only a sample with a concentration, or a well that calibrates, is called used.
 claim every status: Status {
   (status_text(status) == "used") == (status is :calibrates | :measured(_))
 }
@@ -302,8 +302,9 @@ fn status_of(role: Role, signal: Signal, net: F64?, fitted: Calibration) -> Stat
     :value(_) => {}
   }
 
-  :sample(sample) = role else return :calibrates
+  if role is :blank { return :calibrates }
   (:fitted(line), some(reading)) = (fitted, net) else return :no_line
+  :sample(sample) = role else return :calibrates
   match line.estimate(reading) {
     :within(found) => :measured(found * sample.dilution)
     :below => :below_range

@@ -116,9 +116,10 @@ fn calibration_rows(results: Analysis, sheet: Plate) -> List<Cells> {
     }
   }
 
+  standards_used = if results.calibration is :fitted(_) { results.points.size } else { 0 }
   var rows: List<Cells> = [
     ["Blank mean", number_cell(results.blank)],
-    ["Standard wells used", "{results.points.size}"],
+    ["Standard wells used", "{standards_used}"],
     ["Repeat tolerance (%)", "{sheet.tolerance}"],
   ]
   match results.calibration {

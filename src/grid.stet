@@ -83,6 +83,7 @@ fn concentration_text(result: WellResult, width: Int) -> Text {
   match result.status {
     :measured(concentration) => fitted(concentration, width)
     :calibrates => label_text(result.role, width)
+    :no_line if result.role is :standard(_) => label_text(result.role, width)
     :below_range => "low"
     :above_range => "high"
     :overflow => "OVER"

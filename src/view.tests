@@ -188,6 +188,11 @@ test "the screen says why there's no line" {
   expect desk.press("b0.1\r").contains("two different standards")
 }
 
+test "among the concentrations, a standard shows its label even with no line" {
+  var desk = Desk.new()
+  expect desk.press("s5\r1\rpg\ra\r\r2\rvv").contains("A    S5     · ")
+}
+
 test "a well that disagrees is colored and marked, until it's excluded or tolerated" {
   var sheet = calibrated()
   fill(edit sheet, 12, sample("g", "a"), [0.7, 0.5, 0.5])
