@@ -36,8 +36,8 @@ pub fn Question.fields(self) -> List<Text> {
 pub table hint(question: Question) -> Str {
   :reading   => "A number, or OVER if the instrument overflowed. Enter moves to the next well."
   :reason    => "The reading is kept, and is listed with this reason in the figure data."
-  :standards => "One for the block, or one for each row, column or well, as in 12.5 25 50."
-  :samples   => "Give one specimen, or one for each row, column or well, as in M1, M2, M3. Dilutions work the same way, as in 10 100, and can be left empty. Wells with the same group and specimen count once in n."
+  :standards => "One for the block, or one for each row, column or well, as in 12.5 25 50. A list in a square block goes by rows."
+  :samples   => "Give one specimen, or one for each row, column or well, as in M1, M2, M3. Dilutions, if any, work alike, as in 10 100. A list in a square block goes by rows. Wells with the same group and specimen count once in n."
   :options   => "The unit is that of the standards, such as ng/mL. A well is colored if it's further than the tolerance from the median of its repeats."
   :load      => "A CSV or tab-separated file, with a grid of rows A to H or with lines such as A1,0.25. It replaces all of the readings, and keeps the labels."
   :export    => "One CSV file in the working folder, with group means, spreads and every exclusion."

@@ -159,6 +159,12 @@ test "a list of the wrong length is refused, and the block stays marked" {
   expect screen.contains("That's 3. Give one") and screen.contains("Standards A1:B1")
 }
 
+test "the forms that take a list say which way it goes in a square block" {
+  var desk = Desk.new()
+  words = desk.press(each("s", "p")).replace("│", " ").words().list().join(" ")
+  expect words.contains("A list in a square block goes by rows.")
+}
+
 test "a new label leaves a well excluded" {
   var desk = Desk.new()
   expect desk.press("0.5\r" + left + "xbubble\r" + each("b", "n")).contains("excluded: bubble")
