@@ -1,20 +1,8 @@
 # Notes
 
 ## Open questions about the spec
-- **What is "the standards' range"?** It could be their readings or their concentrations, and the
-  two differ when the line misses a standard. A well has to be inside both to get a concentration.
-- **What if only some of a specimen's wells are in range?** Its value is the mean of those that are,
-  which suits a specimen run at several dilutions, but leans toward the middle of the range
-  otherwise. A specimen with none has no value and isn't in n. The figure data counts both cases.
-- **When does a well "disagree with its repeats"?** When it's more than 10% from their median. She
-  can change the 10%.
-- **Which "spread"?** The figure data has both the sample SD and the SEM, across specimens.
-- **May it write through a link that leads out of the working folder?** The limits in package.stet
-  forbid it, so a worksheet that's named that way opens, but is NOT SAVED. Its real path works.
-- **Is 1.234 ever a thousand?** Not if no reading has a comma, even in a file with semicolons. So
-  whole counts with a point for thousands are misread. Refusing them would refuse good decimals too.
-- **Which way does a list go in a square block?** By rows, without asking. Three specimens that run
-  by columns in a block of 3 by 3 have to be given well by well, or labeled a column at a time.
+- **May undo bring back a second spelling?** It does, if the worksheet was opened with two and she has
+  since relabeled one, because undo goes back to the start of the session. It never makes a new one.
 
 ## Rules that must always hold
 1. Repeated wells from one specimen count once in n, and weigh as one specimen in the mean.
@@ -22,7 +10,7 @@
 3. An excluded well keeps its original reading, and has a reason.
 4. An excluded well's reading affects no result, and no result on the screen is stale.
 5. Every exclusion is in the figure data, and no well leaves a result without the data saying so.
-6. My work isn't lost, and the program doesn't overwrite a file that isn't its own.
+6. My work isn't lost, and the program doesn't overwrite a file that isn't its own without my yes.
 7. Nothing that I type gives a group or a specimen a second spelling.
 8. An export never replaces anything but what this run last wrote there, unless I've said yes.
 9. With no line, the figure data calls no standard used.
@@ -34,23 +22,30 @@
   there's another spelling of that name outside the block or in the same list. Groups are compared
   across the plate, and specimens within their group. The form stays open, and gives both spellings.
 - In a worksheet that already has several spellings of a name, they count as one, which is spelled as
-  its first well is. Any of them can be used again, and undo brings back one that was replaced.
+  its first well is. Any that a well outside the block has can be used again.
 - There's no line without a blank, or without two different standards whose readings differ. A standard
   that counts is then "no calibration", and "Standard wells used" is 0. A blank that counts is "used".
 - The fit is unweighted least squares over the standards' wells, with a free intercept. Blanks aren't
   points on it. A standard of 0 is, and extends the range to 0. The line may fall.
+- The standards' range is both their readings and their concentrations. A well has to be inside both
+  to get a concentration.
 - The range of readings runs from the lowest to the highest mean of a standard's repeats, ends
   included. "Below" and "above" are about concentration. Excluding standards can narrow the range.
   A miss of up to a billionth of a range's width is taken for rounding, and counts as its end, unless
   the reading is beyond that of every standard well.
+- A specimen's value is the mean of those of its wells that are in range. One with none has no value,
+  and isn't in n. The figure data counts the wells and the specimens that are left out.
+- The spreads are the sample SD and the SEM, across specimens.
+- A well disagrees if it's more than 10% from the median of its repeats. She can change the 10%.
 - Repeats are all the blanks, the standards of one concentration, or one specimen's wells at one
   dilution. They're compared by net reading, or by raw reading until there's a line. A difference
   within 1% of the strongest standard's net reading is never colored. A colored well still counts.
 - OVER, OVR, OVRFLW and OVERFLOW are readings. They're in no result, and count as out of range.
 - A number is 0, or from 1e-30 to 1e30 in size. A concentration isn't negative, and a dilution is at
   least 1. Readings are exported in full, and results to 8 significant digits.
-- A list typed for a block goes by rows if its length fits, then by columns, then by wells. Only commas
-  separate specimens, so a column that's pasted from a spreadsheet is one name.
+- A list typed for a block goes by rows if its length fits, then by columns, then by wells. So in
+  a square block it goes by rows, without asking, as the forms' hints say. Only commas separate
+  specimens, so a column that's pasted from a spreadsheet is one name.
 - Only a well with a reading can be excluded. It stays excluded when its label changes. Excluding a
   block leaves earlier reasons alone, and `x` on one excluded well rewords its reason.
 - A load replaces all 96 readings, and a paste only those that it covers. Either is refused whole if
@@ -61,12 +56,14 @@
   column 12 is a note only if every such row has one. The numbers 1 to 12 need row letters below them.
 - Only an ordinary file can be loaded, and not a device or a named pipe.
 - A decimal comma is read in a file with semicolons, or where some cell begins with "0,". A file or
-  a paste with points in some readings and commas in others is refused.
+  a paste with points in some readings and commas in others is refused. 1.234 is never a thousand.
 - Undo goes back to the start of the session.
 - A change is saved within a quarter of a second, and at the end. If that fails, or finds that
   something else has written the worksheet, the screen says NOT SAVED. If it's still unsaved at the
   end, the worksheet is printed, and the exit code is 1. That also happens if something else wrote
   the file after this session's last save. A file that was removed after it is made again.
+- A worksheet isn't saved through a link that leaves the working folder. It opens, and is NOT SAVED.
+  The limits in package.stet forbid that write, and are to stay as they are.
 - Ctrl-Z suspends the program, and a save that's due waits until it's resumed.
 - The figure data goes in or below the working folder, and names the worksheet without its folder.
   Text that a spreadsheet would run as a formula gets a ' before it.

@@ -40,7 +40,16 @@ it. Any other file is refused.
   a label with Aa is refused, and so are the specimens `cage 1 12` and `cage 11 2` in one group. Type
   the name as it stands, or one that differs more, such as `Aa het`. To respell a name, label all of
   its wells at once, or take their labels off first. If a worksheet already has several spellings of a
-  name, they count as one.
+  name, they count as one. A pasted name can differ from a typed one in a way that doesn't show, such
+  as a no-break space, and is refused too.
+- A list in a square block goes by rows. If yours runs by columns, give one value for each well, or
+  label a column at a time.
+- 1.234 is never a thousand, so counts with a point between the thousands are misread, unless a comma
+  in another reading has the file refused.
+- A load can't notice that a file was cut at a line's end or in its last number. Nor can it notice a
+  reading under an odd name, such as `Std1,0.7`, at either end of a list, which it takes for a note.
+- A worksheet isn't saved through a link that leaves the working folder. It opens, but the screen says
+  NOT SAVED. Name it by its real path.
 
 ## An example
 1. Press `l`, type `demo/readings.csv` and press Enter.
