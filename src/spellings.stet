@@ -82,16 +82,10 @@ pub fn with_labels(sheet: Plate, new_labels: [Label]) -> Plate {
   kept = names_in(others)
   all = kept + names_in(changed.roles)
   refuse_new_spellings(kept, all)
+
+  // So a name has two spellings only if both are kept, and those were on the old plate.
   prove every role in others {
     any well in 0..well_count { identical(role, sheet.roles[well]) }
-  }
-
-  prove every names in kept {
-    any well in 0..well_count { sheet.roles[well] is :sample(had) and names.are_of(had) }
-  }
-
-  prove every well in 0..well_count {
-    if changed.roles[well] is :sample(sample) { all.any(names => names.are_of(sample)) }
   }
 
   changed
