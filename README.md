@@ -68,8 +68,8 @@ These hold for every plate. Each says where its proof stops.
 - Each sample well reaches its own group and specimen, once, and no other. No group or specimen is
   listed twice. Which spellings make the same name is only tested.
 - No command gives a group a second spelling, or a specimen within its group: if the plate then has
-  two, it had both before. Undo and redo only bring back earlier plates. That no other label is
-  refused is only tested.
+  two, it had both before. That leaves out undo and redo, which are tested to bring back earlier
+  plates. That no other label is refused is only tested.
 - A group's n is the number of its specimens that have a concentration, however many wells each has.
 - A specimen's value is the mean of its wells' concentrations. A group's mean, SD and SEM are taken
   over one such value for each specimen. The formulas for SD and SEM are only tested.
