@@ -1,19 +1,22 @@
 # Notes
 
 ## Open questions about the spec
-- **May undo bring back a second spelling?** It does, if the worksheet was opened with two and she has
-  since relabeled one, because undo goes back to the start of the session. It never makes a new one.
+None.
 
 ## Rules that must always hold
 1. Repeated wells from one specimen count once in n, and weigh as one specimen in the mean.
-2. A reading outside the standards' range is labeled, and never turned into a concentration.
+2. Under every fit, a reading outside the standards' range is labeled, and never turned into a
+   concentration.
 3. An excluded well keeps its original reading, and has a reason.
-4. An excluded well's reading affects no result, and no result on the screen is stale.
+4. Under every fit, an excluded well's reading affects no result. No result on the screen is stale.
 5. Every exclusion is in the figure data, and no well leaves a result without the data saying so.
 6. My work isn't lost, and the program doesn't overwrite a file that isn't its own without my yes.
 7. Nothing that I type gives a group or a specimen a second spelling.
 8. An export never replaces anything but what this run last wrote there, unless I've said yes.
-9. With no line, the figure data calls no standard used.
+9. With no calibration, the figure data calls no standard used.
+10. The figure data names the fit that gave its numbers, and flags every poor standard and every
+    doubtful well.
+11. With the fit `line`, every result is what it was before there were other fits.
 
 ## Other rules
 - A specimen is a name within a group. The same name in two groups is a specimen in each.
@@ -23,10 +26,33 @@
   across the plate, and specimens within their group. The form stays open, and gives both spellings.
 - In a worksheet that already has several spellings of a name, they count as one, which is spelled as
   its first well is. Any that a well outside the block has can be used again.
-- There's no line without a blank, or without two different standards whose readings differ. A standard
-  that counts is then "no calibration", and "Standard wells used" is 0. A blank that counts is "used".
-- The fit is unweighted least squares over the standards' wells, with a free intercept. Blanks aren't
-  points on it. A standard of 0 is, and extends the range to 0. The line may fall.
+- Fit is `line`, `weighted line`, `4pl` or `weighted 4pl`, in any case. Recovery % is a whole number
+  from 1 to 100, which may have a % after it, as the tolerance may. If any option is refused, none
+  changes. New and older worksheets have `line` and 20.
+- There's no calibration without a blank, with flat readings, or with fewer different standards that
+  count than the fit needs: two for a line and five for 4pl. No other fit is tried. A standard that
+  counts is then "no calibration", and every count of standard wells used is 0. A blank that counts is
+  "used". The reason is in the figure data's row "No line", whatever the fit.
+- Readings are flat if the standards' means are all the same, or the fit's R² is under a billionth.
+- Each fit is least squares over the standard wells that count, and may rise or fall. A line has a free
+  intercept. Blanks aren't points. A standard of 0 is, and extends the range to 0.
+- A weighted fit, and its R², weigh each well by 1/m². Here m is the size of its standard's mean net
+  reading, but at least 1% of the largest such size.
+- 4pl is the best curve with B from 0.2 to 5, and C from a thousandth of the lowest standard above 0
+  to a thousand times the highest. Of a tie, a plate always gets the same one.
+- A 4pl curve reaches A, at 0, and never reaches D. A reading beyond A is below range, and one at or
+  beyond D is above. One that's within a trillionth of the range of readings from either is at it.
+- A standard's read-back is where the fit gives its mean net reading, even if that's outside the range
+  or negative. It's poor if its recovery is further than Recovery % from 100, or the curve never
+  reaches its reading. A poor standard still counts. A standard of 0, one with no well that counts, and
+  any without a calibration have no read-back, recovery or verdict.
+- A sample well is doubtful if its concentration, before dilution, is at a poor standard, or between
+  one and the next standard that counts, on either side. So it isn't if it's at an ok standard or at 0,
+  or has no concentration. It still counts, and is among the wells used.
+- A miss of up to a billionth of a standard's concentration is taken for rounding, both in its
+  read-back and in whether a sample is at it.
+- Every well of a poor standard is marked `?` unless it has another mark, even one with no number. The
+  figure data flags it under Standards, since "Doubtful" is only for samples.
 - The standards' range is both their readings and their concentrations. A well has to be inside both
   to get a concentration.
 - The range of readings runs from the lowest to the highest mean of a standard's repeats, ends
@@ -38,8 +64,9 @@
 - The spreads are the sample SD and the SEM, across specimens.
 - A well disagrees if it's more than 10% from the median of its repeats. She can change the 10%.
 - Repeats are all the blanks, the standards of one concentration, or one specimen's wells at one
-  dilution. They're compared by net reading, or by raw reading until there's a line. A difference
-  within 1% of the strongest standard's net reading is never colored. A colored well still counts.
+  dilution. They're compared by net reading, or by raw reading while there's no calibration. A
+  difference within 1% of the strongest standard's net reading is never colored. A colored well still
+  counts.
 - OVER, OVR, OVRFLW and OVERFLOW are readings. They're in no result, and count as out of range.
 - A number is 0, or from 1e-30 to 1e30 in size. A concentration isn't negative, and a dilution is at
   least 1. Readings are exported in full, and results to 8 significant digits.
@@ -57,7 +84,8 @@
 - Only an ordinary file can be loaded, and not a device or a named pipe.
 - A decimal comma is read in a file with semicolons, or where some cell begins with "0,". A file or
   a paste with points in some readings and commas in others is refused. 1.234 is never a thousand.
-- Undo goes back to the start of the session.
+- Undo goes back to the start of the session, so it may bring back a second spelling that the worksheet
+  was opened with.
 - A change is saved within a quarter of a second, and at the end. If that fails, or finds that
   something else has written the worksheet, the screen says NOT SAVED. If it's still unsaved at the
   end, the worksheet is printed, and the exit code is 1. That also happens if something else wrote
