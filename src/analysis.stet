@@ -1,5 +1,5 @@
 // Subtracts the blanks, calibrates, and says what became of each well.
-import ./calibration { Line, NoLine, Point }
+import ./calibration { Curve, NoCurve, Point }
 import ./plate { Entry, Plate, Role }
 import ./stats { difference, mean }
 import ./well { Well, well_count }
@@ -21,8 +21,8 @@ pub type Status =
   | no_reading
   | excluded
   | overflow
-  | calibrates  // a blank that counts, or a standard that counts when there's a line
-  | no_line
+  | calibrates  // a blank that counts, or a standard that counts when there's a curve
+  | no_curve
   | below_range
   | above_range
   | measured(F64)  // the concentration in the specimen, before it was diluted
@@ -33,7 +33,7 @@ pub table status_text(status: Status) -> Str {
   :excluded                   => "excluded"
   :overflow                   => "overflow"
   :calibrates or :measured(_) => "used"
-  :no_line                    => "no calibration"
+  :no_curve                   => "no calibration"
   :below_range                => "below range"
   :above_range                => "above range"
 }
@@ -43,7 +43,7 @@ claim every status: Status {
   (status_text(status) == "used") == (status is :calibrates | :measured(_))
 }
 
-pub type Calibration = fitted(Line) | impossible(NoLine)
+pub type Calibration = fitted(Curve) | impossible(NoCurve)
 
 // `counted` is the reading, unless it's excluded or isn't a number.
 pub data WellResult { role: Role, counted: F64?, net: F64?, status: Status }
@@ -91,15 +91,15 @@ spec fn is_status_of(status: Status, sheet: Plate, well: Well, fitted: Calibrati
     (_, :standard(_)) => if fitted is :fitted(_) {
       status is :calibrates
     } else {
-      status is :no_line
+      status is :no_curve
     }
     (_, :sample(sample)) => match (fitted, net_reading(sheet, well)) {
-      (:fitted(line), some(net)) => match line.estimate(net) {
+      (:fitted(curve), some(net)) => match curve.estimate(net) {
         :within(found) => identical(status, :measured(found * sample.dilution))
         :below => status is :below_range
         :above => status is :above_range
       }
-      else => status is :no_line
+      else => status is :no_curve
     }
   }
 }
@@ -113,11 +113,11 @@ pub fn analyze(sheet: Plate) -> Analysis {
       and identical(result.wells[well].net, net_reading(sheet, well))
   }
 
-  // The line's ranges are those of the standards that count.
+  // The curve's ranges are those of the standards that count.
   claim identical(result.points, counted_standards(sheet))
-  claim if result.calibration is :fitted(line) { line.spans(result.points) }
+  claim if result.calibration is :fitted(curve) { curve.spans(result.points) }
 
-  // There's a line whenever there's a blank and one can be fitted.
+  // There's a curve whenever there's a blank and one can be fitted.
   claim (result.calibration is :fitted(_))
     == (result.blank is not none and calibration.fit(result.points) returns _)
 
@@ -137,12 +137,12 @@ pub proof fn a_sample_outside_the_range_is_labeled(sheet: Plate, well: Well) {
 
   spec results = analyze(sheet)
   spec status = results.wells[well].status
-  claim if results.calibration is :fitted(line) and net_reading(sheet, well) is some(net) {
-    (if line.nets.starts_after(net) {
-      status == if line.slope > 0.0 { :below_range } else { :above_range }
+  claim if results.calibration is :fitted(curve) and net_reading(sheet, well) is some(net) {
+    (if curve.nets.starts_after(net) {
+      status == if curve.rises() { :below_range } else { :above_range }
     })
-      and (if line.nets.ends_before(net) {
-        status == if line.slope > 0.0 { :above_range } else { :below_range }
+      and (if curve.nets.ends_before(net) {
+        status == if curve.rises() { :above_range } else { :below_range }
       })
   }
 }
@@ -166,9 +166,9 @@ pub proof fn a_concentration_lies_between_standards(sheet: Plate, well: Well) {
   spec results = analyze(sheet)
   claim if results.wells[well].status is :measured(concentration) {
     sheet.roles[well] is :sample(sample)
-      and results.calibration is :fitted(line)
+      and results.calibration is :fitted(curve)
       and net_reading(sheet, well) is some(net)
-      and line.estimate(net) is :within(found)
+      and curve.estimate(net) is :within(found)
       and identical(concentration, found * sample.dilution)
       and any other in 0..well_count {
         counted_level(sheet, other) is some(level) and level <= found
@@ -185,7 +185,7 @@ pub proof fn a_concentration_lies_between_standards(sheet: Plate, well: Well) {
   }
 }
 
-// With no line, nothing is called used but a blank.
+// With no curve, nothing is called used but a blank.
 pub proof fn without_a_line_only_blanks_are_used(sheet: Plate, well: Well) {
   spec results = analyze(sheet)
   claim if results.calibration is :impossible(_)
@@ -288,9 +288,9 @@ fn status_of(role: Role, signal: Signal, net: F64?, fitted: Calibration) -> Stat
   claim if result is :measured(concentration) {
     role is :sample(sample)
       and signal is :value(_)
-      and fitted is :fitted(line)
+      and fitted is :fitted(curve)
       and net is some(reading)
-      and line.estimate(reading) is :within(found)
+      and curve.estimate(reading) is :within(found)
       and identical(concentration, found * sample.dilution)
   }
 
@@ -303,9 +303,9 @@ fn status_of(role: Role, signal: Signal, net: F64?, fitted: Calibration) -> Stat
   }
 
   if role is :blank { return :calibrates }
-  (:fitted(line), some(reading)) = (fitted, net) else return :no_line
+  (:fitted(curve), some(reading)) = (fitted, net) else return :no_curve
   :sample(sample) = role else return :calibrates
-  match line.estimate(reading) {
+  match curve.estimate(reading) {
     :within(found) => :measured(found * sample.dilution)
     :below => :below_range
     :above => :above_range

@@ -47,7 +47,7 @@ test "excluding a blank moves every net reading, and there's no line without one
   expect analyze(sheet).wells[12].net is some(net) and net.is_near(0.399, 1e-12)
   sheet.exclude(1, "dust")
   expect analyze(sheet).calibration is :impossible(:no_blank)
-  expect analyze(sheet).wells[12].status is :no_line
+  expect analyze(sheet).wells[12].status is :no_curve
 }
 
 test "a reading below every standard is labeled, however many decades they span" {

@@ -1,4 +1,5 @@
-// The straight line through the standards, and reading a concentration off it.
+// The curve through the standards, and reading a concentration off it.
+import ./line { Line, Observation }
 import ./stats { difference, mean }
 
 // One standard well. A net reading is one with the blanks' mean subtracted.
@@ -32,10 +33,8 @@ pub fn Range.covers(self, x: F64) -> Bool {
   @low - allowance <= x <= @high + allowance
 }
 
-pub type Line {
-  pub readonly slope: F64,
-  pub readonly intercept: F64,
-  pub readonly r_squared: F64,
+pub type Curve {
+  pub readonly line: Line,
   pub readonly concentrations: Range,
   // From the lowest to the highest mean of a standard's repeats.
   pub readonly nets: Range,
@@ -43,7 +42,7 @@ pub type Line {
   pub readonly well_nets: Range,
 }
 
-pub table NoLine    | message: Str {
+pub table NoCurve   | message: Str {
   no_blank          | "no blank has a reading that counts"
   too_few_standards | "it needs readings for two different standards"
   flat              | "the standards' readings don't change with concentration"
@@ -54,8 +53,8 @@ pub spec fn level_mean(points: [Point], concentration: F64) -> F64? {
   mean(points.filter_map(it => if it.concentration == concentration { it.net } else { none }))
 }
 
-// The line's ranges take in every standard, and end at standards.
-pub spec fn Line.spans(self, points: [Point]) -> Bool {
+// The curve's ranges take in every standard, and end at standards.
+pub spec fn Curve.spans(self, points: [Point]) -> Bool {
   (every point in points {
     @concentrations.low <= point.concentration <= @concentrations.high
       and level_mean(points, point.concentration) is some(level)
@@ -71,8 +70,8 @@ pub spec fn Line.spans(self, points: [Point]) -> Bool {
     and @nets.high <= @well_nets.high
 }
 
-// Fits by least squares, with a point for each well and a free intercept.
-pub fn fit(points: [Point]) -> Line {
+// Fits by least squares, with a point for each well.
+pub fn fit(points: [Point]) -> Curve {
   claim if succeeds { result.spans(points) }
 
   // Its range of readings reaches no further than a standard's own wells do.
@@ -82,22 +81,15 @@ pub fn fit(points: [Point]) -> Line {
   }
 
   xs = points.map(point => point.concentration)
-  concentrations = Range.of_values(xs) else fail NoLine.too_few_standards
-  nets = Range.of_values(level_means(points)) else fail NoLine.flat
+  concentrations = Range.of_values(xs) else fail NoCurve.too_few_standards
+  nets = Range.of_values(level_means(points)) else fail NoCurve.flat
   ys = points.map(point => point.net)
-  well_nets = Range.of_values(ys) else fail NoLine.flat
+  well_nets = Range.of_values(ys) else fail NoCurve.flat
   prove any point in points { level_mean(points, point.concentration) == nets.low }
   prove any point in points { level_mean(points, point.concentration) == nets.high }
   prove well_nets.low <= nets.low and nets.high <= well_nets.high
-  (mean_x, mean_y) = (average(xs), average(ys))
-  xx = points.sum(point => (point.concentration - mean_x).powi(2))
-  yy = points.sum(point => (point.net - mean_y).powi(2))
-  xy = points.sum(point => (point.concentration - mean_x) * (point.net - mean_y))
-  slope = xy / xx
-  r_squared = slope * xy / yy
-  if r_squared < rounding { fail NoLine.flat }
-  intercept = difference(mean_y, slope * mean_x)
-  Line { slope, intercept, r_squared, concentrations, nets, well_nets }
+  observations = points.map(point => Observation { x: point.concentration, y: point.net })
+  Curve { line: line.fit(observations) else fail NoCurve.flat, concentrations, nets, well_nets }
 }
 
 fn level_means(points: [Point]) -> List<F64> {
@@ -111,14 +103,16 @@ fn average(values: [F64]) -> F64 { mean(values) else panic("there's at least one
 // `below` and `above` are about concentration, so on a falling line a high reading is below.
 pub type Estimate = within(F64) | below | above
 
-pub fn Line.net_at(self, concentration: F64) -> F64 { @intercept + @slope * concentration }
+pub fn Curve.net_at(self, concentration: F64) -> F64 { @line.y_at(concentration) }
+
+pub fn Curve.rises(self) -> Bool { @line.slope > 0.0 }
 
 // Rounding can put a reading just outside a mean that it equals, but not outside all of its wells.
-fn Line.covers(self, net: F64) -> Bool {
+fn Curve.covers(self, net: F64) -> Bool {
   @nets.covers(net) and @well_nets.low <= net <= @well_nets.high
 }
 
-pub fn Line.estimate(self, net: F64) -> Estimate {
+pub fn Curve.estimate(self, net: F64) -> Estimate {
   // A reading outside the standards' readings gets no concentration.
   claim if not @nets.covers(net) or net < @well_nets.low or net > @well_nets.high {
     result is :below | :above
@@ -128,7 +122,7 @@ pub fn Line.estimate(self, net: F64) -> Estimate {
   claim if result is :within(found) { @concentrations.low <= found <= @concentrations.high }
 
   // Any other reading gets the line's concentration.
-  spec on_line = difference(net, @intercept) / @slope
+  spec on_line = difference(net, @line.intercept) / @line.slope
   claim if @nets.covers(net)
       and @well_nets.low <= net <= @well_nets.high
       and @concentrations.low <= on_line <= @concentrations.high {
@@ -137,11 +131,11 @@ pub fn Line.estimate(self, net: F64) -> Estimate {
 
   // The label says which end was missed, by concentration.
   claim if @nets.starts_after(net) {
-    if @slope > 0.0 { result is :below } else { result is :above }
+    if @rises() { result is :below } else { result is :above }
   }
 
   claim if @nets.ends_before(net) {
-    if @slope > 0.0 { result is :above } else { result is :below }
+    if @rises() { result is :above } else { result is :below }
   }
 
   claim if @nets.low <= net <= @nets.high and @well_nets.low <= net <= @well_nets.high {
@@ -150,10 +144,10 @@ pub fn Line.estimate(self, net: F64) -> Estimate {
   }
 
   if not @covers(net) {
-    return if (net > @nets.high) == (@slope > 0.0) { :above } else { :below }
+    return if (net > @nets.high) == @rises() { :above } else { :below }
   }
 
-  concentration = difference(net, @intercept) / @slope
+  concentration = @line.x_at(net)
   if not @concentrations.covers(concentration) {
     return if concentration > @concentrations.high { :above } else { :below }
   }

@@ -1,4 +1,4 @@
-fn line_through(pairs: [(F64, F64)]) -> Line {
+fn line_through(pairs: [(F64, F64)]) -> Curve {
   fit(pairs.map(((concentration, net)) => Point { concentration, net }))
 }
 
@@ -7,7 +7,7 @@ fn is_about(estimate: Estimate, expected: F64) -> Bool {
 }
 
 test "the fit matches one worked by hand" {
-  line = line_through([(1.0, 2.0), (2.0, 4.0), (3.0, 5.0), (4.0, 4.0), (5.0, 5.0)])
+  line = line_through([(1.0, 2.0), (2.0, 4.0), (3.0, 5.0), (4.0, 4.0), (5.0, 5.0)]).line
   expect line.slope.is_near(0.6, 1e-12) and line.intercept.is_near(2.2, 1e-12)
   expect line.r_squared.is_near(0.6, 1e-12)
 }

@@ -109,7 +109,7 @@ fn specimen_rows(summary: [Group]) -> List<Cells> {
 }
 
 fn calibration_rows(results: Analysis, sheet: Plate) -> List<Cells> {
-  // With no line, no standard is counted as used.
+  // With no curve, no standard is counted as used.
   claim if results.calibration is :impossible(_) {
     any row in result {
       row.size == 2 and row[0] == "Standard wells used" and row[1] == "0"
@@ -124,19 +124,19 @@ fn calibration_rows(results: Analysis, sheet: Plate) -> List<Cells> {
   ]
   match results.calibration {
     :impossible(reason) => rows.push(["No line", reason.message])
-    :fitted(line) => {
-      rows.push(["Slope", number_cell(line.slope)])
-      rows.push(["Intercept", number_cell(line.intercept)])
-      rows.push(["R squared", number_cell(line.r_squared)])
+    :fitted(curve) => {
+      rows.push(["Slope", number_cell(curve.line.slope)])
+      rows.push(["Intercept", number_cell(curve.line.intercept)])
+      rows.push(["R squared", number_cell(curve.line.r_squared)])
       rows.push([
         "Standards from and to",
-        "{line.concentrations.low}",
-        "{line.concentrations.high}",
+        "{curve.concentrations.low}",
+        "{curve.concentrations.high}",
       ])
       rows.push([
         "Net readings from and to",
-        number_cell(line.nets.low),
-        number_cell(line.nets.high),
+        number_cell(curve.nets.low),
+        number_cell(curve.nets.high),
       ])
     }
   }

@@ -264,7 +264,7 @@ test "so is that of 200 fixed plates, which between them reach every outcome" {
     results = analysis.analyze(plate_of(random_wells(edit rng)))
     reached.extend(results.wells.map(well => Text(analysis.status_text(well.status))))
     reached.add(match results.calibration {
-      :fitted(line) => if line.slope > 0.0 { "rising" } else { "falling" }
+      :fitted(curve) => if curve.rises() { "rising" } else { "falling" }
       :impossible(reason) => reason.name
     })
   }

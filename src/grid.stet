@@ -83,12 +83,12 @@ fn concentration_text(result: WellResult, width: Int) -> Text {
   match result.status {
     :measured(concentration) => fitted(concentration, width)
     :calibrates => label_text(result.role, width)
-    :no_line if result.role is :standard(_) => label_text(result.role, width)
+    :no_curve if result.role is :standard(_) => label_text(result.role, width)
     :below_range => "low"
     :above_range => "high"
     :overflow => "OVER"
     :excluded => "--"
-    :unlabeled | :no_reading | :no_line => "·"
+    :unlabeled | :no_reading | :no_curve => "·"
   }
 }
 

@@ -247,7 +247,7 @@ fn tally_of(wells: [SampleWell]) -> Tally {
       :measured(_) => tally.used += 1
       :excluded => tally.excluded += 1
       :below_range | :above_range | :overflow => tally.out_of_range += 1
-      :no_reading | :no_line | :unlabeled | :calibrates => tally.without_result += 1
+      :no_reading | :no_curve | :unlabeled | :calibrates => tally.without_result += 1
     }
   }
 

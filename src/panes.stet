@@ -89,8 +89,8 @@ fn show_exclusions(sheet: Plate) {
 }
 
 fn show_line(results: Analysis) {
-  :fitted(line) = results.calibration else return show_hint("There's no line to plot yet.")
-  ui.canvas((edit frame) => plot.draw(edit frame, line, results.points))
+  :fitted(curve) = results.calibration else return show_hint("There's no line to plot yet.")
+  ui.canvas((edit frame) => plot.draw(edit frame, curve, results.points))
 }
 
 fn describe_wells(tally: Tally) -> Text {

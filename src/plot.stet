@@ -1,6 +1,6 @@
-// Plots the standards and their line, since R² alone can hide a curve that flattens.
+// Plots the standards and their curve, since R² alone can hide a curve that flattens.
 import extra/tui { Frame, Style }
-import ./calibration { Line, Point }
+import ./calibration { Curve, Point }
 import ./grid
 import ./number { fitted }
 
@@ -13,17 +13,17 @@ fn Scale.cell(self, value: F64) -> Int {
   ((value - @low) / (@high - @low) * F64(@count - 1)).round().to_int_clamped(0, @count - 1)
 }
 
-pub fn draw(edit frame: Frame, line: Line, points: [Point]) {
+pub fn draw(edit frame: Frame, curve: Curve, points: [Point]) {
   (columns, rows) = (frame.columns - label_width - 1, frame.rows - 1)
   if columns < 2 or rows < 2 { return }
-  (low, high) = (line.concentrations.low, line.concentrations.high)
-  nets = points.map(point => point.net) + [line.net_at(low), line.net_at(high)]
+  (low, high) = (curve.concentrations.low, curve.concentrations.high)
+  nets = points.map(point => point.net) + [curve.net_at(low), curve.net_at(high)]
   (some(bottom), some(top)) = (nets.min(), nets.max()) else panic("the list isn't empty")
   across = Scale { low, high, count: columns }
   down = Scale { low: top, high: bottom, count: rows }
   draw_axes(edit frame, across, down)
   for column in 0..columns {
-    net = line.net_at(low + (high - low) * F64(column) / F64(columns - 1))
+    net = curve.net_at(low + (high - low) * F64(column) / F64(columns - 1))
     frame.put(label_width + 1 + column, down.cell(net), "·", Style { dim: true })
   }
 

@@ -24,10 +24,10 @@ fn contents_of(role: Role) -> Contents? {
 data Repeat { well: Well, contents: Contents, signal: F64 }
 
 pub fn disagreeing(results: Analysis, tolerance: Percent) -> List<Well> {
-  // Until there's a line to give a scale, readings are compared as they are.
+  // Until there's a curve to give a scale, readings are compared as they are.
   (background, noise) = match (results.calibration, results.blank) {
-    (:fitted(line), some(blank)) =>
-      (blank, noise_share * max(line.nets.low.abs(), line.nets.high.abs()))
+    (:fitted(curve), some(blank)) =>
+      (blank, noise_share * max(curve.nets.low.abs(), curve.nets.high.abs()))
     else => (0.0, 0.0)
   }
 

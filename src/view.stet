@@ -76,11 +76,11 @@ fn show_calibration(calibration: Calibration) {
   match calibration {
     :impossible(reason) =>
       ui.label("No line yet: {reason.message}.", style: Style { color: :yellow })
-    :fitted(line) => {
-      sign = if line.intercept < 0.0 { "-" } else { "+" }
-      equation = "net = {rounded(line.slope, 4)} × conc {sign} {rounded(line.intercept.abs(), 4)}"
-      range = "{line.concentrations.low} to {line.concentrations.high}"
-      ui.label("{equation}   R² {line.r_squared.to_fixed(4)}   range {range}")
+    :fitted(curve) => {
+      sign = if curve.line.intercept < 0.0 { "-" } else { "+" }
+      equation = "net = {rounded(curve.line.slope, 4)} × conc {sign} {rounded(curve.line.intercept.abs(), 4)}"
+      range = "{curve.concentrations.low} to {curve.concentrations.high}"
+      ui.label("{equation}   R² {curve.line.r_squared.to_fixed(4)}   range {range}")
     }
   }
 }
