@@ -1,6 +1,6 @@
 // Subtracts the blanks, calibrates, and says what became of each well.
 import ./calibration { Curve, NoCurve, Point }
-import ./plate { Entry, Plate, Role }
+import ./plate { Entry, Fit, Plate, Role }
 import ./stats { difference, mean }
 import ./well { Well, well_count }
 
@@ -119,13 +119,13 @@ pub fn analyze(sheet: Plate) -> Analysis {
 
   // There's a curve whenever there's a blank and one can be fitted.
   claim (result.calibration is :fitted(_))
-    == (result.blank is not none and calibration.fit(result.points) returns _)
+    == (result.blank is not none and calibration.fit(result.points, sheet.fit) returns _)
 
   claim every well in 0..well_count {
     is_status_of(result.wells[well].status, sheet, well, result.calibration)
   }
 
-  from_signals(sheet.roles, signals_of(sheet))
+  from_signals(sheet.roles, signals_of(sheet), sheet.fit)
 }
 
 fn signals_of(sheet: Plate) -> List<Signal> { sheet.entries.map(signal_of) }
@@ -205,7 +205,7 @@ spec fn counted_level(sheet: Plate, well: Well) -> F64? {
 
 // Whatever an excluded well read, and for whatever reason it's excluded, the results are the same.
 pub proof fn excluded_readings_affect_nothing(a: Plate, b: Plate) {
-  require identical(a.roles, b.roles)
+  require identical(a.roles, b.roles), a.fit == b.fit
   require every well in 0..well_count {
     identical(a.entries[well], b.entries[well])
       or (a.entries[well] is :excluded(_, _) and b.entries[well] is :excluded(_, _))
@@ -217,13 +217,13 @@ pub proof fn excluded_readings_affect_nothing(a: Plate, b: Plate) {
   prove identical(signals_of(a), signals_of(b))
 }
 
-fn from_signals(roles: [Role], signals: [Signal]) -> Analysis {
+fn from_signals(roles: [Role], signals: [Signal], kind: Fit) -> Analysis {
   require roles.size == well_count, signals.size == well_count
 
   blank = mean(blanks_of(roles, signals))
   nets = signals.map(signal => net_of(signal, blank))
   points = points_of(roles, nets)
-  fitted = calibrate(blank, points)
+  fitted = calibrate(blank, points, kind)
   wells = List.filled_by(well_count, well => WellResult {
     role: roles[well],
     counted: if signals[well] is :value(reading) { reading } else { none },
@@ -278,9 +278,9 @@ fn net_of(signal: Signal, blank: F64?) -> F64? {
   if signal is :value(reading) { difference(reading, try blank) } else { none }
 }
 
-fn calibrate(blank: F64?, points: [Point]) -> Calibration {
+fn calibrate(blank: F64?, points: [Point], kind: Fit) -> Calibration {
   if blank is none { return :impossible(:no_blank) }
-  :fitted(calibration.fit(points) catch reason { return :impossible(reason) })
+  :fitted(calibration.fit(points, kind) catch reason { return :impossible(reason) })
 }
 
 fn status_of(role: Role, signal: Signal, net: F64?, fitted: Calibration) -> Status {

@@ -2,7 +2,7 @@
 import unicode
 import ./form { Form, Question, Refusal }
 import ./labels { Label }
-import ./plate { Percent, Plate, Reason, Role, Update, parse_reading }
+import ./plate { Percent, Plate, Reason, Role, Update, parse_fit, parse_reading }
 import ./readings
 import ./spellings
 import ./well { Block, Well, moved, well_at, well_count, well_name }
@@ -128,7 +128,7 @@ pub fn App.submit(edit self) {
     :reason => @exclude(answers[0])
     :standards => @apply_labels(labels.standards(@block(), answers[0]))
     :samples => @apply_labels(labels.samples(@block(), answers[0], answers[1], answers[2]))
-    :options => @set_options(answers[0], answers[1])
+    :options => @set_options(answers[0], answers[1], answers[2])
     :load => @request = :load(answers[0])
     :export => @request = :export(answers[0])
   } catch refusal {
@@ -237,13 +237,16 @@ pub fn App.ask_for_standards(edit self) { @ask(:standards, [""]) }
 
 pub fn App.ask_for_samples(edit self) { @ask(:samples, ["", "", ""]) }
 
-pub fn App.ask_for_options(edit self) { @ask(:options, [@plate.unit, "{@plate.tolerance}"]) }
+pub fn App.ask_for_options(edit self) {
+  @ask(:options, [@plate.unit, "{@plate.tolerance}", @plate.fit.title])
+}
 
-fn App.set_options(edit self, unit: Str, percent: Str) {
+fn App.set_options(edit self, unit: Str, tolerance: Str, fit: Str) {
   var changed = copy @plate
   changed.unit = unit
-  changed.tolerance = parse_percent(percent)
+  changed.tolerance = parse_percent(tolerance)
     else fail Refusal { message: "The tolerance is a whole number from 1 to 100." }
+  changed.fit = parse_fit(fit) else fail Refusal { message: "The fit is line or weighted line." }
   @commit(changed)
 }
 

@@ -1,5 +1,6 @@
 // The curve through the standards, and reading a concentration off it.
 import ./line { Line, Observation }
+import ./plate { Fit }
 import ./stats { difference, mean }
 
 // One standard well. A net reading is one with the blanks' mean subtracted.
@@ -71,7 +72,7 @@ pub spec fn Curve.spans(self, points: [Point]) -> Bool {
 }
 
 // Fits by least squares, with a point for each well.
-pub fn fit(points: [Point]) -> Curve {
+pub fn fit(points: [Point], kind: Fit) -> Curve {
   claim if succeeds { result.spans(points) }
 
   // Its range of readings reaches no further than a standard's own wells do.
@@ -82,14 +83,26 @@ pub fn fit(points: [Point]) -> Curve {
 
   xs = points.map(point => point.concentration)
   concentrations = Range.of_values(xs) else fail NoCurve.too_few_standards
-  nets = Range.of_values(level_means(points)) else fail NoCurve.flat
+  means = level_means(points)
+  nets = Range.of_values(means) else fail NoCurve.flat
   ys = points.map(point => point.net)
   well_nets = Range.of_values(ys) else fail NoCurve.flat
   prove any point in points { level_mean(points, point.concentration) == nets.low }
   prove any point in points { level_mean(points, point.concentration) == nets.high }
   prove well_nets.low <= nets.low and nets.high <= well_nets.high
-  observations = points.map(point => Observation { x: point.concentration, y: point.net })
+  observations = List.filled_by(points.size, at => Observation {
+    x: xs[at],
+    y: ys[at],
+    weight: if kind.is_weighted { weight_of(means[at], nets) } else { 1.0 },
+  })
+
   Curve { line: line.fit(observations) else fail NoCurve.flat, concentrations, nets, well_nets }
+}
+
+// It's 1/m², scaled so that the strongest standard's weight is 1, which changes no fit.
+fn weight_of(mean_net: F64, nets: Range) -> F64 {
+  largest = max(nets.low.abs(), nets.high.abs())
+  (largest / max(mean_net.abs(), 0.01 * largest)).powi(2)
 }
 
 fn level_means(points: [Point]) -> List<F64> {

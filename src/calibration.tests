@@ -1,5 +1,5 @@
 fn line_through(pairs: [(F64, F64)]) -> Curve {
-  fit(pairs.map(((concentration, net)) => Point { concentration, net }))
+  fit(pairs.map(((concentration, net)) => Point { concentration, net }), :line)
 }
 
 fn is_about(estimate: Estimate, expected: F64) -> Bool {
@@ -36,4 +36,12 @@ test "there's no line without two standards that differ" {
   expect line_through([(1.0, 0.1), (1.0, 0.2)]) fails :too_few_standards
   expect line_through([(1.0, 0.1), (2.0, 0.1), (2.0, 0.1), (2.0, 0.1)]) fails :flat
   expect line_through([(0.1, 0.1), (0.2, 0.7), (0.3, 0.1)]) fails :flat
+}
+
+test "weights go by the size of a standard's mean, and not by a well's own reading" {
+  // The means are -1, -2 and -4, so the weights are as 16, 4 and 1, and the middle one has two.
+  pairs = [(1.0, -1.0), (2.0, -1.0), (2.0, -3.0), (3.0, -4.0)]
+  points = pairs.map(((concentration, net)) => Point { concentration, net })
+  found = fit(points[..], :weighted_line).line
+  expect found.slope.is_near(-1.2, 1e-12) and found.intercept.is_near(0.24, 1e-12)
 }

@@ -121,6 +121,7 @@ fn calibration_rows(results: Analysis, sheet: Plate) -> List<Cells> {
     ["Blank mean", number_cell(results.blank)],
     ["Standard wells used", "{standards_used}"],
     ["Repeat tolerance (%)", "{sheet.tolerance}"],
+    ["Fit", sheet.fit.title],
   ]
   match results.calibration {
     :impossible(reason) => rows.push(["No line", reason.message])

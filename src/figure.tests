@@ -34,6 +34,7 @@ test "the whole of a small plate's figure data" {
     Blank mean,0.1
     Standard wells used,6
     Repeat tolerance (%),10
+    Fit,line
     Slope,0.01
     Intercept,0
     R squared,1

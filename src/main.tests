@@ -82,8 +82,9 @@ test "every kind of change is saved, even if it's the only one" with scenarios {
       ("b", `"blank"`),
       ("x on it\r", "dust on it"),
       ("u", `"included"`),
-      ("ong/mL\r\r", "ng/mL"),
-      ("o\r\x1537\r", `"tolerance":37`),
+      ("ong/mL\r\r\r", "ng/mL"),
+      ("o\r\x1537\r\r", `"tolerance":37`),
+      ("o\r\r\x15weighted line\r", `"fit":"weighted_line"`),
     )
     expect not saved().contains(expected)
     program.type_text(keys)
@@ -388,7 +389,7 @@ test "any change after an export is shown, until it's undone" with scenarios {
   scenarios.run(main, autostart: false, () => {
     program = start()
     press(program, "e\r", "Exported")
-    press(program, each("b", "1\r", "oM\r\r", "o\r\x1537\r"), "changed since the export")
+    press(program, each("b", "1\r", "oM\r\r\r", "o\r\x1537\r\r"), "changed since the export")
     press(program, "u", "Undone.")
     expect not screen(program).contains("changed since")
   })

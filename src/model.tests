@@ -235,6 +235,7 @@ pub fn sections(wells: [ModelWell], unit: Str, tolerance: Int) -> List<(Text, Li
     numbers_row("Blank mean", [blank]),
     words(["Standard wells used", "{used}"]),
     words(["Repeat tolerance (%)", "{tolerance}"]),
+    words(["Fit", "line"]),
   ]
   listed = outcomes.filter(it => it.well.label is not :none_yet or it.well.raw is not :missing)
   well_rows = listed.map(it => {

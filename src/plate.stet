@@ -76,6 +76,14 @@ pub fn Role.described(self) -> Text {
 
 pub type Percent = Int where 1 <= it <= 100
 
+// The kind of curve that's fitted to the standards.
+pub table Fit   | title: Str      | is_weighted: Bool {
+  line          | "line"          | false
+  weighted_line | "weighted line" | true
+}
+
+pub fn parse_fit(text: Str) -> Fit? { Fit.all.first_where(fit => fit.title == text.lower_ascii()) }
+
 pub type Plate {
   pub readonly entries: List<Entry>,
   pub readonly roles: List<Role>,
@@ -83,6 +91,7 @@ pub type Plate {
   pub unit: Text = "",
   // How far a well may be from its repeats.
   pub tolerance: Percent = 10,
+  pub fit: Fit = :line,
 } where entries.size == well_count and roles.size == well_count
   // Nothing changes the reading of a well that's excluded.
   claim every method {

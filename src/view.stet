@@ -8,6 +8,7 @@ import ./grid
 import ./help
 import ./number { rounded }
 import ./panes
+import ./plate { Fit }
 import ./repeats
 
 const alarm = Style { color: :red, bold: true }
@@ -32,7 +33,7 @@ fn show_screen(edit app: App, rows: Int) {
   disagreeing = repeats.disagreeing(results, app.plate.tolerance)
   grid.show(app, results, disagreeing, rows)
   ui.text(describe_cursor(app, results.wells[app.cursor], disagreeing.has(app.cursor)))
-  show_calibration(results.calibration)
+  show_calibration(results.calibration, app.plate.fit)
   if app.obstacle is not none { return ask_to_replace(edit app) }
   if app.form is not none { return show_form(edit app) }
   panes.show(app, results)
@@ -72,15 +73,15 @@ fn describe_cursor(app: App, result: WellResult, disagrees: Bool) -> Text {
   facts.join("  ")
 }
 
-fn show_calibration(calibration: Calibration) {
+fn show_calibration(calibration: Calibration, fit: Fit) {
   match calibration {
     :impossible(reason) =>
-      ui.label("No line yet: {reason.message}.", style: Style { color: :yellow })
+      ui.label("No {fit.title} yet: {reason.message}.", style: Style { color: :yellow })
     :fitted(curve) => {
       sign = if curve.line.intercept < 0.0 { "-" } else { "+" }
       equation = "net = {rounded(curve.line.slope, 4)} × conc {sign} {rounded(curve.line.intercept.abs(), 4)}"
       range = "{curve.concentrations.low} to {curve.concentrations.high}"
-      ui.label("{equation}   R² {curve.line.r_squared.to_fixed(4)}   range {range}")
+      ui.label("{fit.title}   {equation}   R² {curve.line.r_squared.to_fixed(4)}   range {range}")
     }
   }
 }

@@ -119,7 +119,9 @@ test "undo retraces every kind of command to the start of the session, and redo 
     "i",
     "n",
     delete,
-    "oM\r\r",
+    "oM\r\r\r",
+    "o\r\r\x15weighted line\r",
+    "o\r\r\x15line\r",
     "\x1b[200~1\t2\x1b[201~",
   ]
   var desk = Desk.showing(calibrated())
@@ -206,7 +208,7 @@ test "a well that disagrees is colored and marked, until it's excluded or tolera
   expect desk.press("").contains("B 0.700!0.500 0.500")
   expect colored_text(desk.frame()) == ["0.700!"]
   expect desk.press(down).contains("→ 60  disagrees")
-  _ = desk.press(each("xbubble\r", "o\r\x1560\r"))
+  _ = desk.press(each("xbubble\r", "o\r\x1560\r\r"))
   expect colored_text(desk.frame()).is_empty()
 }
 
@@ -217,9 +219,18 @@ fn colored_text(frame: tui.Frame) -> List<Text> {
 
 test "the options set the unit, and refuse a tolerance that isn't a percentage" {
   var desk = Desk.new()
-  expect desk.press("ong/mL\r00\r").contains("from 1 to 100")
-  _ = desk.press("\x1515%\r")
+  expect desk.press("ong/mL\r00\r\r").contains("from 1 to 100")
+  _ = desk.press("\t\t\x1515%\r\r")
   expect desk.app.plate.unit == "ng/mL" and desk.app.plate.tolerance == 15
+}
+
+test "the options take a fit in any case, and change nothing if it's refused" {
+  var desk = Desk.showing(calibrated())
+  expect desk.press("").contains("\nline   net =")
+  expect desk.press("onM\r\r\x15{each("cubic", "", "weighted_line")}\r").contains("The fit is line")
+  expect desk.app.plate == calibrated()
+  expect desk.press("\x15 Weighted LINE\r").contains("\nweighted line   net =")
+  expect line_of(desk.press("o"), "│Fit") == "│Fit weighted line │"
 }
 
 // Returns the words of the first line that starts so.
@@ -299,7 +310,7 @@ test "the line's equation has the signs of its slope and its intercept" {
 test "after any edits, the screen is what a new session would show for that plate" (
   choices: List<u8>,
 ) {
-  commands = ["xwhy\r", "i", "u", "U", "b", "n", "s20\r", "pTreated\ra\r\r", delete, "o\r\x151\r"]
+  commands = ["xwhy\r", "i", "u", "U", "b", "n", "s20\r", "pTreated\ra\r\r", delete, "o\r\x151\r\r"]
   var desk = Desk.showing(with_every_status())
   for choice in choices.first_items(12) {
     _ = desk.press(right.repeat(choice / 10 % 5) + commands[choice % 10] + escape)
