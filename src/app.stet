@@ -246,7 +246,8 @@ fn App.set_options(edit self, unit: Str, tolerance: Str, fit: Str) {
   changed.unit = unit
   changed.tolerance = parse_percent(tolerance)
     else fail Refusal { message: "The tolerance is a whole number from 1 to 100." }
-  changed.fit = parse_fit(fit) else fail Refusal { message: "The fit is line or weighted line." }
+  changed.fit = parse_fit(fit)
+    else fail Refusal { message: "The fit is line, weighted line, 4pl or weighted 4pl." }
   @commit(changed)
 }
 

@@ -1,5 +1,6 @@
 // The curve through the standards, and reading a concentration off it.
 import ./line { Line, Observation }
+import ./logistic { Logistic }
 import ./plate { Fit }
 import ./stats { difference, mean }
 
@@ -8,6 +9,10 @@ pub data Point { concentration: F64, net: F64 }
 
 // A number that misses an end of a range by this share of its width has only been rounded.
 const rounding = 1e-9
+
+// At best, 4pl's A and D are known to this share of the range of readings. A reading that's nearer
+// is at them, which also keeps its concentration from overflowing.
+const search_rounding = 1e-12
 
 pub data Range { low: F64, high: F64 } where low < high
 
@@ -34,8 +39,10 @@ pub fn Range.covers(self, x: F64) -> Bool {
   @low - allowance <= x <= @high + allowance
 }
 
+pub type Shape = line(Line) | logistic(Logistic)
+
 pub type Curve {
-  pub readonly line: Line,
+  pub readonly shape: Shape,
   pub readonly concentrations: Range,
   // From the lowest to the highest mean of a standard's repeats.
   pub readonly nets: Range,
@@ -46,6 +53,7 @@ pub type Curve {
 pub table NoCurve   | message: Str {
   no_blank          | "no blank has a reading that counts"
   too_few_standards | "it needs readings for two different standards"
+  too_few_for_4pl   | "it needs readings for five different standards"
   flat              | "the standards' readings don't change with concentration"
 }
 
@@ -73,6 +81,8 @@ pub spec fn Curve.spans(self, points: [Point]) -> Bool {
 
 // Fits by least squares, with a point for each well.
 pub fn fit(points: [Point], kind: Fit) -> Curve {
+  // It never falls back on another shape.
+  claim if succeeds { (result.shape is :logistic(_)) == kind.is_logistic }
   claim if succeeds { result.spans(points) }
 
   // Its range of readings reaches no further than a standard's own wells do.
@@ -82,6 +92,7 @@ pub fn fit(points: [Point], kind: Fit) -> Curve {
   }
 
   xs = points.map(point => point.concentration)
+  if kind.is_logistic and count_different(xs) < 5 { fail NoCurve.too_few_for_4pl }
   concentrations = Range.of_values(xs) else fail NoCurve.too_few_standards
   means = level_means(points)
   nets = Range.of_values(means) else fail NoCurve.flat
@@ -96,7 +107,19 @@ pub fn fit(points: [Point], kind: Fit) -> Curve {
     weight: if kind.is_weighted { weight_of(means[at], nets) } else { 1.0 },
   })
 
-  Curve { line: line.fit(observations) else fail NoCurve.flat, concentrations, nets, well_nets }
+  shape: Shape = if kind.is_logistic {
+    :logistic(logistic.fit(observations) else fail NoCurve.flat)
+  } else {
+    :line(line.fit(observations) else fail NoCurve.flat)
+  }
+
+  Curve { shape, concentrations, nets, well_nets }
+}
+
+fn count_different(values: [F64]) -> Size {
+  var sorted = values.sorted_by(value => value)
+  sorted.dedup()
+  sorted.size
 }
 
 // It's 1/m², scaled so that the strongest standard's weight is 1, which changes no fit.
@@ -113,12 +136,51 @@ fn level_means(points: [Point]) -> List<F64> {
 
 fn average(values: [F64]) -> F64 { mean(values) else panic("there's at least one standard") }
 
-// `below` and `above` are about concentration, so on a falling line a high reading is below.
+// `below` and `above` are about concentration, so on a falling curve a high reading is below.
 pub type Estimate = within(F64) | below | above
 
-pub fn Curve.net_at(self, concentration: F64) -> F64 { @line.y_at(concentration) }
+pub fn Curve.net_at(self, concentration: F64) -> F64 {
+  match @shape {
+    :line(straight) => straight.y_at(concentration)
+    :logistic(bent) => bent.y_at(concentration)
+  }
+}
 
-pub fn Curve.rises(self) -> Bool { @line.slope > 0.0 }
+pub fn Curve.rises(self) -> Bool {
+  match @shape {
+    :line(straight) => straight.slope > 0.0
+    :logistic(bent) => bent.d > bent.a
+  }
+}
+
+pub fn Curve.r_squared(self) -> F64 {
+  match @shape {
+    :line(straight) => straight.r_squared
+    :logistic(bent) => bent.r_squared
+  }
+}
+
+// Where the curve gives a reading, whatever the standards' range. 4pl starts at A, and never gets
+// as far as D.
+pub type Solution = at(F64) | before_start | past_end
+
+pub fn Curve.solve(self, net: F64) -> Solution {
+  claim if @shape is :line(straight) {
+    identical(result, :at(difference(net, straight.intercept) / straight.slope))
+  }
+
+  match @shape {
+    :line(straight) => :at(straight.x_at(net))
+    :logistic(bent) => {
+      allowance = (@nets.high - @nets.low) * search_rounding
+      direction = if @rises() { 1.0 } else { -1.0 }
+      (from_a, to_d) = ((net - bent.a) * direction, (bent.d - net) * direction)
+      if from_a < -allowance { return :before_start }
+      if to_d <= allowance { return :past_end }
+      :at(if from_a <= allowance { 0.0 } else { bent.x_at(net) })
+    }
+  }
+}
 
 // Rounding can put a reading just outside a mean that it equals, but not outside all of its wells.
 fn Curve.covers(self, net: F64) -> Bool {
@@ -131,15 +193,16 @@ pub fn Curve.estimate(self, net: F64) -> Estimate {
     result is :below | :above
   }
 
-  // However badly the line fits, no concentration lies beyond the standards.
+  // However badly the curve fits, no concentration lies beyond the standards.
   claim if result is :within(found) { @concentrations.low <= found <= @concentrations.high }
 
-  // Any other reading gets the line's concentration.
-  spec on_line = difference(net, @line.intercept) / @line.slope
+  // Any other reading gets the curve's concentration.
+  spec solution = @solve(net)
   claim if @nets.covers(net)
       and @well_nets.low <= net <= @well_nets.high
-      and @concentrations.low <= on_line <= @concentrations.high {
-    result is :within(found) and found == on_line
+      and solution is :at(on_curve)
+      and @concentrations.low <= on_curve <= @concentrations.high {
+    result is :within(found) and found == on_curve
   }
 
   // The label says which end was missed, by concentration.
@@ -152,15 +215,24 @@ pub fn Curve.estimate(self, net: F64) -> Estimate {
   }
 
   claim if @nets.low <= net <= @nets.high and @well_nets.low <= net <= @well_nets.high {
-    (if @concentrations.starts_after(on_line) { result is :below })
-      and (if @concentrations.ends_before(on_line) { result is :above })
+    match solution {
+      :before_start => result is :below
+      :past_end => result is :above
+      :at(on_curve) => (if @concentrations.starts_after(on_curve) { result is :below })
+        and (if @concentrations.ends_before(on_curve) { result is :above })
+    }
   }
 
   if not @covers(net) {
     return if (net > @nets.high) == @rises() { :above } else { :below }
   }
 
-  concentration = @line.x_at(net)
+  concentration = match @solve(net) {
+    :at(found) => found
+    :before_start => return :below
+    :past_end => return :above
+  }
+
   if not @concentrations.covers(concentration) {
     return if concentration > @concentrations.high { :above } else { :below }
   }

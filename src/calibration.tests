@@ -1,13 +1,16 @@
-fn line_through(pairs: [(F64, F64)]) -> Curve {
-  fit(pairs.map(((concentration, net)) => Point { concentration, net }), :line)
+fn points_at(pairs: [(F64, F64)]) -> List<Point> {
+  pairs.map(((concentration, net)) => Point { concentration, net })
 }
+
+fn line_through(pairs: [(F64, F64)]) -> Curve { fit(points_at(pairs), :line) }
 
 fn is_about(estimate: Estimate, expected: F64) -> Bool {
   estimate is :within(found) and found.is_near(expected, 1e-9)
 }
 
 test "the fit matches one worked by hand" {
-  line = line_through([(1.0, 2.0), (2.0, 4.0), (3.0, 5.0), (4.0, 4.0), (5.0, 5.0)]).line
+  curve = line_through([(1.0, 2.0), (2.0, 4.0), (3.0, 5.0), (4.0, 4.0), (5.0, 5.0)])
+  :line(line) = curve.shape else panic("it isn't a line")
   expect line.slope.is_near(0.6, 1e-12) and line.intercept.is_near(2.2, 1e-12)
   expect line.r_squared.is_near(0.6, 1e-12)
 }
@@ -41,7 +44,39 @@ test "there's no line without two standards that differ" {
 test "weights go by the size of a standard's mean, and not by a well's own reading" {
   // The means are -1, -2 and -4, so the weights are as 16, 4 and 1, and the middle one has two.
   pairs = [(1.0, -1.0), (2.0, -1.0), (2.0, -3.0), (3.0, -4.0)]
-  points = pairs.map(((concentration, net)) => Point { concentration, net })
-  found = fit(points[..], :weighted_line).line
+  :line(found) = fit(points_at(pairs), :weighted_line).shape else panic("it isn't a line")
   expect found.slope.is_near(-1.2, 1e-12) and found.intercept.is_near(0.24, 1e-12)
+}
+
+test "4pl needs five different standards, whose readings aren't flat" {
+  kind = each(Fit.logistic, Fit.weighted_logistic)
+  four = points_at([(0.0, 0.1), (-0.0, 0.1), (1.0, 0.2), (2.0, 0.4), (3.0, 0.5), (3.0, 0.6)])
+  expect fit(four, kind) fails :too_few_for_4pl
+  expect fit([], kind) fails :too_few_for_4pl
+  expect fit(four + points_at([(4.0, 0.7)]), kind) succeeds
+
+  level = points_at([(1.0, 0.15), (2.0, 0.15), (3.0, 0.15), (4.0, 0.15)])
+  expect fit(level + points_at([(5.0, 0.15)]), kind) fails :flat
+
+  // The mean of these two differs from 0.15 only by rounding.
+  expect fit(level + points_at([(5.0, 0.1), (5.0, 0.2)]), kind) fails :flat
+}
+
+test "on an exact 4pl curve, each standard's reading gives its concentration, even at the ends" {
+  (a, d, b) = each((0.0, 2.0, 1.0), (2.0, 0.0, 1.0), (0.1, 3.0, 0.5), (3.0, 0.1, 2.0))
+  levels = [each(0.0, 5.0), 25.0, 100.0, 300.0, 900.0]
+  points =
+    levels.map(x => Point { concentration: x, net: a + (d - a) / (1.0 + (100.0 / x).pow(b)) })
+  curve = fit(points, each(Fit.logistic, Fit.weighted_logistic))
+  for point in points {
+    expect is_about(curve.estimate(point.net), point.concentration)
+  }
+}
+
+test "a reading in range that the curve never reaches is labeled by the end that it's beyond" {
+  sign = each(1.0, -1.0)
+  pairs = [(0.0, 0.2), (1.0, 0.0), (3.0, 0.2), (10.0, 1.0), (30.0, 1.8), (100.0, 2.0), (300.0, 1.8)]
+  curve = fit(points_at(pairs.map(((x, y)) => (x, sign * y))), :logistic)
+  expect curve.solve(sign * 0.05) is :before_start and curve.estimate(sign * 0.05) is :below
+  expect curve.solve(sign * 1.95) is :past_end and curve.estimate(sign * 1.95) is :above
 }

@@ -1,10 +1,12 @@
 // Whole plates, from the options on the screen to the figure data.
 import csv
-import ./desk { Desk }
+import json
+import ./desk { Desk, down, right }
 import ./figure
 import ./number { Number }
 import ./plate { Concentration, Plate }
 import ./plates { fill, sample }
+import ./worksheet
 
 // The blank is in A1, and the standards follow. From G1, each sample is a specimen of the group G.
 fn plate_with(
@@ -52,6 +54,112 @@ fn reads(found: [Text], expected: [Text]) -> Bool {
       places = (expected[at].cut('.').1 else "").size
       found[at].to_float().map(it => it.to_fixed(places)) else found[at]
     })
+}
+
+fn bent_plate() -> Desk {
+  levels = [
+    (15.625, 0.058, 0.054),
+    (31.25, 0.109, 0.117),
+    (62.5, 0.236, 0.224),
+    (125.0, 0.431, 0.459),
+    (250.0, 0.851, 0.809),
+    (500.0, 1.46, 1.55),
+    (1000.0, 2.16, 2.06),
+  ]
+  var standards = List<(Concentration, Number)>()
+  for (level, one, other) in levels { standards.extend([(level, one), (level, other)]) }
+  plate_with(standards, [0.075, 0.185, 0.83])
+}
+
+test "standards that bend, by a line" {
+  desk = bent_plate()
+  expect reads(calibration(desk, ["Fit", "R squared"]), ["line", "0.9537"])
+  expect reads(samples(desk), ["below range", "16.17", "318.4"])
+  expect column(desk, "Groups", "n (specimens)") == ["2"]
+}
+
+test "standards that bend, by 4pl" {
+  var desk = bent_plate()
+  choose_fit(edit desk, "4pl")
+  expect reads(calibration(desk, ["Fit", "A", "B", "C", "D"]), [
+    "4pl", "0.04198", "1.327", "509.1", "2.962",
+  ])
+  expect not section(desk, "Calibration").any(row => row[0] is "Slope" | "Intercept")
+  expect reads(samples(desk), ["17.53", "54.47", "240.5"])
+}
+
+test "standards that bend, by weighted 4pl, with an exclusion, undo and a new session" {
+  var desk = bent_plate()
+  choose_fit(edit desk, "4pl")
+  by_4pl = figure.text(desk.app.plate, "p.json")
+  choose_fit(edit desk, "Weighted 4PL")
+  expect reads(calibration(desk, ["Fit", "B", "C", "R squared"]), [
+    "weighted 4pl", "1.103", "764.6", "0.9977",
+  ])
+  expect reads(samples(desk), ["20.93", "50.98", "243.9"])
+
+  expect desk.press(down + "xbubble\r").contains("standard 500  1.55  excluded")
+  expect reads(samples(desk), ["20.86", "50.75", "248.0"])
+
+  _ = desk.press("uu")
+  expect figure.text(desk.app.plate, "p.json") == by_4pl
+  reopened = json.decode_saved<Plate>(worksheet.encode(desk.app.plate))
+  expect figure.text(reopened, "p.json") == by_4pl
+}
+
+test "4pl doesn't extrapolate, and with four standards no other fit takes its place" {
+  standards: List<(Concentration, Number)> = [
+    (25.0, 0.5),
+    (100.0, 1.1),
+    (300.0, 1.6),
+    (400.0, 1.7),
+    (900.0, 1.9),
+  ]
+  var sheet = plate_with(standards, [1.3, 2.0], blank: 0.1).app.plate
+  sheet.label(72, sample("G", "s0", 10.0))
+  var desk = Desk.showing(sheet)
+  choose_fit(edit desk, "4pl")
+  expect calibration(desk, ["A", "B", "C", "D"]) == ["0", "1", "100", "2"]
+  expect samples(desk) == ["1500", "above range"]
+
+  why = "it needs readings for five different standards"
+  expect desk.press(right.repeat(3) + "xbubble\r").contains("No 4pl yet: {why}.")
+  expect calibration(desk, ["Fit", "Standard wells used", "No line"]) == ["4pl", "0", why]
+  expect column(desk, "Wells", "Status")[1..].all(it => it is "no calibration" | "excluded")
+}
+
+test "4pl may fall, and may have a standard of 0" {
+  var desk = plate_with(
+    [(0.0, 2.0), (25.0, 1.6), (100.0, 1.0), (300.0, 0.5), (400.0, 0.4), (900.0, 0.2)],
+    [0.8, 2.1, 0.1],
+  )
+  choose_fit(edit desk, "4pl")
+  expect reads(samples(desk), ["150.0", "below range", "above range"])
+}
+
+test "standards that hook back down, beyond what 4pl reaches" {
+  var desk = plate_with(
+    [(10.0, 0.1), (30.0, 0.4), (100.0, 1.2), (300.0, 1.8), (1000.0, 2.1), (3000.0, 1.9)],
+    [2.05, 1.5, 1.9],
+  )
+  choose_fit(edit desk, "4pl")
+  expect reads(calibration(desk, ["D"]), ["2.011"])
+  expect reads(samples(desk), ["above range", "150.5", "446.1"])
+}
+
+test "the screen has the fit's numbers and its range, and plots its curve" {
+  var desk = bent_plate()
+  choose_fit(edit desk, "4pl")
+  screen = desk.press("\t\t\t")
+  expect screen.contains("A 0.04198  B 1.327  C 509.1  D 2.962   R² 0.9980")
+  expect screen.contains("range 15.625 to 1000")
+
+  // The curve flattens, so it stays longer in a high row of the plot than in a low one.
+  plot = screen.lines().filter(row => row.contains("│"))
+  expect plot[1].count("·") > 2 * plot[plot.size - 2].count("·")
+
+  choose_fit(edit desk, "weighted 4pl")
+  expect desk.press("").contains("\nrange 15.625 to 1000")
 }
 
 test "a weighted line follows the low standards" {

@@ -1,6 +1,7 @@
 // The figure data. It's one file, so that the means can't be passed on without their exclusions.
 import csv
 import ./analysis { Analysis }
+import ./calibration { Shape }
 import ./groups { Group, Tally }
 import ./number { rounded }
 import ./plate { Plate, Role }
@@ -126,9 +127,8 @@ fn calibration_rows(results: Analysis, sheet: Plate) -> List<Cells> {
   match results.calibration {
     :impossible(reason) => rows.push(["No line", reason.message])
     :fitted(curve) => {
-      rows.push(["Slope", number_cell(curve.line.slope)])
-      rows.push(["Intercept", number_cell(curve.line.intercept)])
-      rows.push(["R squared", number_cell(curve.line.r_squared)])
+      rows.append(shape_rows(curve.shape))
+      rows.push(["R squared", number_cell(curve.r_squared())])
       rows.push([
         "Standards from and to",
         "{curve.concentrations.low}",
@@ -143,6 +143,18 @@ fn calibration_rows(results: Analysis, sheet: Plate) -> List<Cells> {
   }
 
   rows
+}
+
+fn shape_rows(shape: Shape) -> List<Cells> {
+  match shape {
+    :line(line) => [["Slope", number_cell(line.slope)], ["Intercept", number_cell(line.intercept)]]
+    :logistic(curve) => [
+      ["A", number_cell(curve.a)],
+      ["B", number_cell(curve.b)],
+      ["C", number_cell(curve.c)],
+      ["D", number_cell(curve.d)],
+    ]
+  }
 }
 
 // A well that has a reading and no label is listed too, so taking a label off hides nothing.

@@ -77,9 +77,11 @@ pub fn Role.described(self) -> Text {
 pub type Percent = Int where 1 <= it <= 100
 
 // The kind of curve that's fitted to the standards.
-pub table Fit   | title: Str      | is_weighted: Bool {
-  line          | "line"          | false
-  weighted_line | "weighted line" | true
+pub table Fit       | title: Str      | is_weighted: Bool | is_logistic: Bool {
+  line              | "line"          | false             | false
+  weighted_line     | "weighted line" | true              | false
+  logistic          | "4pl"           | false             | true
+  weighted_logistic | "weighted 4pl"  | true              | true
 }
 
 pub fn parse_fit(text: Str) -> Fit? { Fit.all.first_where(fit => fit.title == text.lower_ascii()) }

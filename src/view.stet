@@ -3,12 +3,12 @@ import extra/term_ui as ui
 import extra/tui { Key, Style }
 import ./analysis { Calibration, WellResult }
 import ./app { App }
+import ./calibration { Shape }
 import ./form { Form }
 import ./grid
 import ./help
 import ./number { rounded }
 import ./panes
-import ./plate { Fit }
 import ./repeats
 
 const alarm = Style { color: :red, bold: true }
@@ -18,9 +18,11 @@ const main_keys = "Space mark  b blank  s standard  p sample  l load  x exclude 
 const arrows: List<(Key, Int, Int)> = [(:up, -1, 0), (:down, 1, 0), (:left, 0, -1), (:right, 0, 1)]
 
 // This runs again after every key or timer, so change the state only inside a handler.
-pub fn show(edit app: App) { ui.with_size((_, rows) => show_screen(edit app, rows)) }
+pub fn show(edit app: App) {
+  ui.with_size((columns, rows) => show_screen(edit app, columns, rows))
+}
 
-fn show_screen(edit app: App, rows: Int) {
+fn show_screen(edit app: App, columns: Int, rows: Int) {
   ui.row(gap: 1, () => {
     ui.label("v {app.face.name}", style: Style { bold: true })
     help.show_legend()
@@ -33,7 +35,7 @@ fn show_screen(edit app: App, rows: Int) {
   disagreeing = repeats.disagreeing(results, app.plate.tolerance)
   grid.show(app, results, disagreeing, rows)
   ui.text(describe_cursor(app, results.wells[app.cursor], disagreeing.has(app.cursor)))
-  show_calibration(results.calibration, app.plate.fit)
+  show_calibration(app, results.calibration, columns)
   if app.obstacle is not none { return ask_to_replace(edit app) }
   if app.form is not none { return show_form(edit app) }
   panes.show(app, results)
@@ -73,15 +75,32 @@ fn describe_cursor(app: App, result: WellResult, disagrees: Bool) -> Text {
   facts.join("  ")
 }
 
-fn show_calibration(calibration: Calibration, fit: Fit) {
+// If the range doesn't fit on the row, it goes on the next, unless a form needs that.
+fn show_calibration(app: App, calibration: Calibration, columns: Int) {
+  fit = app.plate.fit.title
   match calibration {
     :impossible(reason) =>
-      ui.label("No {fit.title} yet: {reason.message}.", style: Style { color: :yellow })
+      ui.label("No {fit} yet: {reason.message}.", style: Style { color: :yellow })
     :fitted(curve) => {
-      sign = if curve.line.intercept < 0.0 { "-" } else { "+" }
-      equation = "net = {rounded(curve.line.slope, 4)} × conc {sign} {rounded(curve.line.intercept.abs(), 4)}"
-      range = "{curve.concentrations.low} to {curve.concentrations.high}"
-      ui.label("{fit.title}   {equation}   R² {curve.line.r_squared.to_fixed(4)}   range {range}")
+      summary = "{fit}   {equation(curve.shape)}   R² {curve.r_squared().to_fixed(4)}"
+      range = "range {curve.concentrations.low} to {curve.concentrations.high}"
+      whole = "{summary}   {range}"
+      if whole.char_count() <= columns { return ui.label(whole) }
+      ui.label(summary)
+      if app.form is none { ui.label(range) }
+    }
+  }
+}
+
+fn equation(shape: Shape) -> Text {
+  match shape {
+    :line(line) => {
+      sign = if line.intercept < 0.0 { "-" } else { "+" }
+      "net = {rounded(line.slope, 4)} × conc {sign} {rounded(line.intercept.abs(), 4)}"
+    }
+    :logistic(curve) => {
+      (a, b) = (rounded(curve.a, 4), rounded(curve.b, 4))
+      "A {a}  B {b}  C {rounded(curve.c, 4)}  D {rounded(curve.d, 4)}"
     }
   }
 }
