@@ -128,7 +128,7 @@ pub fn App.submit(edit self) {
     :reason => @exclude(answers[0])
     :standards => @apply_labels(labels.standards(@block(), answers[0]))
     :samples => @apply_labels(labels.samples(@block(), answers[0], answers[1], answers[2]))
-    :options => @set_options(answers[0], answers[1], answers[2])
+    :options => @set_options(answers[0], answers[1], answers[2], answers[3])
     :load => @request = :load(answers[0])
     :export => @request = :export(answers[0])
   } catch refusal {
@@ -238,16 +238,18 @@ pub fn App.ask_for_standards(edit self) { @ask(:standards, [""]) }
 pub fn App.ask_for_samples(edit self) { @ask(:samples, ["", "", ""]) }
 
 pub fn App.ask_for_options(edit self) {
-  @ask(:options, [@plate.unit, "{@plate.tolerance}", @plate.fit.title])
+  @ask(:options, [@plate.unit, "{@plate.tolerance}", @plate.fit.title, "{@plate.recovery_limit}"])
 }
 
-fn App.set_options(edit self, unit: Str, tolerance: Str, fit: Str) {
+fn App.set_options(edit self, unit: Str, tolerance: Str, fit: Str, recovery_limit: Str) {
   var changed = copy @plate
   changed.unit = unit
   changed.tolerance = parse_percent(tolerance)
     else fail Refusal { message: "The tolerance is a whole number from 1 to 100." }
   changed.fit = parse_fit(fit)
     else fail Refusal { message: "The fit is line, weighted line, 4pl or weighted 4pl." }
+  changed.recovery_limit = parse_percent(recovery_limit)
+    else fail Refusal { message: "Recovery % is a whole number from 1 to 100." }
   @commit(changed)
 }
 

@@ -21,7 +21,7 @@ fn plate_with(
   Desk.showing(sheet)
 }
 
-fn choose_fit(edit desk: Desk, fit: Str) { _ = desk.press("o\r\r\x15{fit}\r") }
+fn choose_fit(edit desk: Desk, fit: Str) { _ = desk.press("o\r\r\x15{fit}\r\r") }
 
 fn section(desk: Desk, title: Str) -> List<List<Text>> {
   written = figure.text(desk.app.plate, "p.json")
@@ -40,6 +40,10 @@ fn calibration(desk: Desk, names: [Text]) -> List<Text> {
   rows = section(desk, "Calibration")
   names.map(name => (rows.first_where(row => row[0] == name) else panic("there's no {name}"))[1])
 }
+
+fn recoveries(desk: Desk) -> List<Text> { column(desk, "Standards", "Recovery (%)") }
+
+fn verdicts(desk: Desk) -> List<Text> { column(desk, "Standards", "Verdict") }
 
 // Each sample's concentration, or else why it has none.
 fn samples(desk: Desk) -> List<Text> {
@@ -71,9 +75,15 @@ fn bent_plate() -> Desk {
   plate_with(standards, [0.075, 0.185, 0.83])
 }
 
-test "standards that bend, by a line" {
-  desk = bent_plate()
-  expect reads(calibration(desk, ["Fit", "R squared"]), ["line", "0.9537"])
+test "standards that bend, by a line, from a worksheet that has no fit" {
+  older = worksheet.encode(bent_plate().app.plate).replace(`,"fit":"line","recovery_limit":20`, "")
+  expect older.ends_with("\"tolerance\":10}\n")
+  desk = Desk.showing(json.decode_saved<Plate>(older))
+  expect reads(calibration(desk, ["Fit", "Recovery limit (%)", "R squared"]), [
+    "line", "20", "0.9537",
+  ])
+  expect reads(recoveries(desk), ["-283.3", "-56.2", "59.6", "110.4", "127.3", "126.9", "91.8"])
+  expect verdicts(desk) == ["poor", "poor", "poor", "ok", "poor", "poor", "ok"]
   expect reads(samples(desk), ["below range", "16.17", "318.4"])
   expect column(desk, "Groups", "n (specimens)") == ["2"]
 }
@@ -86,6 +96,8 @@ test "standards that bend, by 4pl" {
   ])
   expect not section(desk, "Calibration").any(row => row[0] is "Slope" | "Intercept")
   expect reads(samples(desk), ["17.53", "54.47", "240.5"])
+  expect verdicts(desk) == ["poor", "ok", "ok", "ok", "ok", "ok", "ok"]
+  expect reads(recoveries(desk)[..1], ["58.5"])
 }
 
 test "standards that bend, by weighted 4pl, with an exclusion, undo and a new session" {
@@ -97,9 +109,11 @@ test "standards that bend, by weighted 4pl, with an exclusion, undo and a new se
     "weighted 4pl", "1.103", "764.6", "0.9977",
   ])
   expect reads(samples(desk), ["20.93", "50.98", "243.9"])
+  expect verdicts(desk).all(it => it == "ok")
 
   expect desk.press(down + "xbubble\r").contains("standard 500  1.55  excluded")
   expect reads(samples(desk), ["20.86", "50.75", "248.0"])
+  expect section(desk, "Standards")[6][..3] == ["500", "1", "1"]
 
   _ = desk.press("uu")
   expect figure.text(desk.app.plate, "p.json") == by_4pl
@@ -126,6 +140,8 @@ test "4pl doesn't extrapolate, and with four standards no other fit takes its pl
   expect desk.press(right.repeat(3) + "xbubble\r").contains("No 4pl yet: {why}.")
   expect calibration(desk, ["Fit", "Standard wells used", "No line"]) == ["4pl", "0", why]
   expect column(desk, "Wells", "Status")[1..].all(it => it is "no calibration" | "excluded")
+  expect verdicts(desk) == ["", "", "", "", ""] and recoveries(desk).all(it => it == "")
+  expect column(desk, "Standards", "Wells used").all(it => it == "0")
 }
 
 test "4pl may fall, and may have a standard of 0" {
@@ -135,6 +151,7 @@ test "4pl may fall, and may have a standard of 0" {
   )
   choose_fit(edit desk, "4pl")
   expect reads(samples(desk), ["150.0", "below range", "above range"])
+  expect verdicts(desk) == ["", "ok", "ok", "ok", "ok", "ok"]
 }
 
 test "standards that hook back down, beyond what 4pl reaches" {
@@ -145,6 +162,8 @@ test "standards that hook back down, beyond what 4pl reaches" {
   choose_fit(edit desk, "4pl")
   expect reads(calibration(desk, ["D"]), ["2.011"])
   expect reads(samples(desk), ["above range", "150.5", "446.1"])
+  expect section(desk, "Standards")[5] == ["1000", "1", "0", "2.1", "", "", "poor"]
+  expect verdicts(desk)[5] == "poor" and reads(recoveries(desk)[5..], ["14.9"])
 }
 
 test "the screen has the fit's numbers and its range, and plots its curve" {
@@ -165,10 +184,22 @@ test "the screen has the fit's numbers and its range, and plots its curve" {
 test "a weighted line follows the low standards" {
   var desk = plate_with([(0.0, 0.0), (1.0, 1.0), (10.0, 10.0), (100.0, 80.0)], [5.0])
   expect calibration(desk, ["Fit"]) == ["line"] and reads(samples(desk), ["5.400"])
+  expect verdicts(desk) == ["", "poor", "ok", "ok"] and reads(recoveries(desk)[1..2], ["36.3"])
 
   choose_fit(edit desk, "weighted line")
   expect reads(calibration(desk, ["Fit", "Slope", "Intercept", "R squared"]), [
     "weighted line", "0.8989", "0.04261", "0.9877",
   ])
   expect reads(samples(desk), ["5.515"])
+  expect reads(recoveries(desk), ["", "106.5", "110.8", "88.9"])
+}
+
+test "a recovery at the limit is ok, and a poor standard still counts" {
+  var desk =
+    plate_with([(10.0, 12.0), (20.0, 16.0), (30.0, 32.0), (40.0, 40.0)], [14.0, 25.0, 35.0])
+  expect reads(recoveries(desk), ["120", "80", "106.7", "100"])
+  expect verdicts(desk) == ["ok", "ok", "ok", "ok"]
+
+  _ = desk.press("o\r\r\r\x1519\r")
+  expect verdicts(desk) == ["poor", "poor", "ok", "ok"] and samples(desk) == ["14", "25", "35"]
 }

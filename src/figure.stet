@@ -5,6 +5,7 @@ import ./calibration { Shape }
 import ./groups { Group, Tally }
 import ./number { rounded }
 import ./plate { Plate, Role }
+import ./recovery { Standard }
 import ./repeats
 import ./well { well_count, well_name }
 
@@ -30,12 +31,14 @@ pub fn text(sheet: Plate, worksheet_name: Str) -> Text {
   claim result.contains(section("Wells", well_rows(analysis.analyze(sheet), sheet)))
 
   results = analysis.analyze(sheet)
+  standards = recovery.standards(results, sheet.recovery_limit)
   summary = groups.summarize(results)
   first_line(worksheet_name)
     + section("Groups", group_rows(summary, sheet.unit))
     + section("Exclusions", exclusion_rows(sheet))
     + section("Specimens", specimen_rows(summary))
     + section("Calibration", calibration_rows(results, sheet))
+    + section("Standards", standard_rows(standards))
     + section("Wells", well_rows(results, sheet))
 }
 
@@ -123,6 +126,7 @@ fn calibration_rows(results: Analysis, sheet: Plate) -> List<Cells> {
     ["Standard wells used", "{standards_used}"],
     ["Repeat tolerance (%)", "{sheet.tolerance}"],
     ["Fit", sheet.fit.title],
+    ["Recovery limit (%)", "{sheet.recovery_limit}"],
   ]
   match results.calibration {
     :impossible(reason) => rows.push(["No line", reason.message])
@@ -155,6 +159,28 @@ fn shape_rows(shape: Shape) -> List<Cells> {
       ["D", number_cell(curve.d)],
     ]
   }
+}
+
+fn standard_rows(standards: [Standard]) -> List<Cells> {
+  var rows: List<Cells> = [
+    [
+      "Standard", "Wells used", "Wells excluded", "Mean net", "Read-back", "Recovery (%)",
+      "Verdict",
+    ],
+  ]
+  for standard in standards {
+    rows.push([
+      "{standard.concentration}",
+      "{standard.used}",
+      "{standard.excluded}",
+      number_cell(standard.mean_net),
+      number_cell(standard.check?.read_back),
+      number_cell(standard.check?.recovery),
+      standard.verdict() else "",
+    ])
+  }
+
+  rows
 }
 
 // A well that has a reading and no label is listed too, so taking a label off hides nothing.

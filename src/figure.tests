@@ -35,11 +35,18 @@ test "the whole of a small plate's figure data" {
     Standard wells used,6
     Repeat tolerance (%),10
     Fit,line
+    Recovery limit (%),20
     Slope,0.01
     Intercept,0
     R squared,1
     Standards from and to,10,100
     Net readings from and to,0.1,1
+
+    Standards
+    Standard,Wells used,Wells excluded,Mean net,Read-back,Recovery (%),Verdict
+    10,2,0,0.1,10,100,ok
+    50,2,0,0.5,50,100,ok
+    100,2,0,1,100,100,ok
 
     Wells
     Well,Reading,Net,Concentration,Status,Disagrees with repeats,Role,Standard,Group,Specimen,Dilution
@@ -128,6 +135,18 @@ test "an excluded overflow is in the list of exclusions, whatever its label" {
 test "an empty plate says that it has no exclusions and no line" {
   written = text(Plate.new(), "p.json")
   expect written.contains("Dilution\r\nnone\r\n") and written.contains("No line,no blank")
+}
+
+test "Standards has every concentration on the plate, and a verdict only where one can be given" {
+  var sheet = calibrated()
+  fill(edit sheet, 12, :standard(0.0), [0.098, 0.102])
+  fill(edit sheet, 14, :standard(200.0), [2.1])
+  sheet.exclude(14, "bubble")
+  overflow(edit sheet, 15, :standard(200.0))
+  sheet.label(16, :standard(5.0))
+  rows = lines_under("Standards", sheet)
+  expect rows[..3] == ["0,2,0,0,,,", "5,0,0,,,,", "10,2,0,0.1,10,100,ok"]
+  expect rows[5..] == ["200,0,1,,,,"]
 }
 
 test "a reason can't run as a formula" {
@@ -234,8 +253,11 @@ fn difference_from_model(seed: u64) -> Text? {
   wells = random_wells(edit rng)
   var sheet = plate_of(wells)
   (sheet.unit, sheet.tolerance) = ("ng/mL", pick(edit rng, [1, 10, 25]))
+  sheet.recovery_limit = pick(edit rng, [1, 10, 20, 100])
   parts = text(sheet, "p.json").split_text("\r\n\r\n").map(part => Text(part))
-  for index, (title, expected) in model.sections(wells, sheet.unit, sheet.tolerance) {
+  for index, (title, expected) in model.sections(
+    wells, sheet.unit, sheet.tolerance, sheet.recovery_limit,
+  ) {
     rows = csv.rows(parts[index + 1], ',')
     found = rows[if title == "Calibration" { 1 } else { 2 }..]
     if rows[0] != [title] or found.size != expected.size {

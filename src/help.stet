@@ -14,7 +14,7 @@ const keys: List<(Text, Text)> = [
   ("x  i", "exclude the block with a reason, or include it"),
   ("v", "view readings, net, concentrations or labels"),
   ("Tab", "show other results (PgUp and PgDn scroll them)"),
-  ("o", "set the unit, the tolerance for repeats and the fit"),
+  ("o", "set the unit, tolerance, fit and recovery limit"),
   ("e", "export the figure data"),
   ("u  U", "undo or redo"),
   ("q", "quit"),

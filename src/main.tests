@@ -82,9 +82,10 @@ test "every kind of change is saved, even if it's the only one" with scenarios {
       ("b", `"blank"`),
       ("x on it\r", "dust on it"),
       ("u", `"included"`),
-      ("ong/mL\r\r\r", "ng/mL"),
-      ("o\r\x1537\r\r", `"tolerance":37`),
-      ("o\r\r\x15weighted line\r", `"fit":"weighted_line"`),
+      ("ong/mL\r\r\r\r", "ng/mL"),
+      ("o\r\x1537\r\r\r", `"tolerance":37`),
+      ("o\r\r\x15weighted line\r\r", `"fit":"weighted_line"`),
+      ("o\r\r\r\x1519\r", `"recovery_limit":19`),
     )
     expect not saved().contains(expected)
     program.type_text(keys)
@@ -389,7 +390,7 @@ test "any change after an export is shown, until it's undone" with scenarios {
   scenarios.run(main, autostart: false, () => {
     program = start()
     press(program, "e\r", "Exported")
-    press(program, each("b", "1\r", "oM\r\r\r", "o\r\x1537\r\r"), "changed since the export")
+    press(program, each("b", "1\r", "oM\r\r\r\r", "o\r\x1537\r\r\r"), "changed since the export")
     press(program, "u", "Undone.")
     expect not screen(program).contains("changed since")
   })

@@ -73,6 +73,27 @@ fn fit_of(wells: [ModelWell]) -> Fit? {
   }
 }
 
+fn Fit.read_off(self, reading: Fraction) -> Fraction {
+  gap = reading.top * @sums.n - reading.bottom * @sums.y
+  Fraction {
+    top: (gap * @sums.xx + reading.bottom * @sums.x * @sums.xy) * @sums.xy.sign(),
+    bottom: reading.bottom * @sums.n * @sums.xy.abs(),
+  }
+}
+
+fn read_back(level: Int, wells: [ModelWell], fit: Fit?) -> Fraction? {
+  readings = readings_of(wells, :standard(level))
+  if level == 0 or readings.is_empty() { return none }
+  (try fit).read_off(average(readings))
+}
+
+fn verdict(level: Int, wells: [ModelWell], fit: Fit?, limit: Int) -> Text {
+  found = read_back(level, wells, fit) else return ""
+  least = Fraction { top: level * (100 - limit), bottom: 100 }
+  most = Fraction { top: level * (100 + limit), bottom: 100 }
+  if found.is_below(least) or most.is_below(found) { "poor" } else { "ok" }
+}
+
 data Outcome { well: ModelWell, status: Text, concentration: F64? = none }
 
 fn outcome_of(well: ModelWell, fit: Fit?) -> Outcome {
@@ -84,11 +105,7 @@ fn outcome_of(well: ModelWell, fit: Fit?) -> Outcome {
   line = fit else return Outcome { well, status: "no calibration" }
   :sample(_, _, fold) = well.label else return Outcome { well, status: "used" }
   sums = line.sums
-  found = Fraction {
-    top: ((reading * sums.n - sums.y) * sums.xx + sums.x * sums.xy) * sums.xy.sign(),
-    bottom: sums.n * sums.xy.abs(),
-  }
-
+  found = line.read_off(whole(reading))
   (below, above) = ("below range", "above range")
   (if_dim, if_bright) = if sums.xy > 0 { (below, above) } else { (above, below) }
   if whole(reading).is_below(line.dimmest) { return Outcome { well, status: if_dim } }
@@ -220,8 +237,28 @@ fn line_rows(wells: [ModelWell], blank: F64?, fit: Fit?) -> List<Row> {
   ]
 }
 
+fn standard_rows(outcomes: [Outcome], blank: F64?, fit: Fit?, limit: Int) -> List<Row> {
+  wells = outcomes.map(it => it.well)
+  levels = wells.filter_map(well => if well.label is :standard(level) { level } else { none })
+  Set.of(levels).keys().sorted().map(level => {
+    own = outcomes.filter(it => it.well.label == :standard(level))
+    center = mean_of(readings_of(wells, :standard(level)).map(it => F64(it) / 1000.0))
+    net = if center is some(y) { blank.map(b => y - b) } else { none }
+    found = read_back(level, wells, fit).map(it => it.float())
+    words(["{level}"])
+      + tally_cells(own)[..2]
+      + [net, found, found.map(it => it * 100.0 / F64(level))].map(optional)
+      + words([verdict(level, wells, fit, limit)])
+  })
+}
+
 // Each section's title and rows, without its headings.
-pub fn sections(wells: [ModelWell], unit: Str, tolerance: Int) -> List<(Text, List<Row>)> {
+pub fn sections(
+  wells: [ModelWell],
+  unit: Str,
+  tolerance: Int,
+  limit: Int,
+) -> List<(Text, List<Row>)> {
   blank = mean_of(readings_of(wells, :blank).map(it => F64(it) / 1000.0))
   fit = fit_of(wells)
   outcomes = wells.map(well => outcome_of(well, fit))
@@ -236,6 +273,7 @@ pub fn sections(wells: [ModelWell], unit: Str, tolerance: Int) -> List<(Text, Li
     words(["Standard wells used", "{used}"]),
     words(["Repeat tolerance (%)", "{tolerance}"]),
     words(["Fit", "line"]),
+    words(["Recovery limit (%)", "{limit}"]),
   ]
   listed = outcomes.filter(it => it.well.label is not :none_yet or it.well.raw is not :missing)
   well_rows = listed.map(it => {
@@ -251,6 +289,7 @@ pub fn sections(wells: [ModelWell], unit: Str, tolerance: Int) -> List<(Text, Li
     ("Exclusions", if exclusions.is_empty() { [words(["none"])] } else { exclusions }),
     ("Specimens", groups.flat_map(specimen_rows)),
     ("Calibration", settings + line_rows(wells, blank, fit)),
+    ("Standards", standard_rows(outcomes, blank, fit, limit)),
     ("Wells", well_rows),
   ]
 }

@@ -94,6 +94,8 @@ pub type Plate {
   // How far a well may be from its repeats.
   pub tolerance: Percent = 10,
   pub fit: Fit = :line,
+  // How far from 100% a standard's recovery may be.
+  pub recovery_limit: Percent = 20,
 } where entries.size == well_count and roles.size == well_count
   // Nothing changes the reading of a well that's excluded.
   claim every method {

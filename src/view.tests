@@ -119,9 +119,11 @@ test "undo retraces every kind of command to the start of the session, and redo 
     "i",
     "n",
     delete,
-    "oM\r\r\r",
-    "o\r\r\x15weighted line\r",
-    "o\r\r\x15line\r",
+    "oM\r\r\r\r",
+    "o\r\r\x15weighted line\r\r",
+    "o\r\r\x15line\r\r",
+    "o\r\r\r\x155\r",
+    "o\r\r\r\x156\r",
     "\x1b[200~1\t2\x1b[201~",
   ]
   var desk = Desk.showing(calibrated())
@@ -208,7 +210,7 @@ test "a well that disagrees is colored and marked, until it's excluded or tolera
   expect desk.press("").contains("B 0.700!0.500 0.500")
   expect colored_text(desk.frame()) == ["0.700!"]
   expect desk.press(down).contains("→ 60  disagrees")
-  _ = desk.press(each("xbubble\r", "o\r\x1560\r\r"))
+  _ = desk.press(each("xbubble\r", "o\r\x1560\r\r\r"))
   expect colored_text(desk.frame()).is_empty()
 }
 
@@ -219,18 +221,30 @@ fn colored_text(frame: tui.Frame) -> List<Text> {
 
 test "the options set the unit, and refuse a tolerance that isn't a percentage" {
   var desk = Desk.new()
-  expect desk.press("ong/mL\r00\r\r").contains("from 1 to 100")
-  _ = desk.press("\t\t\x1515%\r\r")
+  expect desk.press("ong/mL\r00\r\r\r").contains("from 1 to 100")
+  _ = desk.press("\t\t\x1515%\r\r\r")
   expect desk.app.plate.unit == "ng/mL" and desk.app.plate.tolerance == 15
 }
 
 test "the options take a fit in any case, and change nothing if it's refused" {
   var desk = Desk.showing(calibrated())
   expect desk.press("").contains("\nline   net =")
-  expect desk.press("onM\r\r\x15{each("cubic", "", "weighted_line")}\r").contains("The fit is line")
+  expect desk.press("onM\r\r\x15{each("cubic", "", "weighted_line")}\r\r")
+    .contains("The fit is line")
   expect desk.app.plate == calibrated()
-  expect desk.press("\x15 Weighted LINE\r").contains("\nweighted line   net =")
+  expect desk.press("\t\t\t\x15 Weighted LINE\r\r").contains("\nweighted line   net =")
   expect line_of(desk.press("o"), "│Fit") == "│Fit weighted line │"
+}
+
+test "the options take a recovery limit from 1 to 100, and the whole form fits with a refusal" {
+  var desk = Desk.showing(calibrated())
+  desk.app.save_problem = "the disk is full"
+  screen = desk.press("o\r\r\x154pl\r\x15{each("0", "101", "19.5", "")}\r")
+  expect screen.contains("Recovery % is a whole number") and desk.app.plate == calibrated()
+  expect screen.contains("Recovery % off.") and screen.contains("Enter accept")
+  limit = each(1, 100)
+  _ = desk.press("\x15{limit}\r")
+  expect desk.app.plate.recovery_limit == limit and desk.app.plate.fit == :logistic
 }
 
 // Returns the words of the first line that starts so.
@@ -310,7 +324,18 @@ test "the line's equation has the signs of its slope and its intercept" {
 test "after any edits, the screen is what a new session would show for that plate" (
   choices: List<u8>,
 ) {
-  commands = ["xwhy\r", "i", "u", "U", "b", "n", "s20\r", "pTreated\ra\r\r", delete, "o\r\x151\r\r"]
+  commands = [
+    "xwhy\r",
+    "i",
+    "u",
+    "U",
+    "b",
+    "n",
+    "s20\r",
+    "pTreated\ra\r\r",
+    delete,
+    "o\r\x151\r\r\r",
+  ]
   var desk = Desk.showing(with_every_status())
   for choice in choices.first_items(12) {
     _ = desk.press(right.repeat(choice / 10 % 5) + commands[choice % 10] + escape)

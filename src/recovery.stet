@@ -1,0 +1,56 @@
+// Says how well each standard reads back. That's only a warning: leaving one out is the biologist's
+// decision.
+import ./analysis { Analysis }
+import ./calibration { Curve }
+import ./plate { Percent }
+import ./stats { difference, mean }
+
+// A concentration that misses by this share of a standard's has only been rounded.
+const rounding = 1e-9
+
+// There's no read-back or recovery if the curve never reaches the standard's reading.
+pub data Check { read_back: F64?, recovery: F64?, is_poor: Bool }
+
+pub data Standard { concentration: F64, used: Size, excluded: Size, mean_net: F64?, check: Check? }
+
+pub fn Standard.is_poor(self) -> Bool { @check is some(check) and check.is_poor }
+
+pub fn Standard.verdict(self) -> Str? {
+  if (try @check).is_poor { "poor" } else { "ok" }
+}
+
+// One for each concentration on the plate, lowest first.
+pub fn standards(results: Analysis, limit: Percent) -> List<Standard> {
+  var levels = List<F64>()
+  for well in results.wells {
+    if well.role is :standard(level) { levels.push_unique(level) }
+  }
+
+  levels.sorted_by(level => level).map(level => standard_at(level, results, limit))
+}
+
+fn standard_at(concentration: F64, results: Analysis, limit: Percent) -> Standard {
+  wells = results.wells.filter(well => well.role is :standard(level) and level == concentration)
+  mean_net = net_mean(wells.filter_map(well => well.counted), results.blank)
+  Standard {
+    concentration,
+    used: wells.count(well => well.status is :calibrates),
+    excluded: wells.count(well => well.status is :excluded),
+    mean_net,
+    check: match (results.calibration, mean_net) {
+      (:fitted(curve), some(net)) if concentration > 0.0 =>
+        check_of(concentration, net, curve, limit)
+      else => none
+    },
+  }
+}
+
+// The blank is subtracted last, so that a standard which reads like the blanks has 0 and not 1e-17.
+fn net_mean(readings: [F64], blank: F64?) -> F64? { difference(try mean(readings), try blank) }
+
+fn check_of(concentration: F64, net: F64, curve: Curve, limit: Percent) -> Check {
+  :at(read_back) = curve.solve(net)
+    else return Check { read_back: none, recovery: none, is_poor: true }
+  recovery = read_back / concentration * 100.0
+  Check { read_back, recovery, is_poor: (recovery - 100.0).abs() > F64(limit) + 100.0 * rounding }
+}
