@@ -45,6 +45,10 @@ fn recoveries(desk: Desk) -> List<Text> { column(desk, "Standards", "Recovery (%
 
 fn verdicts(desk: Desk) -> List<Text> { column(desk, "Standards", "Verdict") }
 
+fn doubts(desk: Desk) -> List<Text> {
+  section(desk, "Wells").filter(row => row[6] == "sample").map(row => row[11])
+}
+
 // Each sample's concentration, or else why it has none.
 fn samples(desk: Desk) -> List<Text> {
   rows = section(desk, "Wells").filter(row => row[6] == "sample")
@@ -86,6 +90,8 @@ test "standards that bend, by a line, from a worksheet that has no fit" {
   expect verdicts(desk) == ["poor", "poor", "poor", "ok", "poor", "poor", "ok"]
   expect reads(samples(desk), ["below range", "16.17", "318.4"])
   expect column(desk, "Groups", "n (specimens)") == ["2"]
+  expect column(desk, "Groups", "Wells doubtful") == ["2"]
+  expect column(desk, "Specimens", "Wells doubtful") == ["0", "1", "1"]
 }
 
 test "standards that bend, by 4pl" {
@@ -95,7 +101,7 @@ test "standards that bend, by 4pl" {
     "4pl", "0.04198", "1.327", "509.1", "2.962",
   ])
   expect not section(desk, "Calibration").any(row => row[0] is "Slope" | "Intercept")
-  expect reads(samples(desk), ["17.53", "54.47", "240.5"])
+  expect reads(samples(desk), ["17.53", "54.47", "240.5"]) and doubts(desk) == ["yes", "", ""]
   expect verdicts(desk) == ["poor", "ok", "ok", "ok", "ok", "ok", "ok"]
   expect reads(recoveries(desk)[..1], ["58.5"])
 }
@@ -161,7 +167,7 @@ test "standards that hook back down, beyond what 4pl reaches" {
   )
   choose_fit(edit desk, "4pl")
   expect reads(calibration(desk, ["D"]), ["2.011"])
-  expect reads(samples(desk), ["above range", "150.5", "446.1"])
+  expect reads(samples(desk), ["above range", "150.5", "446.1"]) and doubts(desk) == ["", "", "yes"]
   expect section(desk, "Standards")[5] == ["1000", "1", "0", "2.1", "", "", "poor"]
   expect verdicts(desk)[5] == "poor" and reads(recoveries(desk)[5..], ["14.9"])
 }
@@ -184,13 +190,14 @@ test "the screen has the fit's numbers and its range, and plots its curve" {
 test "a weighted line follows the low standards" {
   var desk = plate_with([(0.0, 0.0), (1.0, 1.0), (10.0, 10.0), (100.0, 80.0)], [5.0])
   expect calibration(desk, ["Fit"]) == ["line"] and reads(samples(desk), ["5.400"])
+  expect doubts(desk) == ["yes"]
   expect verdicts(desk) == ["", "poor", "ok", "ok"] and reads(recoveries(desk)[1..2], ["36.3"])
 
   choose_fit(edit desk, "weighted line")
   expect reads(calibration(desk, ["Fit", "Slope", "Intercept", "R squared"]), [
     "weighted line", "0.8989", "0.04261", "0.9877",
   ])
-  expect reads(samples(desk), ["5.515"])
+  expect reads(samples(desk), ["5.515"]) and doubts(desk) == [""]
   expect reads(recoveries(desk), ["", "106.5", "110.8", "88.9"])
 }
 
@@ -198,8 +205,9 @@ test "a recovery at the limit is ok, and a poor standard still counts" {
   var desk =
     plate_with([(10.0, 12.0), (20.0, 16.0), (30.0, 32.0), (40.0, 40.0)], [14.0, 25.0, 35.0])
   expect reads(recoveries(desk), ["120", "80", "106.7", "100"])
-  expect verdicts(desk) == ["ok", "ok", "ok", "ok"]
+  expect verdicts(desk) == ["ok", "ok", "ok", "ok"] and doubts(desk) == ["", "", ""]
 
   _ = desk.press("o\r\r\r\x1519\r")
   expect verdicts(desk) == ["poor", "poor", "ok", "ok"] and samples(desk) == ["14", "25", "35"]
+  expect doubts(desk) == ["yes", "yes", ""]
 }

@@ -7,7 +7,7 @@ import ./number { rounded }
 import ./plate { Plate, Role }
 import ./recovery { Standard }
 import ./repeats
-import ./well { well_count, well_name }
+import ./well { Well, well_count, well_name }
 
 type Cells = List<Text>
 
@@ -18,6 +18,7 @@ const tally_headings: Cells = [
   "Wells excluded",
   "Wells out of range",
   "Wells with no result",
+  "Wells doubtful",
 ]
 
 // The byte-order mark makes Excel read letters such as µ correctly.
@@ -26,20 +27,24 @@ pub fn first_line(worksheet_name: Str) -> Text {
 }
 
 pub fn text(sheet: Plate, worksheet_name: Str) -> Text {
+  spec analyzed = analysis.analyze(sheet)
+  spec checked = recovery.standards(analyzed, sheet.recovery_limit)
+  spec in_doubt = recovery.doubtful(analyzed, checked)
   claim result.contains(section("Exclusions", exclusion_rows(sheet)))
-  claim result.contains(section("Calibration", calibration_rows(analysis.analyze(sheet), sheet)))
-  claim result.contains(section("Wells", well_rows(analysis.analyze(sheet), sheet)))
+  claim result.contains(section("Calibration", calibration_rows(analyzed, sheet)))
+  claim result.contains(section("Wells", well_rows(analyzed, in_doubt, sheet)))
 
   results = analysis.analyze(sheet)
   standards = recovery.standards(results, sheet.recovery_limit)
-  summary = groups.summarize(results)
+  doubtful = recovery.doubtful(results, standards)
+  summary = groups.summarize(results, doubtful)
   first_line(worksheet_name)
     + section("Groups", group_rows(summary, sheet.unit))
     + section("Exclusions", exclusion_rows(sheet))
     + section("Specimens", specimen_rows(summary))
     + section("Calibration", calibration_rows(results, sheet))
     + section("Standards", standard_rows(standards))
-    + section("Wells", well_rows(results, sheet))
+    + section("Wells", well_rows(results, doubtful, sheet))
 }
 
 fn section(title: Str, rows: [Cells]) -> Text { "\r\n{title}\r\n{to_csv(rows)}" }
@@ -184,7 +189,7 @@ fn standard_rows(standards: [Standard]) -> List<Cells> {
 }
 
 // A well that has a reading and no label is listed too, so taking a label off hides nothing.
-fn well_rows(results: Analysis, sheet: Plate) -> List<Cells> {
+fn well_rows(results: Analysis, doubtful: [Well], sheet: Plate) -> List<Cells> {
   // Every well with a label or a reading has a row, with its status, and with no concentration
   // unless it was measured.
   claim every well in 0..well_count {
@@ -200,7 +205,7 @@ fn well_rows(results: Analysis, sheet: Plate) -> List<Cells> {
 
   disagreeing = repeats.disagreeing(results, sheet.tolerance)
   headings: Cells = ["Well", "Reading", "Net", "Concentration", "Status", "Disagrees with repeats"]
-  var rows: List<Cells> = [headings + role_headings]
+  var rows: List<Cells> = [headings + role_headings + ["Doubtful"]]
   for well in 0..well_count {
     (result, reading) = (results.wells[well], sheet.entries[well].reading())
     if result.role is :unlabeled and reading is none { continue }
@@ -210,9 +215,9 @@ fn well_rows(results: Analysis, sheet: Plate) -> List<Cells> {
       number_cell(result.net),
       if result.status is :measured(concentration) { number_cell(concentration) } else { "" },
       analysis.status_text(result.status),
-      if disagreeing.has(well) { "yes" } else { "" },
+      flag_cell(disagreeing.has(well)),
     ]
-    rows.push(cells + role_cells(result.role))
+    rows.push(cells + role_cells(result.role) + [flag_cell(doubtful.has(well))])
   }
 
   rows
@@ -228,7 +233,17 @@ fn role_cells(role: Role) -> Cells {
 }
 
 fn tally_cells(tally: Tally) -> Cells {
-  ["{tally.used}", "{tally.excluded}", "{tally.out_of_range}", "{tally.without_result}"]
+  [
+    "{tally.used}",
+    "{tally.excluded}",
+    "{tally.out_of_range}",
+    "{tally.without_result}",
+    "{tally.doubtful}",
+  ]
+}
+
+fn flag_cell(is_so: Bool) -> Text {
+  if is_so { "yes" } else { "" }
 }
 
 // A result that doesn't exist is an empty cell, and never a zero.

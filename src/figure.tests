@@ -17,18 +17,18 @@ test "the whole of a small plate's figure data" {
     \u{feff}Assay Plate Worksheet figure data,p.json
 
     Groups
-    Group,n (specimens),Mean,SD,SEM,Unit,Specimens left out,Wells used,Wells excluded,Wells out of range,Wells with no result
-    Treated,2,300,141.42136,100,ng/mL,1,3,1,1,0
+    Group,n (specimens),Mean,SD,SEM,Unit,Specimens left out,Wells used,Wells excluded,Wells out of range,Wells with no result,Wells doubtful
+    Treated,2,300,141.42136,100,ng/mL,1,3,1,1,0,0
 
     Exclusions
     Well,Original reading,Reason,Role,Standard,Group,Specimen,Dilution
     B2,0.9123456789012,"bubble, large",sample,,Treated,a,10
 
     Specimens
-    Group,Specimen,Mean,SD of wells,Wells,Wells used,Wells excluded,Wells out of range,Wells with no result
-    Treated,a,200,,B1 B2,1,1,0,0
-    Treated,b,400,141.42136,B3 B4,2,0,0,0
-    Treated,c,,,B5,0,0,1,0
+    Group,Specimen,Mean,SD of wells,Wells,Wells used,Wells excluded,Wells out of range,Wells with no result,Wells doubtful
+    Treated,a,200,,B1 B2,1,1,0,0,0
+    Treated,b,400,141.42136,B3 B4,2,0,0,0,0
+    Treated,c,,,B5,0,0,1,0,0
 
     Calibration
     Blank mean,0.1
@@ -49,21 +49,21 @@ test "the whole of a small plate's figure data" {
     100,2,0,1,100,100,ok
 
     Wells
-    Well,Reading,Net,Concentration,Status,Disagrees with repeats,Role,Standard,Group,Specimen,Dilution
-    "A1","0.099","-0.001","","used","","blank","","","",""
-    A2,0.101,0.001,,used,,blank,,,,
-    A3,0.2,0.1,,used,,standard,10,,,
-    A4,0.2,0.1,,used,,standard,10,,,
-    A5,0.6,0.5,,used,,standard,50,,,
-    A6,0.6,0.5,,used,,standard,50,,,
-    A7,1.1,1,,used,,standard,100,,,
-    A8,1.1,1,,used,,standard,100,,,
-    B1,0.3,0.2,200,used,,sample,,Treated,a,10
-    B2,0.9123456789012,,,excluded,,sample,,Treated,a,10
-    B3,0.4,0.3,300,used,yes,sample,,Treated,b,10
-    B4,0.6,0.5,500,used,yes,sample,,Treated,b,10
-    B5,1.5,1.4,,above range,,sample,,Treated,c,1
-    B6,0.7,0.6,,unlabeled,,unlabeled,,,,
+    Well,Reading,Net,Concentration,Status,Disagrees with repeats,Role,Standard,Group,Specimen,Dilution,Doubtful
+    "A1","0.099","-0.001","","used","","blank","","","","",""
+    A2,0.101,0.001,,used,,blank,,,,,
+    A3,0.2,0.1,,used,,standard,10,,,,
+    A4,0.2,0.1,,used,,standard,10,,,,
+    A5,0.6,0.5,,used,,standard,50,,,,
+    A6,0.6,0.5,,used,,standard,50,,,,
+    A7,1.1,1,,used,,standard,100,,,,
+    A8,1.1,1,,used,,standard,100,,,,
+    B1,0.3,0.2,200,used,,sample,,Treated,a,10,
+    B2,0.9123456789012,,,excluded,,sample,,Treated,a,10,
+    B3,0.4,0.3,300,used,yes,sample,,Treated,b,10,
+    B4,0.6,0.5,500,used,yes,sample,,Treated,b,10,
+    B5,1.5,1.4,,above range,,sample,,Treated,c,1,
+    B6,0.7,0.6,,unlabeled,,unlabeled,,,,,
     """
 }
 
@@ -80,20 +80,20 @@ test "a well that gives no concentration says why, and is counted under that" {
   overflow(edit sheet, 14, sample("g", "a"))
   sheet.label(15, sample("g", "a"))
   expect lines_under("Wells", sheet).last_items(4) == [
-    "B1,0.15,0.05,,below range,yes,sample,,g,a,1",
-    "B2,1.5,1.4,,above range,yes,sample,,g,a,1",
-    "B3,overflow,,,overflow,,sample,,g,a,1",
-    "B4,,,,no reading,,sample,,g,a,1",
+    "B1,0.15,0.05,,below range,yes,sample,,g,a,1,",
+    "B2,1.5,1.4,,above range,yes,sample,,g,a,1,",
+    "B3,overflow,,,overflow,,sample,,g,a,1,",
+    "B4,,,,no reading,,sample,,g,a,1,",
   ]
-  expect lines_under("Groups", sheet) == ["g,0,,,,,1,0,0,3,1"]
-  expect lines_under("Specimens", sheet) == ["g,a,,,B1 B2 B3 B4,0,0,3,1"]
+  expect lines_under("Groups", sheet) == ["g,0,,,,,1,0,0,3,1,0"]
+  expect lines_under("Specimens", sheet) == ["g,a,,,B1 B2 B3 B4,0,0,3,1,0"]
 }
 
 test "a sample with no line to read it from says so" {
   var sheet = Plate.new()
   fill(edit sheet, 12, sample("g", "a"), [0.5])
-  expect lines_under("Wells", sheet) == ["B1,0.5,,,no calibration,,sample,,g,a,1"]
-  expect lines_under("Groups", sheet) == ["g,0,,,,,1,0,0,0,1"]
+  expect lines_under("Wells", sheet) == ["B1,0.5,,,no calibration,,sample,,g,a,1,"]
+  expect lines_under("Groups", sheet) == ["g,0,,,,,1,0,0,0,1,0"]
 }
 
 test "standards aren't used until there's a blank" {
@@ -101,11 +101,11 @@ test "standards aren't used until there's a blank" {
   fill(edit sheet, 0, :standard(1.0), [1.0])
   fill(edit sheet, 1, :standard(2.0), [2.0])
   expect lines_under("Wells", sheet)
-    == ["A1,1,,,no calibration,,standard,1,,,", "A2,2,,,no calibration,,standard,2,,,"]
+    == ["A1,1,,,no calibration,,standard,1,,,,", "A2,2,,,no calibration,,standard,2,,,,"]
   expect lines_under("Calibration", sheet).has("Standard wells used,0")
   fill(edit sheet, 2, :blank, [0.0])
   expect lines_under("Wells", sheet)
-    == ["A1,1,1,,used,,standard,1,,,", "A2,2,2,,used,,standard,2,,,", "A3,0,0,,used,,blank,,,,"]
+    == ["A1,1,1,,used,,standard,1,,,,", "A2,2,2,,used,,standard,2,,,,", "A3,0,0,,used,,blank,,,,,"]
   expect lines_under("Calibration", sheet).has("Standard wells used,2")
 }
 
@@ -114,7 +114,7 @@ test "with one standard there's no line, and only the blank is used" {
   fill(edit sheet, 0, :blank, [0.1])
   fill(edit sheet, 1, :standard(5.0), [1.0])
   expect lines_under("Wells", sheet)
-    == ["A1,0.1,0,,used,,blank,,,,", "A2,1,0.9,,no calibration,,standard,5,,,"]
+    == ["A1,0.1,0,,used,,blank,,,,,", "A2,1,0.9,,no calibration,,standard,5,,,,"]
   expect lines_under("Calibration", sheet).has("Standard wells used,0")
 }
 
@@ -129,7 +129,7 @@ test "an excluded overflow is in the list of exclusions, whatever its label" {
   overflow(edit sheet, 95, role)
   sheet.exclude(95, "glare")
   expect lines_under("Exclusions", sheet) == ["H12,overflow,glare,{label}"]
-  expect lines_under("Wells", sheet).last_items(1) == ["H12,overflow,,,excluded,,{label}"]
+  expect lines_under("Wells", sheet).last_items(1) == ["H12,overflow,,,excluded,,{label},"]
 }
 
 test "an empty plate says that it has no exclusions and no line" {

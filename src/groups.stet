@@ -6,8 +6,14 @@ import ./plate { Sample }
 import ./stats
 import ./well { Well, well_count }
 
-// What became of some sample wells.
-pub data Tally { used: Size, excluded: Size, out_of_range: Size, without_result: Size }
+// What became of some sample wells. The doubtful ones are among those that are used.
+pub data Tally {
+  used: Size,
+  excluded: Size,
+  out_of_range: Size,
+  without_result: Size,
+  doubtful: Size,
+}
 
 // A `key` is what all spellings of the name share.
 pub data Specimen {
@@ -41,13 +47,21 @@ spec fn Group.weighs_specimens_equally(self) -> Bool {
 }
 
 // `group` and `specimen` are the keys of the sample's names.
-data SampleWell { well: Well, sample: Sample, group: Text, specimen: Text, status: Status }
+data SampleWell {
+  well: Well,
+  sample: Sample,
+  group: Text,
+  specimen: Text,
+  status: Status,
+  is_doubtful: Bool,
+}
 
 spec fn Tally.counts(self, wells: [SampleWell]) -> Bool {
   @used == wells.count(it => it.status is :measured(_))
     and @excluded == wells.count(it => it.status is :excluded)
     and @out_of_range == wells.count(it => it.status is :below_range | :above_range | :overflow)
     and @used + @excluded + @out_of_range + @without_result == wells.size
+    and @doubtful == wells.count(it => it.is_doubtful)
 }
 
 spec fn Specimen.is_made_of(self, repeats: [SampleWell]) -> Bool {
@@ -75,7 +89,7 @@ spec fn Group.is_made_of(self, members: [SampleWell]) -> Bool {
 }
 
 // Groups and their specimens are in the order of their first wells, and are spelled as those are.
-pub fn summarize(results: Analysis) -> List<Group> {
+pub fn summarize(results: Analysis, doubtful: [Well]) -> List<Group> {
   // Each sample well of the plate reaches its own group and specimen.
   claim every well in 0..well_count {
     if results.wells[well].role is :sample(sample) {
@@ -104,11 +118,11 @@ pub fn summarize(results: Analysis) -> List<Group> {
 
   // Means, spreads and counts of wells are those of its own wells.
   claim every group in result {
-    group.is_made_of(sample_wells(results).filter(it => it.group == group.key))
+    group.is_made_of(sample_wells(results, doubtful).filter(it => it.group == group.key))
       and group.weighs_specimens_equally()
   }
 
-  wells = sample_wells(results)
+  wells = sample_wells(results, doubtful)
   summary = sort_into_groups(wells)
 
   // A specimen's wells are the plate's sample wells, filtered by group and then by specimen.
@@ -133,7 +147,7 @@ pub fn summarize(results: Analysis) -> List<Group> {
   summary
 }
 
-fn sample_wells(results: Analysis) -> List<SampleWell> {
+fn sample_wells(results: Analysis, doubtful: [Well]) -> List<SampleWell> {
   // It has each sample well once, with its own names and status.
   claim every well in 0..well_count {
     if results.wells[well].role is :sample(_) { result.any(it => it.well == well) }
@@ -145,6 +159,7 @@ fn sample_wells(results: Analysis) -> List<SampleWell> {
       and identical(results.wells[listed.well].status, listed.status)
       and listed.group == listed.sample.group_key()
       and listed.specimen == listed.sample.specimen_key()
+      and listed.is_doubtful == doubtful.has(listed.well)
   }
 
   var wells = List<SampleWell>()
@@ -152,7 +167,8 @@ fn sample_wells(results: Analysis) -> List<SampleWell> {
     found = results.wells[well]
     if found.role is :sample(sample) {
       (group, specimen) = (sample.group_key(), sample.specimen_key())
-      wells.push(SampleWell { well, sample, group, specimen, status: found.status })
+      (status, is_doubtful) = (found.status, doubtful.has(well))
+      wells.push(SampleWell { well, sample, group, specimen, status, is_doubtful })
     }
   }
 
@@ -241,8 +257,9 @@ fn concentrations(wells: [SampleWell]) -> List<F64> {
 fn tally_of(wells: [SampleWell]) -> Tally {
   claim result.counts(wells)
 
-  var tally = Tally { used: 0, excluded: 0, out_of_range: 0, without_result: 0 }
+  var tally = Tally { used: 0, excluded: 0, out_of_range: 0, without_result: 0, doubtful: 0 }
   for sample in wells {
+    if sample.is_doubtful { tally.doubtful += 1 }
     match sample.status {
       :measured(_) => tally.used += 1
       :excluded => tally.excluded += 1

@@ -1,7 +1,7 @@
 import ./plate { Name, Plate }
 import ./plates { calibrated, fill, sample }
 
-fn groups_of(sheet: Plate) -> List<Group> { summarize(analysis.analyze(sheet)) }
+fn groups_of(sheet: Plate) -> List<Group> { summarize(analysis.analyze(sheet), []) }
 
 fn is_about(value: F64?, expected: F64) -> Bool { value is some(x) and x.is_near(expected, 1e-9) }
 
@@ -60,7 +60,8 @@ test "a specimen with no usable well leaves n, and stays in the list" {
   sheet.exclude(24, "bubble")
   group = groups_of(sheet)[0]
   expect group.n == 1 and is_about(group.mean, 20.0) and group.specimens[1].mean is none
-  expect group.tally == Tally { used: 1, excluded: 1, out_of_range: 2, without_result: 1 }
+  expect group.tally
+    == Tally { used: 1, excluded: 1, out_of_range: 2, without_result: 1, doubtful: 0 }
 }
 
 // A plain model in whole numbers. Each well is a specimen, a reading in hundredths, and whether

@@ -94,9 +94,21 @@ fn verdict(level: Int, wells: [ModelWell], fit: Fit?, limit: Int) -> Text {
   if found.is_below(least) or most.is_below(found) { "poor" } else { "ok" }
 }
 
-data Outcome { well: ModelWell, status: Text, concentration: F64? = none }
+data Outcome {
+  well: ModelWell,
+  status: Text,
+  concentration: F64? = none,
+  is_doubtful: Bool = false,
+}
 
-fn outcome_of(well: ModelWell, fit: Fit?) -> Outcome {
+// `verdicts` has each standard that counts, lowest first.
+fn is_doubtful(found: Fraction, verdicts: [(Int, Text)]) -> Bool {
+  under = verdicts.last_where(it => not found.is_below(whole(it.0)))
+  over = verdicts.first_where(it => not whole(it.0).is_below(found))
+  under?.1 == "poor" or over?.1 == "poor"
+}
+
+fn outcome_of(well: ModelWell, fit: Fit?, verdicts: [(Int, Text)]) -> Outcome {
   if well.reason is not none { return Outcome { well, status: "excluded" } }
   if well.label is :none_yet { return Outcome { well, status: "unlabeled" } }
   if well.raw is :overflow { return Outcome { well, status: "overflow" } }
@@ -112,7 +124,12 @@ fn outcome_of(well: ModelWell, fit: Fit?) -> Outcome {
   if line.brightest.is_below(whole(reading)) { return Outcome { well, status: if_bright } }
   if found.is_below(whole(line.weakest)) { return Outcome { well, status: below } }
   if whole(line.strongest).is_below(found) { return Outcome { well, status: above } }
-  Outcome { well, status: "used", concentration: found.float() * F64(fold) }
+  Outcome {
+    well,
+    status: "used",
+    concentration: found.float() * F64(fold),
+    is_doubtful: is_doubtful(found, verdicts),
+  }
 }
 
 // Whether `gap` is more than some percent of the distance between two readings.
@@ -175,6 +192,7 @@ fn tally_cells(outcomes: [Outcome]) -> Row {
     ["no reading", "no calibration"],
   ]
   kinds.map(kind => Cell.word("{outcomes.count(it => kind.has(it.status))}"))
+    + words(["{outcomes.count(it => it.is_doubtful)}"])
 }
 
 fn Outcome.names(self) -> (Text, Text) {
@@ -261,7 +279,9 @@ pub fn sections(
 ) -> List<(Text, List<Row>)> {
   blank = mean_of(readings_of(wells, :blank).map(it => F64(it) / 1000.0))
   fit = fit_of(wells)
-  outcomes = wells.map(well => outcome_of(well, fit))
+  levels = points_of(wells).map(it => it.0).sorted()
+  verdicts = levels.map(level => (level, verdict(level, wells, fit, limit)))
+  outcomes = wells.map(well => outcome_of(well, fit, verdicts))
   groups = split_by(outcomes.filter(it => it.well.label is :sample(_, _, _)), it => it.names().0)
   exclusions = wells.filter_map(well => {
     words([well.name, reading_text(well.raw), try well.reason]) + label_cells(well.label)
@@ -282,6 +302,7 @@ pub fn sections(
       + [net, it.concentration].map(optional)
       + words([it.status, if disagrees(it.well, wells, fit, tolerance) { "yes" } else { "" }])
       + label_cells(it.well.label)
+      + words([if it.is_doubtful { "yes" } else { "" }])
   })
 
   [

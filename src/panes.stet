@@ -8,16 +8,16 @@ import ./groups { Group, Tally }
 import ./number { rounded }
 import ./plate { Plate }
 import ./plot
-import ./well { well_name }
+import ./well { Well, well_name }
 
 // A longer name would push the numbers off the screen. The figure data has it whole.
 const name_width = 16
 
-pub fn show(app: App, results: Analysis) {
+pub fn show(app: App, results: Analysis, doubtful: [Well]) {
   show_tabs(app)
   match app.pane {
-    :groups => show_groups(groups.summarize(results))
-    :specimens => show_specimens(groups.summarize(results))
+    :groups => show_groups(groups.summarize(results, doubtful))
+    :specimens => show_specimens(groups.summarize(results, doubtful))
     :exclusions => show_exclusions(app.plate)
     :line => show_line(results)
   }
@@ -94,7 +94,8 @@ fn show_line(results: Analysis) {
 }
 
 fn describe_wells(tally: Tally) -> Text {
-  var parts: List<Text> = ["{tally.used} used"]
+  doubts = if tally.doubtful > 0 { " ({tally.doubtful} doubtful)" } else { "" }
+  var parts: List<Text> = ["{tally.used} used{doubts}"]
   if tally.excluded > 0 { parts.push("{tally.excluded} excluded") }
   if tally.out_of_range > 0 { parts.push("{tally.out_of_range} out of range") }
   if tally.without_result > 0 { parts.push("{tally.without_result} no result") }

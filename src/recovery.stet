@@ -1,9 +1,10 @@
-// Says how well each standard reads back. That's only a warning: leaving one out is the biologist's
-// decision.
+// Says how well each standard reads back, and which samples that puts in doubt. Those are only
+// warnings: leaving a well out is the biologist's decision.
 import ./analysis { Analysis }
 import ./calibration { Curve }
 import ./plate { Percent }
 import ./stats { difference, mean }
+import ./well { Well, well_count }
 
 // A concentration that misses by this share of a standard's has only been rounded.
 const rounding = 1e-9
@@ -53,4 +54,37 @@ fn check_of(concentration: F64, net: F64, curve: Curve, limit: Percent) -> Check
     else return Check { read_back: none, recovery: none, is_poor: true }
   recovery = read_back / concentration * 100.0
   Check { read_back, recovery, is_poor: (recovery - 100.0).abs() > F64(limit) + 100.0 * rounding }
+}
+
+// The sample wells whose concentrations are at a poor standard, or next to one.
+pub fn doubtful(results: Analysis, standards: [Standard]) -> List<Well> {
+  var wells = List<Well>()
+  for well in 0..well_count {
+    if concentration_in(results, well) is some(found) and is_in_doubt(found, standards) {
+      wells.push(well)
+    }
+  }
+
+  wells
+}
+
+// A sample well's concentration before it's multiplied by its dilution.
+fn concentration_in(results: Analysis, well: Well) -> F64? {
+  if results.wells[well].status is not :measured(_) { return none }
+  :fitted(curve) = results.calibration else return none
+  if curve.estimate(try results.wells[well].net) is :within(found) { found } else { none }
+}
+
+fn is_in_doubt(found: F64, standards: [Standard]) -> Bool {
+  standards.any(
+    poor => poor.is_poor() and not standards.any(other => {
+      other.used > 0 and has_reached(poor.concentration, found, other.concentration)
+    })
+  )
+}
+
+// Whether the way from one standard to a concentration gets as far as another standard.
+fn has_reached(from: F64, to: F64, other: F64) -> Bool {
+  (from < other and from < to and to >= other * (1.0 - rounding))
+    or (from > other and from > to and to <= other * (1.0 + rounding))
 }

@@ -40,7 +40,7 @@ fn refusal(edit desk: Desk, first: Int, last: Int, group: Str, specimens: Str) -
 
 // Each group's name, n, mean and SD.
 fn summary(desk: Desk) -> List<Text> {
-  groups.summarize(analysis.analyze(desk.app.plate)).map(group => {
+  groups.summarize(analysis.analyze(desk.app.plate), []).map(group => {
     numbers = [group.mean, group.deviation].map(value => value.map(x => rounded(x, 4)) else "-")
     "{group.name}: {group.n} {numbers.join(" ")}"
   })

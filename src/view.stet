@@ -9,6 +9,7 @@ import ./grid
 import ./help
 import ./number { rounded }
 import ./panes
+import ./recovery
 import ./repeats
 
 const alarm = Style { color: :red, bold: true }
@@ -33,12 +34,14 @@ fn show_screen(edit app: App, columns: Int, rows: Int) {
   // Nothing is cached, so no result can be stale.
   results = analysis.analyze(app.plate)
   disagreeing = repeats.disagreeing(results, app.plate.tolerance)
+  standards = recovery.standards(results, app.plate.recovery_limit)
+  doubtful = recovery.doubtful(results, standards)
   grid.show(app, results, disagreeing, rows)
   ui.text(describe_cursor(app, results.wells[app.cursor], disagreeing.has(app.cursor)))
   show_calibration(app, results.calibration, columns)
   if app.obstacle is not none { return ask_to_replace(edit app) }
   if app.form is not none { return show_form(edit app) }
-  panes.show(app, results)
+  panes.show(app, results, doubtful)
   handle_keys(edit app)
   match app.notice {
     :nothing => {}
