@@ -13,7 +13,7 @@ pub type Notice = nothing | done(Text) | refused(Text)
 pub type Face = readings | net | concentrations | labels
 
 // Which results are shown below the grid.
-pub type Pane = groups | specimens | exclusions | line
+pub type Pane = groups | specimens | exclusions | line | standards
 
 // A file that an export would replace, and that isn't as this run left it.
 pub data Obstacle {

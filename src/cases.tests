@@ -82,12 +82,13 @@ fn bent_plate() -> Desk {
 test "standards that bend, by a line, from a worksheet that has no fit" {
   older = worksheet.encode(bent_plate().app.plate).replace(`,"fit":"line","recovery_limit":20`, "")
   expect older.ends_with("\"tolerance\":10}\n")
-  desk = Desk.showing(json.decode_saved<Plate>(older))
+  var desk = Desk.showing(json.decode_saved<Plate>(older))
   expect reads(calibration(desk, ["Fit", "Recovery limit (%)", "R squared"]), [
     "line", "20", "0.9537",
   ])
   expect reads(recoveries(desk), ["-283.3", "-56.2", "59.6", "110.4", "127.3", "126.9", "91.8"])
   expect verdicts(desk) == ["poor", "poor", "poor", "ok", "poor", "poor", "ok"]
+  expect desk.press("").contains("\nline, 5 poor ")
   expect reads(samples(desk), ["below range", "16.17", "318.4"])
   expect column(desk, "Groups", "n (specimens)") == ["2"]
   expect column(desk, "Groups", "Wells doubtful") == ["2"]

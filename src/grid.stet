@@ -21,14 +21,28 @@ pub const disagreement = Style { color: :black, background: :yellow }
 // On a screen this tall, each well has a second line for its label.
 const tall_screen = 34
 
-pub fn show(app: App, results: Analysis, disagreeing: [Well], screen_rows: Int) {
+// `questioned` has the doubtful wells, and those of poor standards.
+pub fn show(
+  app: App,
+  results: Analysis,
+  disagreeing: [Well],
+  questioned: [Well],
+  screen_rows: Int,
+) {
   height = if screen_rows >= tall_screen and app.face != :labels { 2 } else { 1 }
   ui.canvas(height: :fixed(row_count * height + 1), (edit frame) => {
-    draw(edit frame, app, results, disagreeing, height)
+    draw(edit frame, app, results, disagreeing, questioned, height)
   })
 }
 
-fn draw(edit frame: Frame, app: App, results: Analysis, disagreeing: [Well], height: Int) {
+fn draw(
+  edit frame: Frame,
+  app: App,
+  results: Analysis,
+  disagreeing: [Well],
+  questioned: [Well],
+  height: Int,
+) {
   width = ((frame.columns - margin) / column_count).clamp(min_cell_width, max_cell_width)
 
   // On a narrow terminal, the plate scrolls sideways to keep the cursor in view.
@@ -51,7 +65,8 @@ fn draw(edit frame: Frame, app: App, results: Analysis, disagreeing: [Well], hei
     top = 1 + row_of(well) * height
     style = well_style(app, well, disagrees)
     (entry, result) = (app.plate.entries[well], results.wells[well])
-    text = cell(entry, result, app.face, width - 1) + mark(result.status, disagrees)
+    text = cell(entry, result, app.face, width - 1)
+      + mark(result.status, disagrees, questioned.has(well))
     frame.put(left, top, text, style)
     if height == 2 {
       label = cell(entry, result, :labels, width - 1) + " "
@@ -60,12 +75,13 @@ fn draw(edit frame: Frame, app: App, results: Analysis, disagreeing: [Well], hei
   }
 }
 
-table mark(status: Status, disagrees: Bool) -> Str {
-  :excluded    | _     => "x"
-  :below_range | _     => "<"
-  :above_range | _     => ">"
-  _            | true  => "!"
-  _            | false => " "
+table mark(status: Status, disagrees: Bool, is_questioned: Bool) -> Str {
+  :excluded    | _     | _     => "x"
+  :below_range | _     | _     => "<"
+  :above_range | _     | _     => ">"
+  _            | true  | _     => "!"
+  _            | false | true  => "?"
+  _            | false | false => " "
 }
 
 fn cell(entry: Entry, result: WellResult, face: Face, width: Int) -> Text {

@@ -35,7 +35,7 @@ pub fn show_legend() {
     Run { text: "standard ", style: Style { color: grid.standard_color } },
     Run { text: "sample ", style: Style { color: grid.sample_color } },
     Run { text: "! disagrees", style: grid.disagreement },
-    Run { text: " x excluded  <> out of range" },
+    Run { text: " ? doubt x excluded <> outside" },
   ]
   ui.styled_text(runs, wraps: false, align: :right, width: :fill)
 }

@@ -8,18 +8,24 @@ import ./groups { Group, Tally }
 import ./number { rounded }
 import ./plate { Plate }
 import ./plot
+import ./recovery { Standard }
 import ./well { Well, well_name }
 
 // A longer name would push the numbers off the screen. The figure data has it whole.
 const name_width = 16
 
-pub fn show(app: App, results: Analysis, doubtful: [Well]) {
+pub fn show(app: App, results: Analysis, standards: [Standard], doubtful: [Well]) {
   show_tabs(app)
   match app.pane {
     :groups => show_groups(groups.summarize(results, doubtful))
     :specimens => show_specimens(groups.summarize(results, doubtful))
     :exclusions => show_exclusions(app.plate)
     :line => show_line(results)
+    :standards => show_standards(standards)
+  }
+
+  if app.is_export_stale() {
+    ui.label("changed since the export", style: Style { color: :yellow })
   }
 }
 
@@ -32,10 +38,6 @@ fn show_tabs(app: App) {
   }
 
   runs.push(Run { text: "  {app.plate.unit}" })
-  if app.is_export_stale() {
-    runs.push(Run { text: "  changed since the export", style: Style { color: :yellow } })
-  }
-
   ui.styled_text(runs, wraps: false)
 }
 
@@ -89,8 +91,30 @@ fn show_exclusions(sheet: Plate) {
 }
 
 fn show_line(results: Analysis) {
-  :fitted(curve) = results.calibration else return show_hint("There's no line to plot yet.")
+  :fitted(curve) = results.calibration else return show_hint("There's no calibration to plot yet.")
   ui.canvas((edit frame) => plot.draw(edit frame, curve, results.points))
+}
+
+fn show_standards(standards: [Standard]) {
+  if standards.is_empty() { return show_hint("No wells are labeled as standards.") }
+  var rows = List<List<Text>>()
+  for standard in standards {
+    exclusions = if standard.excluded > 0 { ", {standard.excluded} excluded" } else { "" }
+    rows.push([
+      "{standard.concentration}",
+      number_or_dash(standard.mean_net),
+      number_or_dash(standard.check?.read_back),
+      number_or_dash(standard.check?.recovery.map(it => it.round_to(1))),
+      standard.verdict() else "-",
+      "{standard.used} used{exclusions}",
+    ])
+  }
+
+  show_table(
+    "standards",
+    ["Standard", "Mean net", "Read-back", "Recovery %", "Verdict", "Wells"],
+    rows,
+  )
 }
 
 fn describe_wells(tally: Tally) -> Text {

@@ -2,7 +2,7 @@
 // warnings: leaving a well out is the biologist's decision.
 import ./analysis { Analysis }
 import ./calibration { Curve }
-import ./plate { Percent }
+import ./plate { Percent, Role }
 import ./stats { difference, mean }
 import ./well { Well, well_count }
 
@@ -54,6 +54,10 @@ fn check_of(concentration: F64, net: F64, curve: Curve, limit: Percent) -> Check
     else return Check { read_back: none, recovery: none, is_poor: true }
   recovery = read_back / concentration * 100.0
   Check { read_back, recovery, is_poor: (recovery - 100.0).abs() > F64(limit) + 100.0 * rounding }
+}
+
+pub fn is_poor_standard(role: Role, standards: [Standard]) -> Bool {
+  role is :standard(level) and standards.any(it => it.concentration == level and it.is_poor())
 }
 
 // The sample wells whose concentrations are at a poor standard, or next to one.

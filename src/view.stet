@@ -36,12 +36,24 @@ fn show_screen(edit app: App, columns: Int, rows: Int) {
   disagreeing = repeats.disagreeing(results, app.plate.tolerance)
   standards = recovery.standards(results, app.plate.recovery_limit)
   doubtful = recovery.doubtful(results, standards)
-  grid.show(app, results, disagreeing, rows)
-  ui.text(describe_cursor(app, results.wells[app.cursor], disagreeing.has(app.cursor)))
-  show_calibration(app, results.calibration, columns)
+  var questioned = copy doubtful
+  for well, result in results.wells {
+    if recovery.is_poor_standard(result.role, standards) { questioned.push(well) }
+  }
+
+  grid.show(app, results, disagreeing, questioned, rows)
+  ui.text(
+    describe_cursor(
+      app,
+      results.wells[app.cursor],
+      disagreeing.has(app.cursor),
+      questioned.has(app.cursor),
+    )
+  )
+  show_calibration(app, results.calibration, standards.count(it => it.is_poor()), columns)
   if app.obstacle is not none { return ask_to_replace(edit app) }
   if app.form is not none { return show_form(edit app) }
-  panes.show(app, results, doubtful)
+  panes.show(app, results, standards, doubtful)
   handle_keys(edit app)
   match app.notice {
     :nothing => {}
@@ -62,7 +74,7 @@ fn show_help(edit app: App) {
   })
 }
 
-fn describe_cursor(app: App, result: WellResult, disagrees: Bool) -> Text {
+fn describe_cursor(app: App, result: WellResult, disagrees: Bool, is_questioned: Bool) -> Text {
   entry = app.plate.entries[app.cursor]
   var facts: List<Text> = [app.block().name(), result.role.described()]
   facts.push(entry.reading().map(it => it.written()) else "no reading")
@@ -73,19 +85,24 @@ fn describe_cursor(app: App, result: WellResult, disagrees: Bool) -> Text {
     else => {}
   }
 
+  if is_questioned {
+    facts.push(if result.role is :standard(_) { "poor" } else { "doubtful" })
+  }
+
   if disagrees { facts.push("disagrees") }
   if entry is :excluded(_, reason) { facts.push("excluded: {reason}") }
   facts.join("  ")
 }
 
 // If the range doesn't fit on the row, it goes on the next, unless a form needs that.
-fn show_calibration(app: App, calibration: Calibration, columns: Int) {
+fn show_calibration(app: App, calibration: Calibration, poor_count: Int, columns: Int) {
   fit = app.plate.fit.title
   match calibration {
     :impossible(reason) =>
       ui.label("No {fit} yet: {reason.message}.", style: Style { color: :yellow })
     :fitted(curve) => {
-      summary = "{fit}   {equation(curve.shape)}   R² {curve.r_squared().to_fixed(4)}"
+      summary =
+        "{fit}, {poor_count} poor   {equation(curve.shape)}   R² {curve.r_squared().to_fixed(4)}"
       range = "range {curve.concentrations.low} to {curve.concentrations.high}"
       whole = "{summary}   {range}"
       if whole.char_count() <= columns { return ui.label(whole) }

@@ -228,11 +228,11 @@ test "the options set the unit, and refuse a tolerance that isn't a percentage" 
 
 test "the options take a fit in any case, and change nothing if it's refused" {
   var desk = Desk.showing(calibrated())
-  expect desk.press("").contains("\nline   net =")
+  expect desk.press("").contains("\nline, 0 poor   net =")
   expect desk.press("onM\r\r\x15{each("cubic", "", "weighted_line")}\r\r")
     .contains("The fit is line")
   expect desk.app.plate == calibrated()
-  expect desk.press("\t\t\t\x15 Weighted LINE\r\r").contains("\nweighted line   net =")
+  expect desk.press("\t\t\t\x15 Weighted LINE\r\r").contains("\nweighted line, 0 poor   net =")
   expect line_of(desk.press("o"), "│Fit") == "│Fit weighted line │"
 }
 
@@ -342,6 +342,53 @@ test "after any edits, the screen is what a new session would show for that plat
     var fresh = Desk.showing(desk.app.plate)
     expect desk.press(left.repeat(12)) == fresh.press("")
   }
+}
+
+// The line is as in `calibrated`, but the standard 20 reads back as 26. The samples are 15, 30
+// and 70.
+fn with_a_poor_standard() -> Plate {
+  var sheet = calibrated()
+  fill(edit sheet, 8, :standard(10.0), [0.155])
+  fill(edit sheet, 9, :standard(50.0), [0.585])
+  fill(edit sheet, 12, :standard(20.0), [0.36, 0.9])
+  sheet.exclude(13, "bubble")
+  overflow(edit sheet, 14, :standard(20.0))
+  for at, reading in [0.25, 0.4, 0.8] { fill(edit sheet, 24 + at, sample("g", "s{at}"), [reading]) }
+  sheet
+}
+
+test "doubtful wells and a poor standard's wells are marked ?, unless they have another mark" {
+  var sheet = with_a_poor_standard()
+  fill(edit sheet, 36, sample("g", "split"), [0.3, 0.5])
+  var desk = Desk.showing(sheet)
+  screen = desk.press(down)
+  expect not line_of(screen, "A ").contains("?") and screen.contains("\nline, 1 poor   net =")
+  expect screen.contains("B 0.360?0.900x OVER?") and screen.contains("C 0.250?0.400?0.800 ")
+  expect screen.contains("D 0.300!0.500!") and line_of(screen, "B1").ends_with(" poor")
+  expect line_of(desk.press(down.repeat(2)), "D1").ends_with(" doubtful disagrees")
+}
+
+test "the panes count the doubtful wells, and list the standards' recoveries" {
+  var desk = Desk.showing(with_a_poor_standard())
+  expect line_of(desk.press(""), "g ").ends_with(" 3 used (2 doubtful)")
+  screen = desk.press("\t")
+  expect line_of(screen, "g      s1") == "g s1 30 - 1 used (1 doubtful)"
+  expect line_of(screen, "g      s2") == "g s2 70 - 1 used"
+  listed = desk.press("\t\t\t")
+  expect ["10 ", "20 ", "100 "].map(start => line_of(listed, start)) == [
+    "10 0.085 8.5 85 ok 3 used",
+    "20 0.26 26 130 poor 1 used, 1 excluded",
+    "100 1 100 100 ok 2 used",
+  ]
+}
+
+test "at 80 columns, neither the legend nor the tabs nor a stale export is cut short" {
+  var desk = Desk.showing(with_a_poor_standard())
+  desk.app.note_export("figure.csv", "figure.csv", [])
+  screen = desk.press("vvong/mL\r\r\x15weighted 4pl\r\r")
+  expect line_of(screen, "v concentrations").ends_with("? doubt x excluded <> outside")
+  expect line_of(screen, "Tab").ends_with("standards ng/mL")
+  expect screen.contains("changed since the export")
 }
 
 test "a long list of results scrolls" {
