@@ -1,5 +1,6 @@
 // The state of the interface, and what the user can do to it. Nothing here uses a port.
 import unicode
+import ./analysis { Analysis, analyze }
 import ./form { Form, Question, Refusal }
 import ./labels { Label }
 import ./plate { Percent, Plate, Reason, Role, Update, parse_fit, parse_reading }
@@ -39,6 +40,8 @@ pub type App {
   // The file that the screen is asking about.
   pub obstacle: Obstacle? = none,
   pub readonly plate: Plate,
+  // Kept, since fitting 4pl is too slow to do for every key.
+  pub readonly results: Frozen<Analysis>,
   past: List<Frozen<Plate>> = [],
   undone: List<Frozen<Plate>> = [],
   pub form: Form? = none,
@@ -55,6 +58,8 @@ pub type App {
   is_marking: Bool = false,
 }
   claim leads_to(@past, @plate) and leads_to(@undone, @plate)
+  // The results are never stale.
+  claim identical(@results.value, analyze(@plate))
   // No command changes the reading of a well that's excluded before it or after it, and nor does
   // undo or redo.
   claim every method { (old @plate).shares_excluded_readings(@plate) }
@@ -66,7 +71,9 @@ spec fn leads_to(plates: [Frozen<Plate>], current: Plate) -> Bool {
   }) and (if plates.last() is some(latest) { latest.value.shares_excluded_readings(current) })
 }
 
-pub fn App.new(worksheet_name: Str, plate: Plate) -> App { App { worksheet_name, plate } }
+pub fn App.new(worksheet_name: Str, plate: Plate) -> App {
+  App { worksheet_name, plate, results: Frozen.of(analyze(plate)) }
+}
 
 // The wells that a command acts on. With no block marked, that's the cursor's well.
 pub fn App.block(self) -> Block { Block.between(@anchor else @cursor, @cursor) }
@@ -97,18 +104,21 @@ fn App.commit(edit self, take changed: Plate) {
   @drop_block()
   if changed == @plate { return }
   @past.push(Frozen.of(replace(edit @plate, changed)))
+  @results = Frozen.of(analyze(@plate))
   @undone.clear()
 }
 
 pub fn App.undo(edit self) {
   earlier = @past.pop() else return @refuse("There's nothing to undo.")
   @undone.push(Frozen.of(replace(edit @plate, earlier.value)))
+  @results = Frozen.of(analyze(@plate))
   @notice = :done("Undone.")
 }
 
 pub fn App.redo(edit self) {
   later = @undone.pop() else return @refuse("There's nothing to redo.")
   @past.push(Frozen.of(replace(edit @plate, later.value)))
+  @results = Frozen.of(analyze(@plate))
   @notice = :done("Redone.")
 }
 

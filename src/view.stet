@@ -31,8 +31,7 @@ fn show_screen(edit app: App, columns: Int, rows: Int) {
 
   if app.save_problem is some(problem) { ui.text("NOT SAVED: {problem}", style: alarm) }
 
-  // Nothing is cached, so no result can be stale.
-  results = analysis.analyze(app.plate)
+  results = app.results.value
   disagreeing = repeats.disagreeing(results, app.plate.tolerance)
   standards = recovery.standards(results, app.plate.recovery_limit)
   doubtful = recovery.doubtful(results, standards)

@@ -335,10 +335,15 @@ test "after any edits, the screen is what a new session would show for that plat
     "pTreated\ra\r\r",
     delete,
     "o\r\x151\r\r\r",
+    "o\r\r\x15weighted line\r\x151\r",
+    "o\r\r\x154pl\r\r",
   ]
-  var desk = Desk.showing(with_every_status())
+  var sheet = with_every_status()
+  fill(edit sheet, 36, :standard(30.0), [0.45])
+  fill(edit sheet, 37, :standard(70.0), [0.82])
+  var desk = Desk.showing(sheet)
   for choice in choices.first_items(12) {
-    _ = desk.press(right.repeat(choice / 10 % 5) + commands[choice % 10] + escape)
+    _ = desk.press(right.repeat(choice / 12 % 5) + commands[choice % 12] + escape)
     var fresh = Desk.showing(desk.app.plate)
     expect desk.press(left.repeat(12)) == fresh.press("")
   }

@@ -1,8 +1,9 @@
 #!/usr/bin/env python3
 # Types README.md's example into the built program, and checks the figure data against exact
 # arithmetic that shares nothing with it.
-import csv, fcntl, os, pty, select, shutil, statistics, struct, subprocess, termios, time
+import csv, os, shutil, statistics
 from fractions import Fraction
+from keyboard import run
 
 UP, DOWN, RIGHT, LEFT = "\x1b[A", "\x1b[B", "\x1b[C", "\x1b[D"
 STANDARDS = "12.5 25 50 100 150 200 250"
@@ -19,25 +20,6 @@ def keys():
         typed += RIGHT + UP * 7 + " " + RIGHT * 2 + DOWN * 7
         typed += f"p{name}\r1, 2, 3, 4, 5, 6, 7, 8\r{dilution}\r"
     return typed + UP * 5 + LEFT * 7 + "xbubble\re\rq"
-
-
-def run(typed):
-    ours, theirs = pty.openpty()
-    fcntl.ioctl(theirs, termios.TIOCSWINSZ, struct.pack("HHHH", 24, 80, 0, 0))
-    child = subprocess.Popen(
-        [os.environ["PROGRAM"], "plate.json"], stdin=theirs, stdout=theirs, start_new_session=True
-    )
-    shown, deadline = b"", time.time() + 50
-    try:
-        while child.poll() is None:
-            assert time.time() < deadline, shown[-2000:]
-            if select.select([ours], [], [], 0.1)[0]:
-                shown += os.read(ours, 65536)
-            if typed and b"? keys" in shown:
-                typed = typed[os.write(ours, typed) :]
-    finally:
-        child.kill()
-    assert child.returncode == 0, shown[-2000:]
 
 
 def expected_groups():
