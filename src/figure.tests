@@ -1,7 +1,7 @@
 import random
 import ./model { Cell, Label, ModelWell, Raw }
 import ./number { Number }
-import ./plate { Reason, Update }
+import ./plate { Fit, Reason, Update }
 import ./plates { calibrated, fill, overflow, sample }
 import ./well { Well }
 
@@ -182,7 +182,9 @@ fn pick<T: Copy + Owned>(edit rng: random.Rng, choices: [T]) -> T {
 }
 
 // Few names and coarse readings, so that wells are often repeats, and often tie.
-fn random_wells(edit rng: random.Rng) -> List<ModelWell> {
+fn random_wells(edit rng: random.Rng, fit: Fit) -> List<ModelWell> {
+  levels: List<Int> = if fit.is_logistic { [0, 10, 20, 35, 50, 100] } else { [0, 10, 50, 100] }
+  bend = if fit is :line { 0 } else { pick(edit rng, [0, 4, 7]) }
   filled = pick(edit rng, [10, 25, 50, 96])
   (background, slope) = pick(edit rng, [(100, 10), (3000, -20), (-50, 5), (3000, 1), (500, 0)])
   noise = pick(edit rng, [0, 1, 10, 50])
@@ -194,7 +196,7 @@ fn random_wells(edit rng: random.Rng) -> List<ModelWell> {
       return ModelWell { name, label: :none_yet, raw: :missing, reason: none }
     }
 
-    level = pick(edit rng, [0, 10, 50, 100])
+    level = pick(edit rng, levels)
     (label, amount): (Label, Int) = match rng.below(12) {
       0 => (:none_yet, level)
       1 | 2 => (:blank, 0)
@@ -208,7 +210,9 @@ fn random_wells(edit rng: random.Rng) -> List<ModelWell> {
     raw: Raw = match rng.below(12) {
       0 => :missing
       1 => :overflow
-      else => :value(background + slope * amount + noise * (rng.below(7) - 3))
+      else => :value(
+        background + slope * (amount - bend * amount * amount / 1000) + noise * (rng.below(7) - 3)
+      )
     }
 
     is_excluded = raw is not :missing and rng.below(6) == 0
@@ -247,17 +251,28 @@ fn agrees(written: Str, cell: Cell) -> Bool {
   }
 }
 
+fn abcd_of(sheet: Plate) -> [F64; 4]? {
+  :fitted(curve) = analysis.analyze(sheet).calibration else return none
+  if curve.shape is :logistic(it) { [it.a, it.b, it.c, it.d] } else { none }
+}
+
 // Returns the first row in which the figure data of a random plate isn't the model's.
-fn difference_from_model(seed: u64) -> Text? {
+fn difference_from_model(seed: u64, fit: Fit) -> Text? {
   var rng = random.new(seed)
-  wells = random_wells(edit rng)
+  wells = random_wells(edit rng, fit)
   var sheet = plate_of(wells)
   (sheet.unit, sheet.tolerance) = ("ng/mL", pick(edit rng, [1, 10, 25]))
-  sheet.recovery_limit = pick(edit rng, [1, 10, 20, 100])
+  (sheet.fit, sheet.recovery_limit) = (fit, pick(edit rng, [1, 10, 20, 100]))
+  options = model.Options {
+    unit: sheet.unit,
+    tolerance: sheet.tolerance,
+    fit: fit.title,
+    limit: sheet.recovery_limit,
+    abcd: abcd_of(sheet),
+  }
+
   parts = text(sheet, "p.json").split_text("\r\n\r\n").map(part => Text(part))
-  for index, (title, expected) in model.sections(
-    wells, sheet.unit, sheet.tolerance, sheet.recovery_limit,
-  ) {
+  for index, (title, expected) in model.sections(wells, options) {
     rows = csv.rows(parts[index + 1], ',')
     found = rows[if title == "Calibration" { 1 } else { 2 }..]
     if rows[0] != [title] or found.size != expected.size {
@@ -276,22 +291,52 @@ fn difference_from_model(seed: u64) -> Text? {
 }
 
 test "a random plate's figure data is the plain model's, cell by cell" (seed: u64) {
-  expect difference_from_model(seed) is none
+  for fit in Fit.all { expect difference_from_model(seed, fit) is none }
 }
 
-test "so is that of 200 fixed plates, which between them reach every outcome" {
+test "so is that of 200 fixed plates for each fit, which between them reach every outcome" {
+  fit = each(Fit.all)
   var reached = Set<Text>()
   for seed in 0..200 {
-    expect difference_from_model(u64(seed)) is none
+    expect difference_from_model(u64(seed), fit) is none
     var rng = random.new(u64(seed))
-    results = analysis.analyze(plate_of(random_wells(edit rng)))
+    var sheet = plate_of(random_wells(edit rng, fit))
+    sheet.fit = fit
+    results = analysis.analyze(sheet)
     reached.extend(results.wells.map(well => Text(analysis.status_text(well.status))))
     reached.add(match results.calibration {
       :fitted(curve) => if curve.rises() { "rising" } else { "falling" }
       :impossible(reason) => reason.name
     })
+
+    standards = recovery.standards(results, 20)
+    reached.extend(standards.filter_map(it => Text(try it.verdict())))
+    if not recovery.doubtful(results, standards).is_empty() { reached.add("doubtful") }
   }
 
-  // Eight statuses, two kinds of line, and three reasons for there to be none.
-  expect reached.size == 13
+  // Eight statuses, two directions, three reasons for no calibration, two verdicts and doubt.
+  expect reached.size == 16
+}
+
+test "under every fit, any numbers give figure data with only finite numbers" (seed: u64) {
+  var rng = random.new(seed), sheet = Plate.new()
+  odd: List<Number> = [
+    0.0, 1e-30, 1.0000000000000002e-30, 1e-9, 1.0, 1.0000000000000002, 2.0, 1e9, 1e30,
+  ]
+  (is_crowded, readings) = (
+    rng.below(3) == 0,
+    List.filled_by(2 + rng.below(6), _ => pick(edit rng, odd) * pick(edit rng, [1.0, -1.0])),
+  )
+  fill(edit sheet, 0, :blank, [pick(edit rng, [0.0, readings[0]])])
+  for well in 1..12 {
+    level = if is_crowded { 1.0 + F64(rng.below(7)) * F64.epsilon() } else { pick(edit rng, odd) }
+    fill(edit sheet, well, :standard(level), [pick(edit rng, readings)])
+    fill(edit sheet, 12 + well, sample("g", "s{well}", 1e30), [pick(edit rng, readings)])
+  }
+
+  for fit in Fit.all {
+    sheet.fit = fit
+    written = text(sheet, "p.json")
+    expect not written.contains("inf") and not written.lower_ascii().contains("nan")
+  }
 }

@@ -1,5 +1,5 @@
-// A plain model of the figure data, written from SPEC.md and NOTES.md. It decides everything in
-// whole numbers, so ties are exact, and it calls none of the program's code.
+// A plain model of the figure data, written from SPEC.md and NOTES.md. It calls none of the
+// program's code. With the fit `line` it decides everything in whole numbers, so ties are exact.
 
 // Readings are in thousandths.
 pub type Raw = missing | overflow | value(Int)
@@ -7,6 +7,10 @@ pub type Raw = missing | overflow | value(Int)
 pub type Label = none_yet | blank | standard(Int) | sample(group: Text, specimen: Text, fold: Int)
 
 pub data ModelWell { name: Text, label: Label, raw: Raw, reason: Text? }
+
+// The model doesn't search, so it's told 4pl's A, B, C and D. logistic.tests checks that those are
+// the best.
+pub data Options { unit: Text, tolerance: Int, fit: Text, limit: Int, abcd: [F64; 4]? }
 
 // A cell of the figure data. A number may be rounded there.
 pub type Cell = word(Text) | number(F64)
@@ -42,16 +46,26 @@ fn readings_of(wells: [ModelWell], contents: Label) -> List<Int> {
 // The textbook sums, over concentrations x and raw readings y. The last three are multiplied by n.
 data Sums { n: Int, x: Int, y: Int, xx: Int, xy: Int, yy: Int }
 
-data Fit { sums: Sums, weakest: Int, strongest: Int, dimmest: Fraction, brightest: Fraction }
+// The last two are of net readings, and not in thousandths.
+type Formula = line(Sums) | weighted_line(slope: F64, intercept: F64) | four_pl([F64; 4])
+
+data Fit {
+  formula: Formula,
+  blank: F64,
+  weakest: Int,
+  strongest: Int,
+  dimmest: Fraction,
+  brightest: Fraction,
+}
 
 fn points_of(wells: [ModelWell]) -> List<(Int, Int)> {
   wells.filter_map(well => if well.label is :standard(x) { (x, try well.counted()) } else { none })
 }
 
-fn fit_of(wells: [ModelWell]) -> Fit? {
+fn sums_of(wells: [ModelWell]) -> Sums {
   points = points_of(wells)
   (n, x, y) = (points.size, points.sum(it => it.0), points.sum(it => it.1))
-  sums = Sums {
+  Sums {
     n,
     x,
     y,
@@ -59,13 +73,57 @@ fn fit_of(wells: [ModelWell]) -> Fit? {
     xy: n * points.sum(it => it.0 * it.1) - x * y,
     yy: n * points.sum(it => it.1 * it.1) - y * y,
   }
+}
 
-  if readings_of(wells, :blank).is_empty() or sums.xy == 0 { return none }
-  levels = points.map(it => it.0).sorted()
+data Weighed { x: F64, net: F64, weight: F64 }
+
+fn weighed(wells: [ModelWell], blank: F64, options: Options) -> List<Weighed> {
+  points = points_of(wells)
+  sizes =
+    points.map(it => (average(readings_of(wells, :standard(it.0))).float() / 1000.0 - blank).abs())
+  List.filled_by(points.size, at => {
+    m = max(sizes[at], (sizes.max() else panic("there's a point")) / 100.0)
+    weight = if options.fit.starts_with("weighted") { 1.0 / (m * m) } else { 1.0 }
+    Weighed { x: F64(points[at].0), net: F64(points[at].1) / 1000.0 - blank, weight }
+  })
+}
+
+fn r_squared(points: [Weighed], curve: fn(F64) -> F64) -> F64 {
+  center = points.sum(it => it.weight * it.net) / points.sum(it => it.weight)
+  1.0
+    - points.sum(it => it.weight * (it.net - curve(it.x)).powi(2)) / points.sum(
+      it => it.weight * (it.net - center).powi(2)
+    )
+}
+
+fn weighted_line(points: [Weighed]) -> Formula? {
+  slope = points.sum(p => points.sum(q => p.weight * q.weight * (p.x - q.x) * (p.net - q.net)))
+    / points.sum(p => points.sum(q => p.weight * q.weight * (p.x - q.x) * (p.x - q.x)))
+  intercept = points.sum(it => it.weight * (it.net - slope * it.x)) / points.sum(it => it.weight)
+  if r_squared(points, x => intercept + slope * x) < 1e-9 { return none }
+  :weighted_line(slope, intercept)
+}
+
+fn has_too_few(wells: [ModelWell], options: Options) -> Bool {
+  Set.of(points_of(wells).map(it => it.0)).size < if options.fit.ends_with("4pl") { 5 } else { 2 }
+}
+
+fn fit_of(wells: [ModelWell], blank: F64, options: Options) -> Fit? {
+  if has_too_few(wells, options) { return none }
+  levels = points_of(wells).map(it => it.0).sorted()
   means = levels.map(it => average(readings_of(wells, :standard(it)))).sorted_by(it => it.float())
-  last = n - 1
+  last = levels.size - 1
+  if not means[0].is_below(means[last]) { return none }
+  formula: Formula = match options.fit {
+    "line" if sums_of(wells).xy == 0 => return none
+    "line" => :line(sums_of(wells))
+    "weighted line" => try weighted_line(weighed(wells, blank, options))
+    else => :four_pl(options.abcd else panic("the program found no curve"))
+  }
+
   Fit {
-    sums,
+    formula,
+    blank,
     weakest: levels[0],
     strongest: levels[last],
     dimmest: means[0],
@@ -73,15 +131,69 @@ fn fit_of(wells: [ModelWell]) -> Fit? {
   }
 }
 
-fn Fit.read_off(self, reading: Fraction) -> Fraction {
-  gap = reading.top * @sums.n - reading.bottom * @sums.y
-  Fraction {
-    top: (gap * @sums.xx + reading.bottom * @sums.x * @sums.xy) * @sums.xy.sign(),
-    bottom: reading.bottom * @sums.n * @sums.xy.abs(),
+fn Fit.rises(self) -> Bool {
+  match @formula {
+    :line(sums) => sums.xy > 0
+    :weighted_line(slope, _) => slope > 0.0
+    :four_pl([a, _, _, d]) => d > a
   }
 }
 
-fn read_back(level: Int, wells: [ModelWell], fit: Fit?) -> Fraction? {
+// A concentration. One that 4pl never reaches is infinite, on the side of the end that it's beyond.
+type Amount = exact(Fraction) | inexact(F64)
+
+fn Amount.float(self) -> F64 {
+  match self {
+    :exact(amount) => amount.float()
+    :inexact(amount) => amount
+  }
+}
+
+// An inexact amount may miss the mark by a billionth of `scale`.
+fn Amount.is_under(self, mark: Fraction, scale: Int) -> Bool {
+  if self is :exact(amount) {
+    amount.is_below(mark)
+  } else {
+    @float() < mark.float() - F64(scale) * 1e-9
+  }
+}
+
+fn Amount.is_over(self, mark: Fraction, scale: Int) -> Bool {
+  if self is :exact(amount) {
+    mark.is_below(amount)
+  } else {
+    @float() > mark.float() + F64(scale) * 1e-9
+  }
+}
+
+fn Fit.read_off(self, reading: Fraction) -> Amount {
+  net = reading.float() / 1000.0 - @blank
+  near = (@brightest.float() - @dimmest.float()) / 1000.0 * 1e-12
+  match @formula {
+    :line(sums) => {
+      gap = reading.top * sums.n - reading.bottom * sums.y
+      :exact(Fraction {
+        top: (gap * sums.xx + reading.bottom * sums.x * sums.xy) * sums.xy.sign(),
+        bottom: reading.bottom * sums.n * sums.xy.abs(),
+      })
+    }
+    :weighted_line(_, intercept) if (net - intercept).abs() <= near => :inexact(0.0)
+    :weighted_line(slope, intercept) => :inexact((net - intercept) / slope)
+    :four_pl([a, b, c, d]) => :inexact(
+      if (net - a).abs() <= near {
+        0.0
+      } else if (net - d).abs() <= near or (net > d) == @rises() {
+        F64.infinity()
+      } else if (net < a) == @rises() {
+        -F64.infinity()
+      } else {
+        c * ((a - net) / (net - d)).pow(1.0 / b)
+      }
+    )
+  }
+}
+
+fn read_back(level: Int, wells: [ModelWell], fit: Fit?) -> Amount? {
   readings = readings_of(wells, :standard(level))
   if level == 0 or readings.is_empty() { return none }
   (try fit).read_off(average(readings))
@@ -91,7 +203,7 @@ fn verdict(level: Int, wells: [ModelWell], fit: Fit?, limit: Int) -> Text {
   found = read_back(level, wells, fit) else return ""
   least = Fraction { top: level * (100 - limit), bottom: 100 }
   most = Fraction { top: level * (100 + limit), bottom: 100 }
-  if found.is_below(least) or most.is_below(found) { "poor" } else { "ok" }
+  if found.is_under(least, level) or found.is_over(most, level) { "poor" } else { "ok" }
 }
 
 data Outcome {
@@ -102,9 +214,9 @@ data Outcome {
 }
 
 // `verdicts` has each standard that counts, lowest first.
-fn is_doubtful(found: Fraction, verdicts: [(Int, Text)]) -> Bool {
-  under = verdicts.last_where(it => not found.is_below(whole(it.0)))
-  over = verdicts.first_where(it => not whole(it.0).is_below(found))
+fn is_doubtful(found: Amount, verdicts: [(Int, Text)]) -> Bool {
+  under = verdicts.last_where(it => not found.is_under(whole(it.0), it.0))
+  over = verdicts.first_where(it => not found.is_over(whole(it.0), it.0))
   under?.1 == "poor" or over?.1 == "poor"
 }
 
@@ -116,14 +228,14 @@ fn outcome_of(well: ModelWell, fit: Fit?, verdicts: [(Int, Text)]) -> Outcome {
   if well.label is :blank { return Outcome { well, status: "used" } }
   line = fit else return Outcome { well, status: "no calibration" }
   :sample(_, _, fold) = well.label else return Outcome { well, status: "used" }
-  sums = line.sums
   found = line.read_off(whole(reading))
   (below, above) = ("below range", "above range")
-  (if_dim, if_bright) = if sums.xy > 0 { (below, above) } else { (above, below) }
+  (if_dim, if_bright) = if line.rises() { (below, above) } else { (above, below) }
   if whole(reading).is_below(line.dimmest) { return Outcome { well, status: if_dim } }
   if line.brightest.is_below(whole(reading)) { return Outcome { well, status: if_bright } }
-  if found.is_below(whole(line.weakest)) { return Outcome { well, status: below } }
-  if whole(line.strongest).is_below(found) { return Outcome { well, status: above } }
+  width = line.strongest - line.weakest
+  if found.is_under(whole(line.weakest), width) { return Outcome { well, status: below } }
+  if found.is_over(whole(line.strongest), width) { return Outcome { well, status: above } }
   Outcome {
     well,
     status: "used",
@@ -233,23 +345,42 @@ fn specimen_rows(members: [Outcome]) -> List<Row> {
 
 fn numbers_row(title: Str, values: [F64?]) -> Row { words([title]) + values.map(optional) }
 
-fn line_rows(wells: [ModelWell], blank: F64?, fit: Fit?) -> List<Row> {
+fn line_rows(wells: [ModelWell], blank: F64?, fit: Fit?, options: Options) -> List<Row> {
   background = blank else return [words(["No line", "no blank has a reading that counts"])]
-  if Set.of(points_of(wells).map(it => it.0)).size < 2 {
-    return [words(["No line", "it needs readings for two different standards"])]
+  if has_too_few(wells, options) {
+    count = if options.fit.ends_with("4pl") { "five" } else { "two" }
+    return [words(["No line", "it needs readings for {count} different standards"])]
   }
 
   line =
     fit else return [words(["No line", "the standards' readings don't change with concentration"])]
 
-  sums = line.sums
-  slope = F64(sums.xy) / F64(sums.xx) / 1000.0
-  intercept = (F64(sums.y) / 1000.0 - slope * F64(sums.x)) / F64(sums.n) - background
+  points = weighed(wells, background, options)
   ends: List<F64?> = [line.dimmest, line.brightest].map(it => it.float() / 1000.0 - background)
-  [
-    numbers_row("Slope", [slope]),
-    numbers_row("Intercept", [intercept]),
-    numbers_row("R squared", [F64(sums.xy).powi(2) / F64(sums.xx) / F64(sums.yy)]),
+  numbers: List<(Text, F64)> = match line.formula {
+    :line(sums) => {
+      slope = F64(sums.xy) / F64(sums.xx) / 1000.0
+      [
+        ("Slope", slope),
+        ("Intercept", (F64(sums.y) / 1000.0 - slope * F64(sums.x)) / F64(sums.n) - background),
+        ("R squared", F64(sums.xy).powi(2) / F64(sums.xx) / F64(sums.yy)),
+      ]
+    }
+    :weighted_line(slope, intercept) => [
+      ("Slope", slope),
+      ("Intercept", intercept),
+      ("R squared", r_squared(points, x => intercept + slope * x)),
+    ]
+    :four_pl([a, b, c, d]) => [
+      ("A", a),
+      ("B", b),
+      ("C", c),
+      ("D", d),
+      ("R squared", r_squared(points, x => (a * c.pow(b) + d * x.pow(b)) / (c.pow(b) + x.pow(b)))),
+    ]
+  }
+
+  numbers.map(it => numbers_row(it.0, [it.1])) + [
     words(["Standards from and to", "{line.weakest}", "{line.strongest}"]),
     numbers_row("Net readings from and to", ends),
   ]
@@ -262,7 +393,8 @@ fn standard_rows(outcomes: [Outcome], blank: F64?, fit: Fit?, limit: Int) -> Lis
     own = outcomes.filter(it => it.well.label == :standard(level))
     center = mean_of(readings_of(wells, :standard(level)).map(it => F64(it) / 1000.0))
     net = if center is some(y) { blank.map(b => y - b) } else { none }
-    found = read_back(level, wells, fit).map(it => it.float())
+    amount = read_back(level, wells, fit).map(it => it.float())
+    found = if amount is some(x) and x.is_finite() { amount } else { none }
     words(["{level}"])
       + tally_cells(own)[..2]
       + [net, found, found.map(it => it * 100.0 / F64(level))].map(optional)
@@ -271,14 +403,10 @@ fn standard_rows(outcomes: [Outcome], blank: F64?, fit: Fit?, limit: Int) -> Lis
 }
 
 // Each section's title and rows, without its headings.
-pub fn sections(
-  wells: [ModelWell],
-  unit: Str,
-  tolerance: Int,
-  limit: Int,
-) -> List<(Text, List<Row>)> {
+pub fn sections(wells: [ModelWell], options: Options) -> List<(Text, List<Row>)> {
+  Options { unit, tolerance, limit, .. } = options
   blank = mean_of(readings_of(wells, :blank).map(it => F64(it) / 1000.0))
-  fit = fit_of(wells)
+  fit = if blank is some(background) { fit_of(wells, background, options) } else { none }
   levels = points_of(wells).map(it => it.0).sorted()
   verdicts = levels.map(level => (level, verdict(level, wells, fit, limit)))
   outcomes = wells.map(well => outcome_of(well, fit, verdicts))
@@ -292,7 +420,7 @@ pub fn sections(
     numbers_row("Blank mean", [blank]),
     words(["Standard wells used", "{used}"]),
     words(["Repeat tolerance (%)", "{tolerance}"]),
-    words(["Fit", "line"]),
+    words(["Fit", options.fit]),
     words(["Recovery limit (%)", "{limit}"]),
   ]
   listed = outcomes.filter(it => it.well.label is not :none_yet or it.well.raw is not :missing)
@@ -309,7 +437,7 @@ pub fn sections(
     ("Groups", groups.map(members => group_row(members, unit))),
     ("Exclusions", if exclusions.is_empty() { [words(["none"])] } else { exclusions }),
     ("Specimens", groups.flat_map(specimen_rows)),
-    ("Calibration", settings + line_rows(wells, blank, fit)),
+    ("Calibration", settings + line_rows(wells, blank, fit, options)),
     ("Standards", standard_rows(outcomes, blank, fit, limit)),
     ("Wells", well_rows),
   ]
