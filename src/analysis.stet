@@ -121,6 +121,11 @@ pub fn analyze(sheet: Plate) -> Analysis {
   claim (result.calibration is :fitted(_))
     == (result.blank is not none and calibration.fit(result.points, sheet.fit) returns _)
 
+  // It's the chosen fit's curve.
+  claim if result.calibration is :fitted(curve) {
+    calibration.fit(result.points, sheet.fit) returns chosen and identical(curve, chosen)
+  }
+
   claim every well in 0..well_count {
     is_status_of(result.wells[well].status, sheet, well, result.calibration)
   }
@@ -135,9 +140,10 @@ fn signals_of(sheet: Plate) -> List<Signal> { sheet.entries.map(signal_of) }
 pub proof fn a_sample_outside_the_range_is_labeled(sheet: Plate, well: Well) {
   require sheet.roles[well] is :sample(_)
 
-  spec results = analyze(sheet)
-  spec status = results.wells[well].status
-  claim if results.calibration is :fitted(curve) and net_reading(sheet, well) is some(net) {
+  claim if analyze(sheet) returns results
+      and results.calibration is :fitted(curve)
+      and net_reading(sheet, well) is some(net) {
+    status = results.wells[well].status
     (if curve.nets.starts_after(net) {
       status == if curve.rises() { :below_range } else { :above_range }
     })
@@ -152,8 +158,9 @@ pub proof fn a_sample_outside_the_range_is_labeled(sheet: Plate, well: Well) {
 pub proof fn a_sample_beyond_every_standard_well_is_labeled(sheet: Plate, well: Well) {
   require sheet.roles[well] is :sample(_)
 
-  spec results = analyze(sheet)
-  claim if results.calibration is :fitted(_) and net_reading(sheet, well) is some(net) {
+  claim if analyze(sheet) returns results
+      and results.calibration is :fitted(_)
+      and net_reading(sheet, well) is some(net) {
     if (every point in counted_standards(sheet) { net < point.net })
         or (every point in counted_standards(sheet) { net > point.net }) {
       results.wells[well].status is :below_range | :above_range
@@ -163,8 +170,8 @@ pub proof fn a_sample_beyond_every_standard_well_is_labeled(sheet: Plate, well: 
 
 // No concentration is extrapolated: before its dilution, it lies between two standards that count.
 pub proof fn a_concentration_lies_between_standards(sheet: Plate, well: Well) {
-  spec results = analyze(sheet)
-  claim if results.wells[well].status is :measured(concentration) {
+  claim if analyze(sheet) returns results
+      and results.wells[well].status is :measured(concentration) {
     sheet.roles[well] is :sample(sample)
       and results.calibration is :fitted(curve)
       and net_reading(sheet, well) is some(net)
@@ -187,8 +194,8 @@ pub proof fn a_concentration_lies_between_standards(sheet: Plate, well: Well) {
 
 // With no curve, nothing is called used but a blank.
 pub proof fn without_a_line_only_blanks_are_used(sheet: Plate, well: Well) {
-  spec results = analyze(sheet)
-  claim if results.calibration is :impossible(_)
+  claim if analyze(sheet) returns results
+      and results.calibration is :impossible(_)
       and status_text(results.wells[well].status) == "used" {
     sheet.roles[well] is :blank
   }
@@ -211,7 +218,7 @@ pub proof fn excluded_readings_affect_nothing(a: Plate, b: Plate) {
       or (a.entries[well] is :excluded(_, _) and b.entries[well] is :excluded(_, _))
   }
 
-  claim identical(analyze(a), analyze(b))
+  claim if analyze(a) returns one { identical(analyze(b), one) }
 
   // The analysis sees readings only as signals, and an excluded well's signal has no reading.
   prove identical(signals_of(a), signals_of(b))

@@ -32,6 +32,7 @@ pub fn text(sheet: Plate, worksheet_name: Str) -> Text {
   spec in_doubt = recovery.doubtful(analyzed, checked)
   claim result.contains(section("Exclusions", exclusion_rows(sheet)))
   claim result.contains(section("Calibration", calibration_rows(analyzed, sheet)))
+  claim result.contains(section("Standards", standard_rows(checked)))
   claim result.contains(section("Wells", well_rows(analyzed, in_doubt, sheet)))
 
   results = analysis.analyze(sheet)
@@ -118,6 +119,10 @@ fn specimen_rows(summary: [Group]) -> List<Cells> {
 }
 
 fn calibration_rows(results: Analysis, sheet: Plate) -> List<Cells> {
+  claim any row in result {
+    row.size == 2 and row[0] == "Fit" and row[1] == sheet.fit.title
+  }
+
   // With no curve, no standard is counted as used.
   claim if results.calibration is :impossible(_) {
     any row in result {
@@ -167,6 +172,12 @@ fn shape_rows(shape: Shape) -> List<Cells> {
 }
 
 fn standard_rows(standards: [Standard]) -> List<Cells> {
+  // Each standard has a row, which says "poor" just if it is.
+  claim result.size == standards.size + 1
+  claim every at, standard in standards {
+    result[at + 1].size == 7 and (result[at + 1][6] == "poor") == standard.is_poor()
+  }
+
   var rows: List<Cells> = [
     [
       "Standard", "Wells used", "Wells excluded", "Mean net", "Read-back", "Recovery (%)",
@@ -190,15 +201,16 @@ fn standard_rows(standards: [Standard]) -> List<Cells> {
 
 // A well that has a reading and no label is listed too, so taking a label off hides nothing.
 fn well_rows(results: Analysis, doubtful: [Well], sheet: Plate) -> List<Cells> {
-  // Every well with a label or a reading has a row, with its status, and with no concentration
-  // unless it was measured.
+  // Every well with a label or a reading has a row, with its status and whether it's doubtful, and
+  // with no concentration unless it was measured.
   claim every well in 0..well_count {
     if results.wells[well].role is not :unlabeled or sheet.entries[well] is not :empty {
       any row in result {
-        row.size > 4
+        row.size == 12
           and row[0] == well_name(well)
           and row[4] == analysis.status_text(results.wells[well].status)
           and (results.wells[well].status is :measured(_) or row[3] == "")
+          and (row[11] == "yes") == doubtful.has(well)
       }
     }
   }

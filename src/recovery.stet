@@ -2,7 +2,7 @@
 // warnings: leaving a well out is the biologist's decision.
 import ./analysis { Analysis }
 import ./calibration { Curve }
-import ./plate { Percent, Role }
+import ./plate { Percent, Plate, Role }
 import ./stats { difference, mean }
 import ./well { Well, well_count }
 
@@ -20,10 +20,37 @@ pub fn Standard.verdict(self) -> Str? {
   if (try @check).is_poor { "poor" } else { "ok" }
 }
 
+// It has a check just if there's a curve, it isn't 0 and it has a mean. It's then ok if the curve
+// reads it back within the limit, and poor if not. The 1e-7 is left to rounding.
+spec fn Standard.is_checked(self, results: Analysis, limit: Percent) -> Bool {
+  if results.calibration is :fitted(curve) and @concentration > 0.0 and @mean_net is some(net) {
+    @check is some(check)
+      and if curve.solve(net) is :at(found) {
+        miss = (found / @concentration * 100.0 - 100.0).abs()
+        (if miss <= F64(limit) { not check.is_poor })
+          and (if not check.is_poor { miss <= F64(limit) + 1.01e-7 })
+      } else {
+        check.is_poor
+      }
+  } else {
+    @check is none
+  }
+}
+
 // One for each concentration on the plate, lowest first.
 pub fn standards(results: Analysis, limit: Percent) -> List<Standard> {
+  claim every well in results.wells {
+    if well.role is :standard(level) { result.any(it => it.concentration == level) }
+  }
+
+  claim every standard in result { standard.is_checked(results, limit) }
+
   var levels = List<F64>()
-  for well in results.wells {
+  for at, well in results.wells {
+    invariant every earlier in results.wells[..at] {
+      if earlier.role is :standard(level) { levels.any(it => it == level) }
+    }
+
     if well.role is :standard(level) { levels.push_unique(level) }
   }
 
@@ -31,6 +58,8 @@ pub fn standards(results: Analysis, limit: Percent) -> List<Standard> {
 }
 
 fn standard_at(concentration: F64, results: Analysis, limit: Percent) -> Standard {
+  claim identical(result.concentration, concentration) and result.is_checked(results, limit)
+
   wells = results.wells.filter(well => well.role is :standard(level) and level == concentration)
   mean_net = net_mean(wells.filter_map(well => well.counted), results.blank)
   Standard {
@@ -53,7 +82,8 @@ fn check_of(concentration: F64, net: F64, curve: Curve, limit: Percent) -> Check
   :at(read_back) = curve.solve(net)
     else return Check { read_back: none, recovery: none, is_poor: true }
   recovery = read_back / concentration * 100.0
-  Check { read_back, recovery, is_poor: (recovery - 100.0).abs() > F64(limit) + 100.0 * rounding }
+  is_close = (recovery - 100.0).abs() <= F64(limit) + 100.0 * rounding
+  Check { read_back, recovery, is_poor: not is_close }
 }
 
 pub fn is_poor_standard(role: Role, standards: [Standard]) -> Bool {
@@ -62,6 +92,24 @@ pub fn is_poor_standard(role: Role, standards: [Standard]) -> Bool {
 
 // The sample wells whose concentrations are at a poor standard, or next to one.
 pub fn doubtful(results: Analysis, standards: [Standard]) -> List<Well> {
+  // Only a sample with a concentration is doubtful, and only if some standard is poor.
+  claim every well in result {
+    results.wells[well].status is :measured(_) and standards.any(it => it.is_poor())
+  }
+
+  // Any that isn't flagged is kept from each poor standard by another standard that counts.
+  claim every well in 0..well_count {
+    if concentration_in(results, well) is some(found) and not result.has(well) {
+      every poor in standards {
+        if poor.is_poor() {
+          any other in standards {
+            other.used > 0 and other.separates(found, poor.concentration)
+          }
+        }
+      }
+    }
+  }
+
   var wells = List<Well>()
   for well in 0..well_count {
     if concentration_in(results, well) is some(found) and is_in_doubt(found, standards) {
@@ -70,6 +118,25 @@ pub fn doubtful(results: Analysis, standards: [Standard]) -> List<Well> {
   }
 
   wells
+}
+
+// It's past the poor standard, and no further from that than `found` is, but for a billionth.
+spec fn Standard.separates(self, found: F64, poor: F64) -> Bool {
+  if found > poor {
+    poor < @concentration and @concentration * (1.0 - 1e-9) <= found
+  } else {
+    found < poor and @concentration < poor and found <= @concentration * (1.0 + 1e-9)
+  }
+}
+
+// No sample that has a concentration escapes being judged, and it's judged before its dilution.
+pub proof fn every_concentration_is_judged(sheet: Plate, well: Well) {
+  claim if analysis.analyze(sheet) returns results
+      and results.wells[well].status is :measured(concentration) {
+    sheet.roles[well] is :sample(sample)
+      and concentration_in(results, well) is some(found)
+      and identical(concentration, found * sample.dilution)
+  }
 }
 
 // A sample well's concentration before it's multiplied by its dilution.
