@@ -8,7 +8,7 @@ pub data Observation { x: F64, y: F64, weight: F64 }
 
 pub data Line { slope: F64, intercept: F64, r_squared: F64 }
 
-// The intercept is free. Returns none if the line is flat.
+// The intercept is free. Returns none if the line is flat, or if every x is the same.
 pub fn fit(observations: [Observation]) -> Line? {
   mean_x = try weighted_mean(observations, it => it.x)
   mean_y = try weighted_mean(observations, it => it.y)
@@ -17,7 +17,7 @@ pub fn fit(observations: [Observation]) -> Line? {
   xy = observations.sum(it => it.weight * (it.x - mean_x) * (it.y - mean_y))
   slope = xy / xx
   r_squared = slope * xy / yy
-  if r_squared < least_r_squared { return none }
+  if r_squared.is_nan() or r_squared < least_r_squared { return none }
   Line { slope, intercept: difference(mean_y, slope * mean_x), r_squared }
 }
 
@@ -31,3 +31,5 @@ pub fn weighted_mean(observations: [Observation], value: fn(Observation) -> F64)
 pub fn Line.y_at(self, x: F64) -> F64 { @intercept + @slope * x }
 
 pub fn Line.x_at(self, y: F64) -> F64 { difference(y, @intercept) / @slope }
+
+expect fit([1.0, 2.0].map(y => Observation { x: 3.0, y, weight: 1.0 })) is none
