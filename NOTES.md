@@ -63,6 +63,8 @@ None.
   and isn't in n. The figure data counts the wells and the specimens that are left out.
 - The spreads are the sample SD and the SEM, across specimens.
 - A well disagrees if it's more than 10% from the median of its repeats. She can change the 10%.
+- If the equation's row has no room for the range, that goes on the next row, except while a form is
+  open.
 - Repeats are all the blanks, the standards of one concentration, or one specimen's wells at one
   dilution. They're compared by net reading, or by raw reading while there's no calibration. A
   difference within 1% of the strongest standard's net reading is never colored. A colored well still

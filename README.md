@@ -2,8 +2,9 @@
 
 A full-screen terminal program, shaped like a 96-well plate, that turns well readings into
 concentrations. You label blanks, standards and samples, and load, paste or type the readings. It
-subtracts the blanks, fits a straight line, and colors wells that disagree with their repeats. It
-exports group means and spreads in one CSV file, together with every exclusion.
+subtracts the blanks, fits a line or a curve, says how well each standard reads back, and colors
+wells that disagree with their repeats. It exports group means and spreads in one CSV file, together
+with every exclusion.
 
     stet build
     tmp/main plate.json
@@ -19,13 +20,13 @@ The plate is saved in plate.json as you work, and is opened from there the next 
 | a digit, Enter, Delete | Type, edit or clear readings |
 | `x` `i` | Exclude the block with a reason, or include it again |
 | `v` | Show readings, net readings, concentrations or labels |
-| Tab | Show groups, specimens, exclusions or the line. PgUp and PgDn scroll |
-| `o` | Set the unit, and the tolerance for repeats |
+| Tab | Show groups, specimens, exclusions, the plot (`line`) or the standards. PgUp and PgDn scroll |
+| `o` | Set the unit, the tolerance for repeats, the fit and Recovery %. Enter or Tab goes to the next field |
 | `e` | Export the figure data |
 | `u` `U` `?` `q` | Undo, redo, list the keys, quit |
 
 A well is marked `!` if it disagrees with its repeats, `x` if it's excluded, and `<` or `>` if it's
-outside the standards' range.
+outside the standards' range. Otherwise it's marked `?` if it's doubtful, or is a poor standard's.
 
 A readings file is separated by commas, semicolons or tabs. It holds a grid with row letters and
 column numbers, a bare grid of 8 by 12, or lines such as `A1,0.25`. Titles and notes are passed over.
@@ -35,7 +36,25 @@ An export replaces a file unasked only if that still holds just what this run la
 it's other figure data from a worksheet of the same file name, the screen asks, and only `y` replaces
 it. Any other file is refused.
 
+## Fits and recoveries
+The fit is `line`, `weighted line`, `4pl` or `weighted 4pl`. Each is least squares over the standard
+wells that count. A weighted fit weighs a well by 1/m², where m is the size of its standard's mean net
+reading, but at least 1% of the largest. 4pl is net = A + (D − A) × conc^B / (C^B + conc^B), and needs
+five different standards. With fewer there's no calibration, and no other fit is tried.
+
+A standard's recovery is the concentration at which the fit gives its mean reading, as a percentage of
+its own. It's poor if that's further than Recovery % from 100, or the curve never reaches its reading.
+A sample well is doubtful if it's at a poor standard, or between one and the next that counts. Both
+still count until you exclude them, and the figure data flags both.
+
 ## Limits
+- 4pl's search tries B from 0.2 to 5, and C from a thousandth of the lowest standard above 0 to a
+  thousand times the highest. If the best curve is beyond those, you get the best within them, and A
+  or D may be huge. It scans B in steps of 13%, and for each B scans C^B in steps of 65%. Each scan
+  follows its four lowest dips to the bottom, so it could miss a narrower dip, or a fifth. Expect about
+  six of the eight exported digits to be right, and fewer in A, B, C and D if the standards barely
+  bend. A plate always gets the same curve.
+- An earlier version of this program doesn't keep a worksheet's fit or Recovery %.
 - Case and spaces don't tell names apart, so each name has one spelling. With a group AA on the plate,
   a label with Aa is refused, and so are the specimens `cage 1 12` and `cage 11 2` in one group. Type
   the name as it stands, or one that differs more, such as `Aa het`. To respell a name, label all of
@@ -62,7 +81,8 @@ it. Any other file is refused.
 6. Press `e` and Enter, which writes plate-figure.csv.
 
 ## What's proved
-These hold for every plate. Each says where its proof stops.
+These hold for every plate, under every fit. Each says where its proof stops. That the arithmetic
+always finishes without a panic is only tested.
 
 **Specimens and n**
 - Each sample well reaches its own group and specimen, once, and no other. No group or specimen is
@@ -79,26 +99,41 @@ These hold for every plate. Each says where its proof stops.
 **The blank and the range**
 - The blank is the mean of the blanks that count, which are those with a number that isn't excluded.
   It's subtracted from every reading that counts.
-- The line's ranges come from the standards that count: from the lowest concentration to the highest,
+- The calibration's ranges come from the standards that count: from the lowest concentration to the highest,
   and from the lowest mean reading of a standard to the highest.
-- If there's a line, a sample that's outside either range is labeled below or above, on the right
-  side, and gets no concentration. One that's inside both gets the line's, times its dilution. A
+- If there's a calibration, a sample that's outside either range is labeled below or above, on the
+  right side, and gets no concentration. One that's inside both gets the fit's, times its dilution. A
   miss of a billionth of a range's width or less is left to rounding, and may go either way. But a
   sample that reads less than every standard well, or more, is always labeled.
 - No concentration, before its dilution, is below the lowest standard that counts or above the
   highest.
-- The line's slope, intercept and R², and when the standards are enough for a line, are only tested.
+- The weights, the fit's own numbers and R², where a 4pl curve gives a reading or never does, and when
+  the standards are enough, are only tested.
+
+**Fits, poor standards and doubtful wells**
+- The figure data names the fit that was asked for, and its wells are read off that fit. A line never
+  stands in for 4pl, or 4pl for a line.
+- Every concentration on the plate has a row under Standards. It says "poor" just if there's a
+  calibration, the standard isn't 0 and has a mean, and that reads back beyond the limit or not at all.
+  A billionth of its concentration is left to rounding. Working out the mean, and the row's other
+  cells, are only tested.
+- A sample with a concentration has "yes" under Doubtful, unless another standard with wells used lies
+  between it and each poor standard, or is within a billionth of it. No well is doubtful without a
+  concentration and a poor standard. That no other is doubtful, and which standards have wells used,
+  are only tested.
+- The blank, the fit and the wells' results that are kept for the screen are always those of the
+  current plate.
 
 **Exclusions**
 - No command, undo or redo changes the reading of a well that's excluded, and nor does excluding it
   or including it again. That it's the same after reopening the worksheet is only tested.
-- The blank, the line and every well's result are the same whatever an excluded well read. Groups
-  and colors are worked out from those alone.
+- The blank, the fit and every well's result are the same whatever an excluded well read. Groups,
+  colors, verdicts and doubts are worked out from those and the options alone.
 - The figure data has a row for every excluded well, with its own reading and reason. It has one for
   every well with a label or a reading, with its status. Only a sample with a concentration, or a
-  blank or a standard that counts, is "used". With no line, no standard is, and "Standard wells used"
-  is 0. Spelling out well names, numbers and the other statuses, writing the rows as CSV, and the rest
-  of the figure data are only tested.
+  blank or a standard that counts, is "used". With no calibration, no standard is, and "Standard
+  wells used" is 0. Spelling out well names, numbers and the other statuses, writing the rows as CSV,
+  and the rest of the figure data are only tested.
 
 **Files**
 - Only saving the worksheet and exporting write files. That those two don't replace another file, and
@@ -108,8 +143,10 @@ These hold for every plate. Each says where its proof stops.
 That a reason isn't blank is checked whenever one is typed or read from a worksheet.
 
 The rest is tested. Every result in the figure data, with the wells that disagree, is compared with
-a plain model on random plates (src/model.tests), and the built program's group results are compared
-with exact arithmetic on a full plate. Other tests cover reading files, the screen, undo, how soon a
-change is saved, and saving through signals, full disks, power cuts and a second session.
+a plain model on random plates under each fit (src/model.tests). The model is told 4pl's A, B, C and
+D, and another test finds no better curve on a fine grid. The built program's group results are
+compared with exact arithmetic on a full plate, and its keys are timed with 95 standards. Other tests
+cover reading files, the screen, undo, how soon a change is saved, and saving through signals, full
+disks, power cuts and a second session.
 
-NOTES.md has the open questions and the finer rules.
+NOTES.md has the finer rules.
