@@ -147,6 +147,9 @@ pub fn Curve.net_at(self, concentration: F64) -> F64 {
 }
 
 pub fn Curve.rises(self) -> Bool {
+  claim if @shape is :line(straight) { result == (straight.slope > 0.0) }
+  claim if @shape is :logistic(bent) { result == (bent.a < bent.d) }
+
   match @shape {
     :line(straight) => straight.slope > 0.0
     :logistic(bent) => bent.d > bent.a
