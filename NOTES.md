@@ -1,7 +1,10 @@
 # Notes
 
 ## Open questions about the spec
-None.
+- Should an exclusion move with its reading when `t` turns the readings round? The ticket doesn't
+  mention exclusions. Rule 3 keeps an excluded well's reading where it is, and rule 12 forbids turning
+  the rest without it. So for now `t` is refused whole if it would change an excluded well's reading,
+  as a load is. She includes the well, turns the readings, and excludes whichever well she means.
 
 ## Rules that must always hold
 1. Repeated wells from one specimen count once in n, and weigh as one specimen in the mean.
@@ -17,6 +20,8 @@ None.
 10. The figure data names the fit that gave its numbers, and flags every poor standard and every
     doubtful well.
 11. With the fit `line`, every result is what it was before there were other fits.
+12. Turning never loses, rounds or doubles a reading, and never turns only part of a plate.
+13. Pressing `t` twice leaves the worksheet as it was.
 
 ## Other rules
 - A specimen is a name within a group. The same name in two groups is a specimen in each.
@@ -79,6 +84,9 @@ None.
   block leaves earlier reasons alone, and `x` on one excluded well rewords its reason.
 - A load replaces all 96 readings, and a paste only those that it covers. Either is refused whole if
   it would change an excluded reading, or has a cell that's doubtful or two readings for a well.
+- A turn that's refused names the first excluded well whose opposite reads differently, or has no
+  reading. An excluded well whose opposite reads the same doesn't stop a turn, and stays excluded with
+  its reason. 0 and -0 are the same reading. `t` drops a marked block even if it turns nothing.
 - Titles and notes in a file are passed over. It's refused if one seems to hold readings: it has a
   number and is among the readings, or has 12 numbers, or has a number after a name such as I or A13.
 - A row with readings needs a cell under every column number, even if that's empty. A number after
