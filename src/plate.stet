@@ -2,7 +2,7 @@
 import json { Json }
 import unicode
 import ./number { Number, parse_number }
-import ./well { Well, well_count }
+import ./well { Well, opposite_of, well_count }
 
 // An instrument reports `overflow` when a well is too bright or too dark to measure.
 pub type Reading = value(Number) | overflow
@@ -163,6 +163,37 @@ pub fn Plate.set_readings(edit self, updates: [Update]) {
     if @entries[update.well] is :excluded(_, _) { continue }
     @entries[update.well] = if update.reading is some(new) { :included(new) } else { :empty }
   }
+}
+
+// The plate with its readings given half a turn. Fails if that would change an excluded well's.
+pub fn Plate.turned(self) -> Plate {
+  claim fails == any well in 0..well_count {
+    @entries[well] is :excluded(_, _)
+      and @entries[well].reading() != @entries[opposite_of(well)].reading()
+  }
+
+  claim if succeeds {
+    every well in 0..well_count {
+      result.entries[well].reading() == @entries[opposite_of(well)].reading()
+    }
+  }
+
+  // The labels, the options and the exclusions stay as they are.
+  claim if succeeds { identical(result, Plate { ..self, entries: result.entries }) }
+  claim if succeeds {
+    every well in 0..well_count {
+      if @entries[well] is :excluded(_, _) or result.entries[well] is :excluded(_, _) {
+        identical(result.entries[well], @entries[well])
+      }
+    }
+  }
+
+  var turned = copy self
+  turned.set_readings(List.filled_by(well_count, well => {
+    Update { well, reading: @entries[opposite_of(well)].reading() }
+  }))
+
+  turned
 }
 
 // A well with no reading has nothing to exclude. One that's already excluded gets the new reason.

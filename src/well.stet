@@ -36,6 +36,13 @@ pub fn moved(well: Well, rows: Int, columns: Int) -> Well {
   well_at(row, (column_of(well) + columns).clamp(0, column_count - 1))
 }
 
+// The well that's in this one's place when the plate is the other way round.
+pub fn opposite_of(well: Well) -> Well {
+  claim row_of(result) == 7 - row_of(well) and column_of(result) == 11 - column_of(well)
+
+  well_count - 1 - well
+}
+
 pub data Block { top: Row, left: Column, bottom: Row, right: Column }
   where top <= bottom and left <= right
 
@@ -70,5 +77,6 @@ pub fn Block.name(self) -> Text {
 expect well_name(0) == "A1" and well_name(12) == "B1" and well_name(95) == "H12"
 expect parse_well("b07") == 18 and ["", "I1", "A0", "A13", "é1"].all(it => parse_well(it) is none)
 expect moved(0, -1, -1) == 0 and moved(11, 1, 1) == 23 and moved(95, 1, 0) == 95
+expect well_name(opposite_of(0)) == "H12" and well_name(opposite_of(14)) == "G10"
 expect Block.between(13, 2).wells() == [1, 2, 13, 14]
 expect Block.between(13, 2).name() == "A2:B3" and Block.between(5, 5).name() == "A6"
