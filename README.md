@@ -18,6 +18,7 @@ The plate is saved in plate.json as you work, and is opened from there the next 
 | `b` `s` `p` `n` | Label the block as blanks, standards, samples or nothing |
 | `l` | Load readings from a file. You can also paste cells from a spreadsheet |
 | a digit, Enter, Delete | Type, edit or clear readings |
+| `t` | Turn all the readings round, for a plate that was read backwards: A1 changes places with H12 |
 | `x` `i` | Exclude the block with a reason, or include it again |
 | `v` | Show readings, net readings, concentrations or labels |
 | Tab | Show groups, specimens, exclusions, the plot (`line`) or the standards. PgUp and PgDn scroll |
@@ -27,6 +28,9 @@ The plate is saved in plate.json as you work, and is opened from there the next 
 
 A well is marked `!` if it disagrees with its repeats, `x` if it's excluded, and `<` or `>` if it's
 outside the standards' range. Otherwise it's marked `?` if it's doubtful, or is a poor standard's.
+
+`t` moves no label. An excluded well keeps its reading, so a turn that would change one is refused
+whole. Include that well first, and exclude the right one afterwards.
 
 A readings file is separated by commas, semicolons or tabs. It holds a grid with row letters and
 column numbers, a bare grid of 8 by 12, or lines such as `A1,0.25`. Titles and notes are passed over.

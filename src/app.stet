@@ -200,6 +200,19 @@ pub fn App.clear_readings(edit self) {
   @set_readings(updates) catch refusal { @refuse(refusal.message) }
 }
 
+pub fn App.turn_readings(edit self) {
+  // The whole plate is turned, whatever block is marked, or else nothing is.
+  claim if (old @plate).turned() returns turned { @plate == turned } else { @plate == old @plate }
+  claim @cursor == old @cursor and @anchor is none
+
+  @drop_block()
+  count = @plate.entries.count(entry => entry is not :empty)
+  if count == 0 { return @refuse("There are no readings to turn round.") }
+  changed = @plate.turned() catch e { return @refuse(keeps_its_reading(e.well)) }
+  @commit(changed)
+  @notice = :done("Turned {count.with_noun("reading", "readings")} round.")
+}
+
 // A block leaves earlier exclusions their own reasons. A single well's reason can be reworded.
 fn App.wells_to_exclude(self) -> List<Well> {
   wells = @block().wells()

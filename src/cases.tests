@@ -151,6 +151,18 @@ test "4pl doesn't extrapolate, and with four standards no other fit takes its pl
   expect column(desk, "Standards", "Wells used").all(it => it == "0")
 }
 
+test "a plate that was read backwards gets its 4pl curve once it's turned" {
+  var sheet = Plate.new()
+  sheet.fit = :logistic
+  sheet.label(0, :blank)
+  for at, level in [25.0, 100.0, 300.0, 400.0, 900.0] { sheet.label(1 + at, :standard(level)) }
+  sheet.label(6, sample("G", "s0", 10.0))
+  fill(edit sheet, 89, :unlabeled, [1.3, 1.9, 1.7, 1.6, 1.1, 0.5, 0.1])
+  var desk = Desk.showing(sheet)
+  expect desk.press("").contains("No 4pl yet")
+  expect desk.press("t").contains("\n4pl, 0 poor ") and samples(desk) == ["1500"]
+}
+
 test "4pl may fall, and may have a standard of 0" {
   var desk = plate_with(
     [(0.0, 2.0), (25.0, 1.6), (100.0, 1.0), (300.0, 0.5), (400.0, 0.4), (900.0, 0.2)],

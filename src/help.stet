@@ -11,6 +11,7 @@ const keys: List<(Text, Text)> = [
   ("l", "load readings from an instrument's file"),
   ("paste", "fill in readings copied from a spreadsheet"),
   ("Delete", "clear the block's readings"),
+  ("t", "turn all the readings round, so that A1 is H12"),
   ("x  i", "exclude the block with a reason, or include it"),
   ("v", "view readings, net, concentrations or labels"),
   ("Tab", "show other results (PgUp and PgDn scroll them)"),

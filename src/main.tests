@@ -396,6 +396,57 @@ test "any change after an export is shown, until it's undone" with scenarios {
   })
 }
 
+// Row A has a blank, two standards and a sample, whose own readings are at the end of row H.
+fn start_backwards() -> HostProcess {
+  var sheet = Plate.new()
+  plates.fill(edit sheet, 0, :blank, [0.2])
+  plates.fill(edit sheet, 1, :standard(10.0), [0.4])
+  plates.fill(edit sheet, 2, :standard(20.0), [0.6])
+  plates.fill(edit sheet, 3, plates.sample("g", "a"), [0.9])
+  plates.fill(edit sheet, 92, :unlabeled, [1.6, 2.1, 1.1, 0.1])
+  write_file("plate.json", worksheet.encode(sheet))
+  start()
+}
+
+test "the results follow a turn, which is undone, redone and saved" with scenarios {
+  scenarios.run(main, autostart: false, () => {
+    program = start_backwards()
+    (to_sample, measured) = ("\x1b[C".repeat(3), "A4  g / a 1:1  1.6  net 1.5  → 15\n")
+    press(program, to_sample, "0.9  net 0.7  above range")
+    press(program, "t", measured)
+    press(program, "e\r", "Exported")
+    expect figure_data().contains("\r\nH9,0.9,0.8,,unlabeled,,unlabeled,")
+    press(program, "u", "0.9  net 0.7  above range")
+    press(program, "U", measured)
+    program.type_text("q")
+    expect program.wait_for_exit(1s) == 0
+    press(start(), to_sample, measured)
+  })
+}
+
+test "a turn moves the readings outside a marked block too, and a second one takes it back"
+    with scenarios {
+  scenarios.run(main, autostart: false, () => {
+    program = start_backwards()
+    press(program, "e\r", "Exported")
+    (first_saved, first_export) = (saved(), figure_data())
+    press(program, " \x1b[C", "A1:A2")
+    press(program, "t", "Turned 8 readings round.")
+    shown = screen(program)
+    expect shown.contains("A 0.100 1.100 2.100 1.600") and shown.contains("0.900 0.600 0.400 0.200")
+    expect shown.contains("\nA2  standard 10") and shown.contains("changed since the export")
+    wait(270ms)
+    expect saved() != first_saved
+
+    press(program, "t", "A 0.200")
+    expect not screen(program).contains("changed since")
+    remove_file("plate-figure.csv")
+    press(program, "e\r", "Exported")
+    wait(270ms)
+    expect saved() == first_saved and figure_data() == first_export
+  })
+}
+
 test "a file to load can be in the home folder" with scenarios {
   scenarios.run(main, autostart: false, settings: ["HOME=/home/ada"], () => {
     write_file("/home/ada/run.csv", instrument_file)

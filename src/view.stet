@@ -205,6 +205,7 @@ fn handle_keys(edit app: App) {
   if ui.is_pressed(:char('p')) { app.ask_for_samples() }
   if ui.is_pressed(:char('n')) { app.label_block(:unlabeled) }
   if ui.is_pressed(:char('l')) { app.ask_what_to_load() }
+  if ui.is_pressed(:char('t')) { app.turn_readings() }
   if ui.is_pressed(:char('e')) { app.ask_where_to_export() }
   if ui.is_pressed(:char('o')) { app.ask_for_options() }
   if ui.is_pressed(:char('v')) { app.next_face() }

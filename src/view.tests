@@ -2,6 +2,7 @@ import extra/tui
 import ./desk { Desk, delete, down, escape, left, right, shift_down, shift_right, up }
 import ./plate { Entry, Plate }
 import ./plates { calibrated, fill, overflow, sample }
+import ./well { well_name }
 
 test "the plate has eight rows and twelve columns" {
   var desk = Desk.new()
@@ -119,6 +120,8 @@ test "undo retraces every kind of command to the start of the session, and redo 
     "i",
     "n",
     delete,
+    "t",
+    "t",
     "oM\r\r\r\r",
     "o\r\r\x15weighted line\r\r",
     "o\r\r\x15line\r\r",
@@ -337,13 +340,16 @@ test "after any edits, the screen is what a new session would show for that plat
     "o\r\x151\r\r\r",
     "o\r\r\x15weighted line\r\x151\r",
     "o\r\r\x154pl\r\r",
+    "t",
+    "{left.repeat(4)}{down}{right}{right}i{up}t",  // B3 is excluded at first, which stops a turn.
   ]
   var sheet = with_every_status()
   fill(edit sheet, 36, :standard(30.0), [0.45])
   fill(edit sheet, 37, :standard(70.0), [0.82])
   var desk = Desk.showing(sheet)
   for choice in choices.first_items(12) {
-    _ = desk.press(right.repeat(choice / 12 % 5) + commands[choice % 12] + escape)
+    command = commands[choice % commands.size]
+    _ = desk.press(right.repeat(choice / commands.size % 5) + command + escape)
     var fresh = Desk.showing(desk.app.plate)
     expect desk.press(left.repeat(12)) == fresh.press("")
   }
@@ -419,6 +425,82 @@ test "a paste is one step, and can't change an excluded well" {
   expect screen.contains("B1 is excluded") and screen.contains("B 1.000x2.000")
 }
 
+fn readings_on(desk: Desk) -> List<Text> {
+  var found = List<Text>()
+  for well, entry in desk.app.plate.entries {
+    if entry.reading() is some(reading) { found.push("{well_name(well)} {reading.written()}") }
+  }
+
+  found
+}
+
+fn with_four_readings() -> Plate {
+  var sheet = Plate.new()
+  fill(edit sheet, 0, :unlabeled, [0.1])
+  fill(edit sheet, 11, :unlabeled, [0.123456789012])
+  overflow(edit sheet, 14, :unlabeled)
+  fill(edit sheet, 41, :unlabeled, [-0.004])
+  sheet
+}
+
+test "t turns the readings round, with every digit" {
+  var desk = Desk.showing(with_four_readings())
+  expect readings_on(desk) == ["A1 0.1", "A12 0.123456789012", "B3 overflow", "D6 -0.004"]
+  expect desk.press("t").contains("Turned 4 readings round.")
+  expect readings_on(desk) == ["E7 -0.004", "G10 overflow", "H1 0.123456789012", "H12 0.1"]
+}
+
+test "t says if there are no readings, or only one" {
+  var desk = Desk.new()
+  expect desk.press("t").contains("There are no readings to turn round.")
+  expect desk.press("u").contains("nothing to undo")
+  expect desk.press("7\rt").contains("Turned 1 reading round.") and readings_on(desk) == ["H12 7"]
+}
+
+test "a turn that changes nothing isn't a step to undo, and doesn't end the redoing" {
+  var sheet = Plate.new()
+  for well in [0, 95] { fill(edit sheet, well, :unlabeled, [1.0]) }
+  var desk = Desk.showing(sheet)
+  expect desk.press("t").contains("Turned 2 readings round.")
+  expect desk.press("u").contains("nothing to undo")
+  expect desk.press("butU").contains("Redone.")
+}
+
+test "t in a form is a letter, and in the list of keys is nothing" {
+  var desk = Desk.showing(with_four_readings())
+  for char in "?t?ptreated\rrat\r\r".chars {
+    _ = desk.press("{char}")
+    expect desk.app.plate.entries == with_four_readings().entries
+  }
+
+  expect desk.app.plate.roles[0] == sample("treated", "rat")
+}
+
+test "an excluded well stops the whole turn until it's included" {
+  var desk = Desk.showing(with_four_readings())
+  _ = desk.press(down + right.repeat(2) + "xbubble\r")
+  before = copy desk.app.plate
+  expect desk.press("t").contains("Nothing changed: B3 is excluded, so it keeps its reading.")
+  expect desk.app.plate == before
+  expect desk.press("it").contains("Turned 4 readings round.")
+}
+
+test "t drops a marked block and leaves the cursor, whether or not it turns anything" {
+  var desk = Desk.new()
+  _ = desk.press(each("", "1\r{left}", "1\r{left}xdust\r") + " " + right + "t")
+  expect desk.app.block().name() == "A2"
+  _ = desk.press(right)
+  expect desk.app.block().name() == "A3"
+}
+
+test "the list of keys has t, and all of it shows at 80 by 24" {
+  var desk = Desk.new((80, 24))
+  screen = desk.press("?")
+  expect screen.contains("arrows       move, or with Shift mark a block")
+  expect screen.contains("t            turn all the readings round, so that A1 is H12")
+  expect screen.contains("q            quit")
+}
+
 test "the plot has the standards from the bottom left to the top right" {
   var desk = Desk.showing(calibrated())
   screen = desk.press("\t\t\t")
@@ -452,6 +534,7 @@ test "no keys make it panic, or change a reading while it stays excluded" (
     "b",
     "n",
     "i",
+    "t",
     "xwhy\r",
     "s20\r",
     "pg\ra\r\r",

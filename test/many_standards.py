@@ -28,5 +28,9 @@ for fit in ["line", "weighted_line", "logistic", "weighted_logistic"]:
     for name, standards in [("ordinary", ORDINARY), ("hardest", HARDEST)]:
         look = seconds_per_key(standards, fit, ["\x1b[C", "\t", "\x1b[D", "v"] * 50)
         change = seconds_per_key(standards, fit, ["xbubble\r", "u"] * 10)
-        print(f"{fit}, {name}: {look * 1000:.1f} ms a key, {change * 1000:.1f} ms a change")
-        assert look < 0.03 and change < 0.5
+        turn = seconds_per_key(standards, fit, ["t"] * 10)
+        print(
+            f"{fit}, {name}: {look * 1000:.1f} ms a key, {change * 1000:.1f} ms a change,"
+            f" {turn * 1000:.1f} ms a turn"
+        )
+        assert look < 0.03 and change < 0.5 and turn < 0.5
