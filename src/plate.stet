@@ -196,6 +196,11 @@ pub fn Plate.turned(self) -> Plate {
   turned
 }
 
+// A plate that can be turned can be turned again, and is then as it was.
+pub proof fn turning_twice_changes_nothing(sheet: Plate) {
+  claim if sheet.turned() returns once { once.turned() == sheet }
+}
+
 // A well with no reading has nothing to exclude. One that's already excluded gets the new reason.
 pub fn Plate.exclude(edit self, well: Well, reason: Reason) {
   claim if (old @entries)[well] is not :empty {
