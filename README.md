@@ -85,8 +85,13 @@ still count until you exclude them, and the figure data flags both.
 6. Press `e` and Enter, which writes plate-figure.csv.
 
 ## What's proved
-These hold for every plate, under every fit. Each says where its proof stops. That the arithmetic
-always finishes without a panic is only tested.
+These hold for every plate, and under every fit unless they name some. Each says where its proof stops.
+
+**There's always an answer**
+- With `line` or `weighted line`, working out the blank, the calibration and every well's result always
+  finishes without a panic. The answer may be that there's no calibration.
+- With `4pl` or `weighted 4pl`, that's only tested. Under every fit, it's also only tested that the
+  later steps finish: recoveries, doubts, colors, groups, the screen and the figure data.
 
 **Specimens and n**
 - Each sample well reaches its own group and specimen, once, and no other. No group or specimen is

@@ -135,6 +135,24 @@ pub fn analyze(sheet: Plate) -> Analysis {
 
 fn signals_of(sheet: Plate) -> List<Signal> { sheet.entries.map(signal_of) }
 
+// With either kind of line, the analysis ends without a panic. With 4pl, that's only tested.
+pub proof fn a_line_always_gives_results(sheet: Plate) {
+  require sheet.fit is :line | :weighted_line
+
+  claim analyze(sheet) returns _
+
+  // Only calibrating depends on the fit.
+  spec blank = mean(blanks_of(sheet.roles, signals_of(sheet)))
+  spec nets = signals_of(sheet).map(signal => net_of(signal, blank))
+  calibrating_a_line_returns(blank, points_of(sheet.roles, nets), sheet.fit)
+}
+
+proof fn calibrating_a_line_returns(blank: F64?, points: [Point], kind: Fit) {
+  require not kind.is_logistic, points.size <= well_count
+
+  claim calibrate(blank, points, kind) returns _
+}
+
 // A sample that reads less than every standard's mean, or more, is labeled and has no
 // concentration.
 pub proof fn a_sample_outside_the_range_is_labeled(sheet: Plate, well: Well) {
@@ -231,14 +249,25 @@ fn from_signals(roles: [Role], signals: [Signal], kind: Fit) -> Analysis {
   nets = signals.map(signal => net_of(signal, blank))
   points = points_of(roles, nets)
   fitted = calibrate(blank, points, kind)
-  wells = List.filled_by(well_count, well => WellResult {
+  Analysis { blank, points, calibration: fitted, wells: well_results(roles, signals, nets, fitted) }
+}
+
+fn well_results(
+  roles: [Role],
+  signals: [Signal],
+  nets: [F64?],
+  fitted: Calibration,
+) -> List<WellResult> {
+  require roles.size == well_count, signals.size == well_count, nets.size == well_count
+
+  claim never panics
+
+  List.filled_by(well_count, well => WellResult {
     role: roles[well],
     counted: if signals[well] is :value(reading) { reading } else { none },
     net: nets[well],
     status: status_of(roles[well], signals[well], nets[well], fitted),
   })
-
-  Analysis { blank, points, calibration: fitted, wells }
 }
 
 fn blanks_of(roles: [Role], signals: [Signal]) -> List<F64> {
@@ -291,6 +320,8 @@ fn calibrate(blank: F64?, points: [Point], kind: Fit) -> Calibration {
 }
 
 fn status_of(role: Role, signal: Signal, net: F64?, fitted: Calibration) -> Status {
+  claim never panics
+
   // A well's concentration is one from within the standards' range, times its dilution.
   claim if result is :measured(concentration) {
     role is :sample(sample)

@@ -1,11 +1,11 @@
 // The curve through the standards, and reading a concentration off it.
 import ./line { Line, Observation }
 import ./logistic { Logistic }
-import ./plate { Fit }
+import ./plate { Concentration, Fit }
 import ./stats { difference, mean }
 
 // One standard well. A net reading is one with the blanks' mean subtracted.
-pub data Point { concentration: F64, net: F64 }
+pub data Point { concentration: Concentration, net: F64 }
 
 // A number that misses an end of a range by this share of its width has only been rounded.
 const rounding = 1e-9
@@ -101,12 +101,7 @@ pub fn fit(points: [Point], kind: Fit) -> Curve {
   prove any point in points { level_mean(points, point.concentration) == nets.low }
   prove any point in points { level_mean(points, point.concentration) == nets.high }
   prove well_nets.low <= nets.low and nets.high <= well_nets.high
-  observations = List.filled_by(points.size, at => Observation {
-    x: xs[at],
-    y: ys[at],
-    weight: if kind.is_weighted { weight_of(means[at], nets) } else { 1.0 },
-  })
-
+  observations = observations_of(points, means, nets, kind)
   shape: Shape = if kind.is_logistic {
     :logistic(logistic.fit(observations) else fail NoCurve.flat)
   } else {
@@ -122,6 +117,18 @@ fn count_different(values: [F64]) -> Size {
   sorted.size
 }
 
+fn observations_of(points: [Point], means: [F64], nets: Range, kind: Fit) -> List<Observation> {
+  require means.size == points.size
+
+  claim never panics
+
+  List.filled_by(points.size, at => Observation {
+    x: points[at].concentration,
+    y: points[at].net,
+    weight: if kind.is_weighted { weight_of(means[at], nets) } else { 1.0 },
+  })
+}
+
 // It's 1/m², scaled so that the strongest standard's weight is 1, which changes no fit.
 fn weight_of(mean_net: F64, nets: Range) -> F64 {
   largest = max(nets.low.abs(), nets.high.abs())
@@ -129,6 +136,9 @@ fn weight_of(mean_net: F64, nets: Range) -> F64 {
 }
 
 fn level_means(points: [Point]) -> List<F64> {
+  claim never panics
+  claim result.size == points.size
+
   points.map(level => average(points.filter_map(point => {
     if point.concentration == level.concentration { point.net } else { none }
   })))

@@ -10,6 +10,9 @@ pub data Line { slope: F64, intercept: F64, r_squared: F64 }
 
 // The intercept is free. Returns none if the line is flat, or if every x is the same.
 pub fn fit(observations: [Observation]) -> Line? {
+  claim never panics
+  claim terminates
+
   mean_x = try weighted_mean(observations, it => it.x)
   mean_y = try weighted_mean(observations, it => it.y)
   xx = observations.sum(it => it.weight * (it.x - mean_x).powi(2))
