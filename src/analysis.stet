@@ -140,17 +140,6 @@ pub proof fn a_line_always_gives_results(sheet: Plate) {
   require sheet.fit is :line | :weighted_line
 
   claim analyze(sheet) returns _
-
-  // Only calibrating depends on the fit.
-  spec blank = mean(blanks_of(sheet.roles, signals_of(sheet)))
-  spec nets = signals_of(sheet).map(signal => net_of(signal, blank))
-  calibrating_a_line_returns(blank, points_of(sheet.roles, nets), sheet.fit)
-}
-
-proof fn calibrating_a_line_returns(blank: F64?, points: [Point], kind: Fit) {
-  require not kind.is_logistic, points.size <= well_count
-
-  claim calibrate(blank, points, kind) returns _
 }
 
 // A sample that reads less than every standard's mean, or more, is labeled and has no
