@@ -144,6 +144,15 @@ These hold for every plate, and under every fit unless they name some. Each says
   wells used" is 0. Spelling out well names, numbers and the other statuses, writing the rows as CSV,
   and the rest of the figure data are only tested.
 
+**Turning the readings round**
+- After a turn, every well has exactly the reading that its opposite had, or none if that had none.
+  The labels, the options, the exclusions and the cursor stay where they are, and no block is marked.
+- If that would change an excluded well's reading, the plate doesn't change at all. Nothing else stops
+  readings from being turned.
+- Turning twice leaves the plate as it was.
+- That the key is `t`, what the screen says, and that a turn is saved and is one step to undo, are
+  only tested.
+
 **Files**
 - Only saving the worksheet and exporting write files. That those two don't replace another file, and
   that an export asks when it should, is only tested.
