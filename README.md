@@ -87,6 +87,11 @@ still count until you exclude them, and the figure data flags both.
 ## What's proved
 These hold for every plate, and under every fit unless they name some. Each says where its proof stops.
 
+They share one gap: the proofs cover working out the results, but not printing them. That the screen
+and the figure data show the right numbers is only tested, and that includes each well's concentration
+and each group's n, mean and spreads. Of the figure data, only the rows and words named below are
+proved. Spelling out well names and readings, and writing the rows as CSV, are only tested.
+
 **There's always an answer**
 - With `line` or `weighted line`, working out the blank, the calibration and every well's result always
   finishes without a panic. The answer may be that there's no calibration.
@@ -96,9 +101,9 @@ These hold for every plate, and under every fit unless they name some. Each says
 **Specimens and n**
 - Each sample well reaches its own group and specimen, once, and no other. No group or specimen is
   listed twice. Which spellings make the same name is only tested.
-- No command gives a group a second spelling, or a specimen within its group: if the plate then has
-  two, it had both before. That leaves out undo and redo, which are tested to bring back earlier
-  plates. That no other label is refused is only tested.
+- No command adds a second spelling of a group's name, or of a specimen's within its group. Undo and
+  redo may bring back one that the worksheet already had. That labels without a second spelling are
+  accepted is only tested.
 - A group's n is the number of its specimens that have a concentration, however many wells each has.
 - A specimen's value is the mean of its wells' concentrations. A group's mean, SD and SEM are taken
   over one such value for each specimen. The formulas for SD and SEM are only tested.
@@ -116,20 +121,20 @@ These hold for every plate, and under every fit unless they name some. Each says
   sample that reads less than every standard well, or more, is always labeled.
 - No concentration, before its dilution, is below the lowest standard that counts or above the
   highest.
-- The weights, the fit's own numbers and R², where a 4pl curve gives a reading or never does, and when
-  the standards are enough, are only tested.
+- Fitting itself is only tested: whether there's a calibration, that it's the best line or curve, its
+  weights and its R². So is reading a concentration off a 4pl curve.
 
 **Fits, poor standards and doubtful wells**
-- The figure data names the fit that was asked for, and its wells are read off that fit. A line never
-  stands in for 4pl, or 4pl for a line.
-- Every concentration on the plate has a row under Standards. It says "poor" just if there's a
-  calibration, the standard isn't 0 and has a mean, and that reads back beyond the limit or not at all.
-  A billionth of its concentration is left to rounding. Working out the mean, and the row's other
-  cells, are only tested.
-- A sample with a concentration has "yes" under Doubtful, unless another standard with wells used lies
-  between it and each poor standard, or is within a billionth of it. No well is doubtful without a
-  concentration and a poor standard. That no other is doubtful, and which standards have wells used,
-  are only tested.
+- The wells' results are worked out with the fit that you chose, and the figure data names it. A line
+  never stands in for 4pl, or 4pl for a line.
+- Every standard has a row under Standards. It says "poor" exactly when the standard's mean reading
+  reads back further off than Recovery %, give or take a billionth, or doesn't read back at all. No
+  standard is poor if it's 0, has no mean, or there's no calibration. Working out that mean is only
+  tested.
+- A sample with a concentration has "yes" under Doubtful if it's at a poor standard, or between one and
+  the next standard that counts. Within a billionth of that next one, it may go either way. No well is
+  doubtful unless it has a concentration and some standard is poor. Finding the standards that count
+  here, and that samples further from a poor one aren't flagged, are only tested.
 - The blank, the fit and the wells' results that are kept for the screen are always those of the
   current plate.
 
@@ -141,8 +146,7 @@ These hold for every plate, and under every fit unless they name some. Each says
 - The figure data has a row for every excluded well, with its own reading and reason. It has one for
   every well with a label or a reading, with its status. Only a sample with a concentration, or a
   blank or a standard that counts, is "used". With no calibration, no standard is, and "Standard
-  wells used" is 0. Spelling out well names, numbers and the other statuses, writing the rows as CSV,
-  and the rest of the figure data are only tested.
+  wells used" is 0. The words for the other statuses, such as "below range", are only tested.
 
 **Turning the readings round**
 - After a turn, every well has exactly the reading that its opposite had, or none if that had none.
