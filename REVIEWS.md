@@ -8,7 +8,8 @@ All of it was on the built program, in a terminal.
 - 1,000 noisy random plates under the four fits, against separate arithmetic for ranges,
   concentrations, doubts, n, means and SDs, with a grid search for a better 4pl curve. Another 1,000
   had ties and extreme numbers. Each went through every pane and an export, some on tiny screens.
-  There was no wrong result and no panic.
+  There was no wrong result and no panic. One 4pl well that read almost exactly A agreed only to four
+  digits, where README.md expects about six.
 - About 70 files and pastes: titles, notes, parts of plates, doubled, cut short, and 30 MB of noise.
 - Turning once, twice, with an exclusion and after an export, and undoing it.
 - Signals and a closed terminal just after a change, two sessions, links, damaged worksheets, an
