@@ -1,7 +1,8 @@
 // Files and pastes as the user meets them: what the plate reads afterwards, or why they're refused.
+import random
 import ./app { App }
 import ./plate { Plate }
-import ./well { well_name }
+import ./well { row_name, well_name }
 
 type Way = load | paste
 
@@ -85,4 +86,69 @@ test "notes that can't be column numbers, repeated ones and a plate in two halve
     ("Plate,2 / ,1,2 / A,, / ,7,8 / A,0.1,0.2", "A7=0.1 A8=0.2"),
   )
   expect taken(lines, each(Way.all)) == readings
+}
+
+// Some lines of cells, and their readings as `readings_on` gives them.
+data Drawn { lines: List<List<Text>>, readings: List<Text> }
+
+// Any rows and columns of a plate, under their column numbers, whole or in two halves. The rows may
+// run backwards, be padded or have gaps, and the readings may be small counts.
+fn drawn_grid(edit rng: random.Rng) -> Drawn {
+  var rows = List.filled_by(8, row => row), columns = List.filled_by(12, column => column + 1)
+  rng.shuffle(edit rows)
+  rng.shuffle(edit columns)
+  rows = rows.first_items(1 + rng.below(8)).sorted()
+  columns = columns.first_items([1, 2, 3, 3, 7, 12][rng.below(6)]).sorted()
+  if rng.below(4) == 0 { rows.reverse() }
+  (corner, are_counts, is_padded) = (["", "<>"][rng.below(2)], rng.below(2) == 0, rng.below(2) == 0)
+  var lines = List<List<Text>>(), by_well = List.filled(96, Text())
+  for half in columns.chunks(columns.size.ceil_div(1 + rng.below(2))) {
+    lines.push([Text(corner)] + half.map(column => "{column}"))
+    for row in rows {
+      var cells: List<Text> = [row_name(row)]
+      for column in half {
+        if cells.size > 1 and rng.below(6) == 0 {
+          cells.push("")
+          continue
+        }
+
+        reading = if are_counts { "{1 + rng.below(12)}" } else { "{row}.{column}5" }
+        cells.push(reading)
+        by_well[row * 12 + column - 1] = "{cells[0]}{column}={reading}"
+      }
+
+      lines.push(cells)
+    }
+  }
+
+  if is_padded {
+    for edit cells in lines { cells.grow_to(13, "") }
+  }
+
+  Drawn { lines, readings: by_well.filter(reading => not reading.is_empty()) }
+}
+
+fn written(lines: [List<Text>]) -> Text { lines.map(cells => cells.join(",")).join(" / ") }
+
+fn expect_all_or_refusal(lines: [List<Text>], readings: [Text], way: Way) {
+  var app = App.new("plate.json", Plate.new())
+  if bring_in(edit app, written(lines), way) is some(refusal) {
+    expect refusal.starts_with("Line ")
+  } else {
+    expect (written(lines), readings_on(app)) == (written(lines), copy readings)
+  }
+}
+
+test "no note, wherever it stands, changes which well a reading goes to" (seed: u64) {
+  var rng = random.new(seed)
+  (grid, way) = (drawn_grid(edit rng), each(Way.all))
+  expect taken(written(grid.lines), way) == grid.readings.join(" ")
+  for at in 0..=grid.lines.size {
+    var numbers = List.filled_by(12, column => column + 1), lines = copy grid.lines
+    rng.shuffle(edit numbers)
+    numbers.truncate([0, rng.below(13), grid.lines[0].count(it => it != "")][rng.below(3)])
+    if rng.below(2) == 0 { numbers.sort() }
+    lines.insert(at, [Text("Mouse")] + numbers.map(number => "{number}"))
+    expect_all_or_refusal(lines, grid.readings, way)
+  }
 }
