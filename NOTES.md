@@ -22,6 +22,7 @@
 11. With the fit `line`, every result is what it was before there were other fits.
 12. Turning never loses, rounds or doubles a reading, and never turns only part of a plate.
 13. Pressing `t` twice leaves the worksheet as it was.
+14. No note changes which well a reading goes to, when the grid has its column numbers.
 
 ## Other rules
 - A specimen is a name within a group. The same name in two groups is a specimen in each.
@@ -89,6 +90,11 @@
   its reason. 0 and -0 are the same reading. `t` drops a marked block even if it turns nothing.
 - Titles and notes in a file are passed over. It's refused if one seems to hold readings: it has a
   number and is among the readings, or has 12 numbers, or has a number after a name such as I or A13.
+- A load or a paste is refused if two lines that number a row's cells differently could each be its
+  column numbers. A line could be if it gives every reading below it a column of its own, or numbers
+  an earlier row, or has nothing but numbers that count up by one. That's judged afresh where the row
+  letters start again: at a letter that comes a second time, or at an earlier letter under a line of
+  nothing but numbers.
 - A row with readings needs a cell under every column number, even if that's empty. A number after
   column 12 is a note only if every such row has one. The numbers 1 to 12 need row letters below them.
 - Only an ordinary file can be loaded, and not a device or a named pipe.

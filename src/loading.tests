@@ -52,8 +52,9 @@ test "two lines that could each be a row's column numbers are refused" {
     (",1,2,3 / A,5,9,4 / ,2,5,9 / C,7,8,6", 3),
     ("Mouse,3,1,2 / ,1,2,3 / A,0.1,0.2,0.3", 2),
     (",1,2,3 / B,0.1,0.2,0.3 / Dilution,1,5,10 / A,0.4,0.5,0.6", 3),
-    (",1,2 / A,0.1,0.2 / ,7,8 / Mouse,3,4 / A,0.4,0.5", 4),
+    (",1,2 / A,0.1,0.2 / ,7,8 / Mouse,3,4 / A,0.4,0.5", 3),
     (",11,12 / Mouse,1,2,3 / A,0.1,0.2,450", 2),
+    (",1,2, / A,0.1,0.2, / Mouse,1,2,3 / B,0.4,0.5, / ,3 / B,0.6", 3),
   )
   expect refused(lines, each(Way.all)).starts_with("Line {line} ")
 }

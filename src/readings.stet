@@ -1,5 +1,7 @@
 // Finds the readings in an instrument's file, or in cells pasted from a spreadsheet. A reading in
 // the wrong well is worse than none, so anything doubtful is refused.
+part headings
+
 import csv
 import unicode
 import ./form { Refusal }
@@ -13,7 +15,7 @@ const separators: List<csv.Separator> = ['\t', ';', ',']
 
 data Cell { well: Well, text: Text }
 
-// A line that begins with a row's letter. Its note is what follows column 12.
+// The cells of a line that begins with a row's letter. Its note is what follows column 12.
 data GridRow { line: Int, cells: List<Cell>, note: Text = "" }
 
 // Returns an update for every well, so that no reading is left over from another file.
@@ -59,14 +61,16 @@ fn cells_of(line: Str, separator: csv.Separator) -> List<Text> {
 // Finds rows that begin with a row's letter or a well's name, and passes over titles and notes.
 fn named_cells(rows: [List<Text>]) -> List<Cell> {
   var found = List<Cell>(), grid = List<GridRow>(), used = Set<Int>()
-  var heading = List<Text>(), heading_index = 0
+  var lettered = List<Lettered>(), heading: Size? = none, above = List<Size>()
   for index, cells in rows {
     first = cells.find_where(cell => not cell.is_empty()) else continue
     if cells.size > 1 and parse_row(cells[first]) is some(row) {
-      lettered = lettered_row(row, cells, first + 1, heading, index + 1)
-      found.extend(lettered.cells)
-      grid.push(lettered)
-      if has_columns_in_order(heading) { used.add(heading_index) }
+      line = Lettered { index, row, start: first + 1, heading, above: replace(edit above, []) }
+      placed_row = lettered_row(row, cells, line.start, line.heading_in(rows), index + 1)
+      found.extend(placed_row.cells)
+      grid.push(placed_row)
+      lettered.push(line)
+      if heading is some(at) and has_columns_in_order(rows[at]) { used.add(at) }
       used.add(index)
     } else if cells.size > 1 and parse_well(cells[first]) is some(well) {
       if cells.size > first + 2 and cells[first + 2..].any(cell => not cell.is_empty()) {
@@ -76,16 +80,16 @@ fn named_cells(rows: [List<Text>]) -> List<Cell> {
       found.push(Cell { well, text: cells.get(first + 1) else "" })
       used.add(index)
     } else {
-      (heading, heading_index) = (cells, index)
+      heading = index
+      above.push(index)
     }
   }
 
   refuse_lost_readings(rows, used)
+  refuse_rival_headings(rows, lettered)
   refuse_uneven_rows(grid)
   found
 }
-
-fn has_column_number(line: [Text]) -> Bool { line.any(cell => parse_column(cell) is not none) }
 
 // Small counts look like column numbers too, but they come in any order.
 fn has_columns_in_order(line: [Text]) -> Bool {
@@ -173,7 +177,7 @@ fn lettered_row(row: Row, cells: [Text], start: Size, heading: [Text], line: Int
 
   var found = List<Cell>(), note = ""
   for at in start..cells.size {
-    if heading.get(at) is some(number) and parse_column(number) is some(column) {
+    if column_at(heading, at) is some(column) {
       found.push(Cell { well: well_at(row, column), text: cells[at] })
     } else if not cells[at].is_empty() {
       if not note.is_empty() or not heading.first_items(at).has("12") {
