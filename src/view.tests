@@ -552,3 +552,16 @@ test "no keys make it panic, or change a reading while it stays excluded" (
     }
   }
 }
+
+test "a sign that's typed before a reading is kept, and has the reading refused" {
+  var desk = Desk.new()
+  typed = each(">4", "<0.05", ",5", "~0.5", "\u{2212}0.004")
+  expect desk.press("{typed}\r").contains("{typed} isn't a reading.") and desk.app.form is not none
+  expect desk.press(escape).contains("A1  unlabeled  no reading")
+}
+
+test "a reading may begin with a minus, a plus or a point" {
+  var desk = Desk.new()
+  _ = desk.press("-0.5\r.5\r+2\r")
+  expect readings_on(desk) == ["A1 -0.5", "A2 0.5", "A3 2"]
+}
