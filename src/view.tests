@@ -1,3 +1,4 @@
+import unicode
 import extra/tui
 import ./desk { Desk, delete, down, escape, left, right, shift_down, shift_right, up }
 import ./plate { Entry, Plate }
@@ -564,4 +565,27 @@ test "a reading may begin with a minus, a plus or a point" {
   var desk = Desk.new()
   _ = desk.press("-0.5\r.5\r+2\r")
   expect readings_on(desk) == ["A1 -0.5", "A2 0.5", "A3 2"]
+}
+
+// The marks of ASCII and Latin-1, dashes, quotes, comparisons, and the wide forms of ASCII's.
+const blocks_of_signs = [
+  (0x21, 0xff),
+  (0x2010, 0x2030),
+  (0x2212, 0x2213),
+  (0x2264, 0x226b),
+  (0xff0b, 0xff1e),
+]
+
+test "any sign or digit begins a reading, just as if Enter had been pressed first" {
+  (first, last) = each(blocks_of_signs)
+  for code in first..=last {
+    char = Char.of(u32(code)) else panic("that's a character")
+    if char == '?' or not (unicode.is_punctuation_or_symbol(char) or unicode.is_digit(char)) {
+      continue
+    }
+
+    var direct = Desk.new(), entered = Desk.new()
+    expect (char, direct.press("{char}4\r")) == (char, entered.press("\r{char}4\r"))
+    expect direct.app.plate == entered.app.plate
+  }
 }
