@@ -23,6 +23,7 @@
 12. Turning never loses, rounds or doubles a reading, and never turns only part of a plate.
 13. Pressing `t` twice leaves the worksheet as it was.
 14. No note changes which well a reading goes to, when the grid has its column numbers.
+15. No sign that I type before a reading is silently dropped.
 
 ## Other rules
 - A specimen is a name within a group. The same name in two groups is a specimen in each.

@@ -17,7 +17,7 @@ The plate is saved in plate.json as you work, and is opened from there the next 
 | arrows | Move. With Shift, or after Space, they mark a block, which Esc drops |
 | `b` `s` `p` `n` | Label the block as blanks, standards, samples or nothing |
 | `l` | Load readings from a file. You can also paste cells from a spreadsheet |
-| a digit, Enter, Delete | Type, edit or clear readings |
+| a digit or a sign, Enter, Delete | Type, edit or clear readings. Any sign or punctuation mark but `?` begins one, so `>4` is refused, and isn't taken for 4 |
 | `t` | Turn all the readings round, for a plate that was read backwards: A1 changes places with H12 |
 | `x` `i` | Exclude the block with a reason, or include it again |
 | `v` | Show readings, net readings, concentrations or labels |

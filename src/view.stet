@@ -1,4 +1,5 @@
 // What the screen shows, and what each key does.
+import unicode
 import extra/term_ui as ui
 import extra/tui { Key, Style }
 import ./analysis { Calibration, WellResult }
@@ -188,10 +189,6 @@ fn handle_keys(edit app: App) {
 
   if ui.is_pressed(:char(' ')) { app.toggle_marking() }
   if ui.is_pressed(:escape) { app.drop_block() }
-  for char in "0123456789.-".chars {
-    if ui.is_pressed(:char(char)) { app.ask_for_reading(char) }
-  }
-
   ui.on_event(event => {
     :paste(text) = event else return false
     app.paste(text)
@@ -216,4 +213,13 @@ fn handle_keys(edit app: App) {
   if ui.is_pressed(:tab) { app.next_pane() }
   if ui.is_pressed(:char('?')) { app.shows_help = true }
   if ui.is_pressed(:char('q')) { ui.quit() }
+
+  // This comes last, so that it gets only keys that aren't commands. A sign that no reading has
+  // begins one too, or else >4 would be entered as 4.
+  ui.on_event(event => {
+    :key(:char(char), :plain) = event else return false
+    if unicode.is_letter(char) or char.is_space() { return false }
+    app.ask_for_reading(char)
+    true
+  })
 }

@@ -1,4 +1,3 @@
-import unicode
 import extra/tui
 import ./desk { Desk, delete, down, escape, left, right, shift_down, shift_right, up }
 import ./plate { Entry, Plate }
@@ -588,4 +587,10 @@ test "any sign or digit begins a reading, just as if Enter had been pressed firs
     expect (char, direct.press("{char}4\r")) == (char, entered.press("\r{char}4\r"))
     expect direct.app.plate == entered.app.plate
   }
+}
+
+test "a letter that isn't a command begins no reading" {
+  var desk = Desk.new()
+  _ = desk.press(each("z", "é"))
+  expect desk.app.form is none
 }
