@@ -153,3 +153,39 @@ test "no note, wherever it stands, changes which well a reading goes to" (seed: 
     expect_all_or_refusal(lines, grid.readings, way)
   }
 }
+
+const demo_file: [u8] = embed "../demo/readings.csv"
+
+// A title, the column numbers, and then rows A to H.
+fn demo_plate() -> List<List<Text>> {
+  demo_file.utf8_lossy().lines().map(line => line.split(',').map(cell => Text(cell)))
+}
+
+test "a line with spaces for separators is refused, even first or last" {
+  (lines, line) = each(
+    ("A1,0.5 / A2 0.6 / A3,0.7", 2),
+    ("A1 0.5 / A2,0.6 / A3,0.7", 1),
+    ("A1,0.5 / A2,0.6 / A3 OVER", 3),
+    ("A1 0.5 / A2 0.6", 1),
+    ("A1;0,5 / a02 0,6", 2),
+    (`A1,0.5 / "A2" "0.6"`, 2),
+  )
+  expect refused(lines, each(Way.all)).starts_with("Line {line} ")
+}
+
+test "the demo plate is refused if a row has spaces for separators" {
+  var lines = demo_plate()
+  line = each(6, 10)
+  lines[line - 1] = [lines[line - 1].join(" ")]
+  expect refused(written(lines), each(Way.all)).starts_with("Line {line} ")
+}
+
+test "among the readings, such a line is refused even if it has a word too" {
+  lines = "A1,0.5 / {each("A2 0.6 ng", "B 0.1 n/a 0.3")} / A3,0.7"
+  expect refused(lines, each(Way.all)).starts_with("Line 2 ")
+}
+
+test "a title may begin with a row's letter or a well's name, and a cell may have spaces round it" {
+  lines = each("B12 assay / A1,0.5", "A 96 well plate / A1,0.5", "A1 , 0.5 / B12 assay")
+  expect taken(lines, each(Way.all)) == "A1=0.5"
+}
