@@ -189,3 +189,26 @@ test "a title may begin with a row's letter or a well's name, and a cell may hav
   lines = each("B12 assay / A1,0.5", "A 96 well plate / A1,0.5", "A1 , 0.5 / B12 assay")
   expect taken(lines, each(Way.all)) == "A1=0.5"
 }
+
+// The same wells as lines such as A1,0.25, or the first few of them.
+fn Drawn.as_list(self) -> Drawn {
+  readings = copy @readings.first_items(5)
+  Drawn { lines: readings.map(reading => reading.split('=').map(cell => Text(cell))), readings }
+}
+
+test "a line whose cells are parted by any spaces gives its readings, or is refused" (seed: u64) {
+  var rng = random.new(seed)
+  (grid, way) = (drawn_grid(edit rng), each(Way.all))
+  drawn = if each(true, false) { grid } else { grid.as_list() }
+  for at, cells in drawn.lines {
+    if cells[0] is "" | "<>" { continue }
+
+    // The first few cells run together, or all of them do. A spreadsheet may pad the line again.
+    gap = [" ", "   ", "\u{a0}", "\u{2009}"][rng.below(4)]
+    count = if rng.below(2) == 0 { cells.size } else { 2 + rng.below(cells.size - 1) }
+    var lines = copy drawn.lines
+    lines[at] = [cells[..count].join(gap)] + copy cells[count..]
+    lines[at].grow_by(rng.below(3), "")
+    expect_all_or_refusal(lines, drawn.readings, way)
+  }
+}
