@@ -24,6 +24,7 @@
 13. Pressing `t` twice leaves the worksheet as it was.
 14. No note changes which well a reading goes to, when the grid has its column numbers.
 15. No sign that I type before a reading is silently dropped.
+16. A load or a paste gives me every reading or refuses, within README.md's limits.
 
 ## Other rules
 - A specimen is a name within a group. The same name in two groups is a specimen in each.
@@ -91,6 +92,8 @@
   its reason. 0 and -0 are the same reading. `t` drops a marked block even if it turns nothing.
 - Titles and notes in a file are passed over. It's refused if one seems to hold readings: it has a
   number and is among the readings, or has 12 numbers, or has a number after a name such as I or A13.
+- A row's letter or a well's name, followed by spaces and nothing but readings, has a load or a paste
+  refused, wherever it stands. Among the readings, one number is enough, as in `A2 0.6 ng`.
 - A load or a paste is refused if two lines that number a row's cells differently could each be its
   column numbers. A line could be if it gives every reading below it a column of its own, or numbers
   an earlier row, or has nothing but numbers that count up by one. That's judged afresh where the row

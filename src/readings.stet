@@ -79,6 +79,10 @@ fn named_cells(rows: [List<Text>]) -> List<Cell> {
 
       found.push(Cell { well, text: cells.get(first + 1) else "" })
       used.add(index)
+    } else if after_spaced_name(cells) is some(words) and has_only_readings(words) {
+      fail Refusal {
+        message: "Line {index + 1} seems to have readings with only spaces between its cells.",
+      }
     } else {
       heading = index
       above.push(index)
@@ -102,8 +106,13 @@ fn refuse_lost_readings(rows: [List<Text>], used: Set<Int>) {
   (some(first), some(last)) = (used.keys().min(), used.keys().max()) else return
   for index, cells in rows {
     if used.has(index) or is_column_heading(cells) { continue }
-    allowed = if first < index < last { 0 } else { column_count - 1 }
-    if cells.count(cell => is_reading(cell)) > allowed or has_named_reading(cells) {
+    is_among = first < index < last
+    allowed = if is_among { 0 } else { column_count - 1 }
+    if cells.count(cell => is_reading(cell)) > allowed
+        or has_named_reading(cells)
+        or (is_among
+          and after_spaced_name(cells) is some(words)
+          and words.any(it => is_reading(it))) {
       fail Refusal {
         message: "Line {index + 1} seems to have readings that can't be placed on a 96-well plate.",
       }
@@ -131,10 +140,25 @@ fn is_column_heading(cells: [Text]) -> Bool {
   numbers.last_items(column_count) == List.filled_by(column_count, column => Column.of(column))
 }
 
-// The line may have another separator than the rest of the file.
-fn has_named_reading(cells: [Text]) -> Bool {
+// A line may have another separator than the rest of the file. This leaves out empty cells.
+fn pieces_of(cells: [Text]) -> List<Text> {
   pieces = cells.join(",").split_in(ascii_set(",;\t")).map(piece => Text(unicode.trim(piece)))
-  filled = pieces.filter(piece => not piece.is_empty())
+  pieces.filter(piece => not piece.is_empty())
+}
+
+fn words_of(cells: [Text]) -> List<Text> {
+  unicode.words(pieces_of(cells).join(" ").replace("\"", "")).map(word => Text(word))
+}
+
+// The other words of a line whose first is a row's letter or a well's name, with spaces after it.
+fn after_spaced_name(cells: [Text]) -> List<Text>? {
+  [name, _, ..] = words_of(pieces_of(cells).first_items(1)) else return none
+  if parse_row(name) is none and parse_well(name) is none { return none }
+  copy words_of(cells)[1..]
+}
+
+fn has_named_reading(cells: [Text]) -> Bool {
+  filled = pieces_of(cells)
   for at in 1..filled.size {
     if is_name_on_some_plate(filled[at - 1]) and is_reading(filled[at]) { return true }
   }
