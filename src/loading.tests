@@ -212,3 +212,31 @@ test "a line whose cells are parted by any spaces gives its readings, or is refu
     expect_all_or_refusal(lines, drawn.readings, way)
   }
 }
+
+test "a last row with no letter is refused, however few its readings" {
+  last = each(",0.4,0.5,0.6", "0.4,0.5,0.6", ",,0.5,", ",2,5,9", ",1,2,", "OVER", "0.4 0.5 0.6")
+  expect refused(",1,2,3 / A,0.1,0.2,0.3 / {last}", each(Way.all)).starts_with("Line 3 ")
+}
+
+test "a row with no letter is refused for its own line, even if that's first or after a blank one" {
+  (lines, line) = each(
+    (",1,2,3 / ,0.1,0.2,0.3 / B,0.4,0.5,0.6", 2),
+    (",1,2,3 / ,0.1,2,0.3 / B,0.4,0.5,0.6", 2),
+    (",1,2,3 /  / A,0.1,0.2,0.3 /  / ,0.4,0.5,0.6", 5),
+    (",1,2,3 / H,5,9,4 / G,3,3,1 / ,2,5,9 / E,7,8,6", 4),
+  )
+  expect refused(lines, each(Way.all)).starts_with("Line {line} ")
+}
+
+test "the demo plate is refused if its first or last row has lost its letter and a reading" {
+  var lines = demo_plate()
+  line = each(3, 10)
+  (lines[line - 1][0], lines[line - 1][12]) = ("", "")
+  expect refused(written(lines), each(Way.all)).starts_with("Line {line} ")
+}
+
+test "a named note below a grid, or its column numbers again, are passed over" {
+  heading = each(",1,2,3", "25.1,1,2,3", ",1,2,3,25.1")
+  last = each("Mean,0.1,0.2,0.3", "Mean,0.7", ",,,", " / 450", heading)
+  expect taken("{heading} / A,0.1,0.2,0.3 / {last}", each(Way.all)) == "A1=0.1 A2=0.2 A3=0.3"
+}
