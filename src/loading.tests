@@ -201,7 +201,7 @@ test "a line whose cells are parted by any spaces gives its readings, or is refu
   (grid, way) = (drawn_grid(edit rng), each(Way.all))
   drawn = if each(true, false) { grid } else { grid.as_list() }
   for at, cells in drawn.lines {
-    if cells[0] is "" | "<>" { continue }
+    if not is_row(cells) { continue }
 
     // The first few cells run together, or all of them do. A spreadsheet may pad the line again.
     gap = [" ", "   ", "\u{a0}", "\u{2009}"][rng.below(4)]
@@ -239,4 +239,33 @@ test "a named note below a grid, or its column numbers again, are passed over" {
   heading = each(",1,2,3", "25.1,1,2,3", ",1,2,3,25.1")
   last = each("Mean,0.1,0.2,0.3", "Mean,0.7", ",,,", " / 450", heading)
   expect taken("{heading} / A,0.1,0.2,0.3 / {last}", each(Way.all)) == "A1=0.1 A2=0.2 A3=0.3"
+}
+
+fn is_row(cells: [Text]) -> Bool { cells[0] is not "" | "<>" }
+
+fn numbers_in(cells: [Text]) -> List<Text> { cells[1..].filter(cell => not cell.is_empty()) }
+
+test "a grid is refused whichever of its rows loses its letter" (seed: u64) {
+  var rng = random.new(seed)
+  (grid, way) = (drawn_grid(edit rng), each(Way.all))
+  var heading = 0
+  for at, cells in grid.lines {
+    if not is_row(cells) { heading = at }
+    (before, after) = (grid.lines.get(at - 1), grid.lines.get(at + 1))
+    if not is_row(cells) or not [before, after].any(it => it is some(line) and is_row(line)) {
+      continue
+    }
+
+    // Nobody could tell small counts from column numbers that are repeated, or that are new where
+    // the letters go back for the first time. README.md gives that limit.
+    goes_back = at == heading + 2 and after is some(next) and is_row(next) and next[0] < cells[0]
+    are_counts = numbers_in(cells).all(cell => not cell.has('.'))
+    if numbers_in(cells) == numbers_in(grid.lines[heading]) or (are_counts and goes_back) {
+      continue
+    }
+
+    var lines = copy grid.lines
+    if rng.below(2) == 0 { lines[at][0] = "" } else { _ = lines[at].remove(0) }
+    expect refused(written(lines), way).starts_with("Line ")
+  }
 }
