@@ -94,11 +94,14 @@
   number and is among the readings, or has 12 numbers, or has a number after a name such as I or A13.
 - A row's letter or a well's name, followed by spaces and nothing but readings, has a load or a paste
   refused, wherever it stands. Among the readings, one number is enough, as in `A2 0.6 ng`.
+- So does a line of nothing but readings that's next to a lettered row, unless it gives or repeats the
+  column numbers. Blank lines between them make no difference, except to a lone number in the first
+  cell, which is then a note.
 - A load or a paste is refused if two lines that number a row's cells differently could each be its
   column numbers. A line could be if it gives every reading below it a column of its own, or numbers
   an earlier row, or has nothing but numbers that count up by one. That's judged afresh where the row
   letters start again: at a letter that comes a second time, or at an earlier letter under a line of
-  nothing but numbers.
+  nothing but numbers, unless the rows were running backwards.
 - A row with readings needs a cell under every column number, even if that's empty. A number after
   column 12 is a note only if every such row has one. The numbers 1 to 12 need row letters below them.
 - Only an ordinary file can be loaded, and not a device or a named pipe.

@@ -17,6 +17,30 @@ fn Lettered.heading_in(self, lines: [List<Text>]) -> [Text] {
   if @heading is some(index) { lines[index] } else { [] }
 }
 
+// Leaves out the corner above the row's letter, which may have a wavelength or a temperature.
+fn Lettered.heading_cells(self, lines: [List<Text>]) -> List<Text> {
+  heading = @heading_in(lines)
+  heading[min(@start, heading.size)..].filter(cell => not cell.is_empty())
+}
+
+// Whether its heading is column numbers, and not readings. A note may come after them.
+fn Lettered.has_numbered_heading(self, lines: [List<Text>]) -> Bool {
+  cells = @heading_cells(lines)
+  odd = cells.find_where(cell => cell.parse_digits(10) is none)
+  has_column_number(@heading_in(lines)) and (odd is none or odd == cells.size - 1)
+}
+
+fn Lettered.heading_is_repeated_by(self, line: [Text], lines: [List<Text>]) -> Bool {
+  cells = @heading_cells(lines)
+  columns = as_columns(cells)
+  has_column_number(cells) and as_columns(line).last_items(columns.size) == columns
+}
+
+// One for each of the line's numbers, which is none if that isn't from 1 to 12.
+fn as_columns(line: [Text]) -> List<Column?> {
+  line.filter(cell => is_reading(cell)).map(cell => parse_column(cell))
+}
+
 fn has_column_number(line: [Text]) -> Bool { line.any(cell => parse_column(cell) is not none) }
 
 fn column_at(line: [Text], at: Int) -> Column? { parse_column(try line.get(at)) }
@@ -34,11 +58,11 @@ fn refuse_rival_headings(lines: [List<Text>], rows: [Lettered]) {
 }
 
 // Splits the rows where their letters start again, since only there may the column numbers change.
-// The rows may run backwards, so an earlier letter isn't enough if a note could be what's above it.
+// An earlier letter isn't enough if the rows run backwards, or if what's above it could be a note.
 fn runs_of(lines: [List<Text>], rows: [Lettered]) -> List<List<Lettered>> {
   var runs = List<List<Lettered>>(), run = List<Lettered>()
   for row in rows {
-    goes_back = run.last() is some(last) and row.row < last.row
+    goes_back = run.last() is some(last) and row.row < last.row and run[0].row <= last.row
     is_under_numbers = not row.above.is_empty() and has_only_readings(row.heading_in(lines))
     if run.any(earlier => earlier.row == row.row) or (goes_back and is_under_numbers) {
       runs.push(replace(edit run, []))

@@ -228,6 +228,10 @@ test "a row with no letter is refused for its own line, even if that's first or 
   expect refused(lines, each(Way.all)).starts_with("Line {line} ")
 }
 
+test "a reading's decimals aren't taken for repeated column numbers" {
+  expect refused(";5 / A;0,1 / ;0,5", :load).starts_with("Line 3 ")
+}
+
 test "the demo plate is refused if its first or last row has lost its letter and a reading" {
   var lines = demo_plate()
   line = each(3, 10)

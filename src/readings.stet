@@ -60,16 +60,19 @@ fn cells_of(line: Str, separator: csv.Separator) -> List<Text> {
 
 // Finds rows that begin with a row's letter or a well's name, and passes over titles and notes.
 fn named_cells(rows: [List<Text>]) -> List<Cell> {
-  var found = List<Cell>(), grid = List<GridRow>(), used = Set<Int>()
+  var found = List<Cell>(), used = Set<Int>()
   var lettered = List<Lettered>(), heading: Size? = none, above = List<Size>()
   for index, cells in rows {
     first = cells.find_where(cell => not cell.is_empty()) else continue
     if cells.size > 1 and parse_row(cells[first]) is some(row) {
-      line = Lettered { index, row, start: first + 1, heading, above: replace(edit above, []) }
-      placed_row = lettered_row(row, cells, line.start, line.heading_in(rows), index + 1)
-      found.extend(placed_row.cells)
-      grid.push(placed_row)
-      lettered.push(line)
+      lettered.push(Lettered {
+        index,
+        row,
+        start: first + 1,
+        heading,
+        above: replace(edit above, []),
+      })
+
       if heading is some(at) and has_columns_in_order(rows[at]) { used.add(at) }
       used.add(index)
     } else if cells.size > 1 and parse_well(cells[first]) is some(well) {
@@ -89,10 +92,12 @@ fn named_cells(rows: [List<Text>]) -> List<Cell> {
     }
   }
 
+  refuse_unlettered_rows(rows, lettered)
+  grid = lettered.map(row => lettered_row(row, rows))
   refuse_lost_readings(rows, used)
   refuse_rival_headings(rows, lettered)
   refuse_uneven_rows(grid)
-  found
+  grid.flat_map(row => row.cells) + found
 }
 
 // Small counts look like column numbers too, but they come in any order.
@@ -108,17 +113,39 @@ fn refuse_lost_readings(rows: [List<Text>], used: Set<Int>) {
     if used.has(index) or is_column_heading(cells) { continue }
     is_among = first < index < last
     allowed = if is_among { 0 } else { column_count - 1 }
-    if cells.count(cell => is_reading(cell)) > allowed
-        or has_named_reading(cells)
-        or (is_among
-          and after_spaced_name(cells) is some(words)
-          and words.any(it => is_reading(it))) {
-      fail Refusal {
-        message: "Line {index + 1} seems to have readings that can't be placed on a 96-well plate.",
-      }
+    parts = if is_among and after_spaced_name(cells) is some(words) { words } else { cells }
+    if parts.count(cell => is_reading(cell)) > allowed or has_named_reading(cells) {
+      fail lost_readings(index)
     }
   }
 }
+
+fn lost_readings(index: Int) -> Refusal {
+  Refusal {
+    message: "Line {index + 1} seems to have readings that can't be placed on a 96-well plate.",
+  }
+}
+
+// A line of nothing but readings next to a row has lost its letter, unless it's column numbers.
+fn refuse_unlettered_rows(lines: [List<Text>], rows: [Lettered]) {
+  headings = Set.of(rows.filter(row => row.has_numbered_heading(lines)).map(row => row.heading))
+  for row in rows {
+    for step in [-1, 1] {
+      var index = row.index + step
+      while lines.get(index) is some(line) and is_blank(line) { index += step }
+      line = lines.get(index) else continue
+      words = words_of(line)
+      if not has_only_readings(words) or is_column_heading(words) { continue }
+      if headings.has(index) or (step > 0 and row.heading_is_repeated_by(line, lines)) { continue }
+
+      // A blank line sets off a lone number in the margin, such as a wavelength.
+      if index != row.index + step and is_reading(line[0]) and is_blank(line[1..]) { continue }
+      fail lost_readings(index)
+    }
+  }
+}
+
+fn is_blank(line: [Text]) -> Bool { line.all(cell => cell.is_empty()) }
 
 // A number after column 12 is a note only if every row has one. Otherwise some row has lost or
 // gained a cell, and its readings have moved.
@@ -136,8 +163,8 @@ fn refuse_uneven_rows(rows: [GridRow]) {
 
 // Whether its last numbers are 1 to 12. A wavelength may come before them.
 fn is_column_heading(cells: [Text]) -> Bool {
-  numbers = cells.filter(cell => is_reading(cell)).map(cell => parse_column(cell))
-  numbers.last_items(column_count) == List.filled_by(column_count, column => Column.of(column))
+  as_columns(cells).last_items(column_count)
+    == List.filled_by(column_count, column => Column.of(column))
 }
 
 // A line may have another separator than the rest of the file. This leaves out empty cells.
@@ -177,7 +204,10 @@ fn is_reading(text: Str) -> Bool { parse_reading(text.replace(",", ".")) is not 
 
 // The line above the grid says which column each cell is in, since an instrument may have read
 // only some of them. One cell after column 12 is a note, such as the wavelength.
-fn lettered_row(row: Row, cells: [Text], start: Size, heading: [Text], line: Int) -> GridRow {
+fn lettered_row(lettered: Lettered, lines: [List<Text>]) -> GridRow {
+  (row, start, line) = (lettered.row, lettered.start, lettered.index + 1)
+  cells = lines[lettered.index]
+  heading = lettered.heading_in(lines)
   if not has_column_number(heading) {
     if cells.size == start + column_count {
       return GridRow { line, cells: placed([copy cells[start..]], well_at(row, 0)) }
