@@ -273,3 +273,39 @@ test "a grid is refused whichever of its rows loses its letter" (seed: u64) {
     expect refused(written(lines), way).starts_with("Line ")
   }
 }
+
+const padding = ",,,,,,,,,,,"
+
+fn bare_plate() -> List<List<Text>> { demo_plate()[2..].map(cells => copy cells[1..]) }
+
+test "a bare grid loads with a title or a last note, padded or not" {
+  pad = each("", padding)
+  (title, note) = ("Absorbance 450 nm{pad} / ", " / Read by Ann{pad}")
+  grid = written(bare_plate())
+  readings = taken(each(title + grid, grid + note, title + grid + note), :load)
+  expect readings == taken(written(demo_plate()), :load) and readings.count("=") == 96
+  expect readings.starts_with("A1=0.049 ") and readings.ends_with(" H12=1.143")
+}
+
+test "a bare grid with a title is refused if it isn't plain which eight lines are the plate" {
+  lines = bare_plate()
+  (seven, eight) = (written(lines[1..]), written(lines))
+  grid = each(
+    seven,
+    "{eight} / {lines[0].join(",")}",
+    "{eight} / {lines[0][1..].join(",")}",
+    "1,2,3,4,5,6,7,8,9,10,11,12 / {seven}",
+    "1,2,3,4,5,6,7,8,9,10,11,12 / {eight}",
+    "{padding} / {seven}",
+    "{seven} / {padding} / Read by Ann",
+    "{eight} / n/a,{lines[0][1..].join(",")}",
+    "{eight} / {lines[0].join(" ")}",
+    "{eight} / I1,0.5",
+    "{written(lines[..4])} / Treated / {written(lines[4..])}",
+  )
+  _ = refused("Absorbance 450 nm{each("", padding)} / {grid}", :load)
+}
+
+test "bare cells with a title aren't pasted" {
+  _ = refused("Absorbance 450 nm / {written(bare_plate())}", :paste)
+}
