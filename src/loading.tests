@@ -309,3 +309,50 @@ test "a bare grid with a title is refused if it isn't plain which eight lines ar
 test "bare cells with a title aren't pasted" {
   _ = refused("Absorbance 450 nm / {written(bare_plate())}", :paste)
 }
+
+const notes: List<Text> = [
+  "",
+  "Absorbance 450 nm",
+  "Plate 2; run 3",
+  `Reader 5" tray`,
+  `"Smith, J",8 January`,
+  "Wavelength,450",
+  ",Temperature,25.1",
+  "450,nm",
+  "Standards,12.5,25,50,100,150,200,250",
+  "Blank,S1,S2,S3,S4,S5,S6,S7,S8,S9,S10,S11",
+]
+
+fn drawn_notes(edit rng: random.Rng) -> List<List<Text>> {
+  var lines = List<List<Text>>()
+  for _ in 0..rng.below(4) {
+    var cells = notes[rng.below(notes.size)].split(',').map(cell => Text(cell))
+    if rng.below(2) == 0 { cells.grow_to(12, "") }
+    lines.push(cells)
+  }
+
+  lines
+}
+
+test "among any notes, eight lines of readings load as they do alone, and seven or nine don't" (
+  seed: u64,
+) {
+  var rng = random.new(seed)
+  (above, below) = (drawn_notes(edit rng), drawn_notes(edit rng))
+  var rows = bare_plate()
+  for _ in 0..rng.below(30) {
+    rows[rng.below(8)][rng.below(12)] = ["", "OVER", "7"][rng.below(3)]
+  }
+
+  file = written(above + rows + below).replace(",", each(",", ";", "\t"))
+  expect taken(file, :load) == taken(written(rows), :load)
+
+  at = rng.below(8)
+  if each(true, false) {
+    rows.insert(at + rng.below(2), copy rows[at].first_items(1 + rng.below(12)) + [Text("0.5")])
+  } else {
+    _ = rows.remove(at)
+  }
+
+  _ = refused(written([[Text("Absorbance 450 nm")]] + above + rows + below), :load)
+}
