@@ -102,6 +102,10 @@
   an earlier row, or has nothing but numbers that count up by one. That's judged afresh where the row
   letters start again: at a letter that comes a second time, or at an earlier letter under a line of
   nothing but numbers, unless the rows were running backwards.
+- In a file with a bare grid, a line could be a row if it has nothing but readings, or has a number
+  and 11 or more cells that aren't empty, or has a number after a name such as I or A13. From the first
+  such line to the last, there have to be eight of 12 cells. So a first or last row may be empty only
+  if the grid is the whole file.
 - A row with readings needs a cell under every column number, even if that's empty. A number after
   column 12 is a note only if every such row has one. The numbers 1 to 12 need row letters below them.
 - Only an ordinary file can be loaded, and not a device or a named pipe.

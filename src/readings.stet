@@ -245,10 +245,27 @@ fn lettered_row(lettered: Lettered, lines: [List<Text>]) -> GridRow {
   GridRow { line, cells: found, note }
 }
 
+// A line of empty cells beside a note could be a gap, and not a row. So if there's more than the
+// grid, its first and last rows need a reading.
 fn bare_grid(rows: [List<Text>]) -> List<Cell> {
   filled = rows.filter(cells => cells != [""])
-  is_whole = filled.size == row_count and filled.all(cells => cells.size == column_count)
-  if is_whole { unnamed_cells(filled, 0) } else { [] }
+  if is_whole_plate(filled) { return unnamed_cells(filled, 0) }
+  first = filled.find_where(cells => could_be_row(cells)) else return []
+  last = filled.find_last_where(cells => could_be_row(cells)) else panic("the first could be")
+  if is_whole_plate(filled[first..=last]) { unnamed_cells(filled[first..=last], 0) } else { [] }
+}
+
+fn is_whole_plate(rows: [List<Text>]) -> Bool {
+  rows.size == row_count and rows.all(cells => cells.size == column_count)
+}
+
+// A note may have a few numbers, but not in a line that's as long as a row, or a cell short of
+// that.
+fn could_be_row(cells: [Text]) -> Bool {
+  is_long = cells.count(cell => not cell.is_empty()) >= column_count - 1
+  (is_long and cells.any(cell => is_reading(cell)))
+    or has_only_readings(words_of(cells))
+    or has_named_reading(cells)
 }
 
 fn unnamed_cells(rows: [List<Text>], corner: Well) -> List<Cell> {
