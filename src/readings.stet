@@ -179,6 +179,10 @@ fn words_of(cells: [Text]) -> List<Text> {
 
 // The other words of a line whose first is a row's letter or a well's name, with spaces after it.
 fn after_spaced_name(cells: [Text]) -> List<Text>? {
+  // Every note comes here, and most can be told by their first letter.
+  first = try cells.first_where(cell => not cell.is_empty())
+  if parse_row(first.trim_chars(ascii_set(",;\t\" ")).first_bytes(1)) is none { return none }
+
   [name, _, ..] = words_of(pieces_of(cells).first_items(1)) else return none
   if parse_row(name) is none and parse_well(name) is none { return none }
   copy words_of(cells)[1..]
