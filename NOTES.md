@@ -1,10 +1,7 @@
 # Notes
 
 ## Open questions about the spec
-- Should an exclusion move with its reading when `t` turns the readings round? The ticket doesn't
-  mention exclusions. Rule 3 keeps an excluded well's reading where it is, and rule 12 forbids turning
-  the rest without it. So for now `t` is refused whole if it would change an excluded well's reading,
-  as a load is. She includes the well, turns the readings, and excludes whichever well she means.
+None.
 
 ## Rules that must always hold
 1. Repeated wells from one specimen count once in n, and weigh as one specimen in the mean.
@@ -87,6 +84,8 @@
   block leaves earlier reasons alone, and `x` on one excluded well rewords its reason.
 - A load replaces all 96 readings, and a paste only those that it covers. Either is refused whole if
   it would change an excluded reading, or has a cell that's doubtful or two readings for a well.
+- An exclusion doesn't move with its reading in a turn. A reason may be about the well or the reading,
+  and only she knows which.
 - A turn that's refused names the first excluded well whose opposite reads differently, or has no
   reading. An excluded well whose opposite reads the same doesn't stop a turn, and stays excluded with
   its reason. 0 and -0 are the same reading. `t` drops a marked block even if it turns nothing.

@@ -34,7 +34,11 @@ whole. Include that well first, and exclude the right one afterwards.
 
 A readings file is separated by commas, semicolons or tabs. It holds a grid with row letters and
 column numbers, a bare grid of 8 by 12, or lines such as `A1,0.25`. Titles and notes are passed over.
-A file is refused if some of its readings have no place on the plate, or a row is too short.
+A file is refused if some of its readings have no place on the plate, a row is too short or has lost
+its letter, or a line has spaces for separators. It's also refused if two lines that differ could each
+be a row's column numbers, though those may change where the row letters start again. The same goes for
+a paste that names its rows or wells. A file with a bare grid is refused unless it's plain which eight
+lines are the plate.
 
 An export replaces a file unasked only if that still holds just what this run last exported to it. If
 it's other figure data from a worksheet of the same file name, the screen asks, and only `y` replaces
@@ -70,7 +74,20 @@ still count until you exclude them, and the figure data flags both.
 - 1.234 is never a thousand, so counts with a point between the thousands are misread, unless a comma
   in another reading has the file refused.
 - A load can't notice that a file was cut at a line's end or in its last number. Nor can it notice a
-  reading under an odd name, such as `Std1,0.7`, at either end of a list, which it takes for a note.
+  reading under an odd name, such as `Std1,0.7`, or under none, at either end of a list, which it takes
+  for a note.
+- A first or last line with two faults may be taken for a note too. That's one with spaces for
+  separators or no letter that also has a word, such as `n/a`, or a row with no letter that a note parts
+  from the others. So may a line anywhere that has both spaces for separators and an odd name.
+- A note of small numbers, such as `Mouse,3,1,2`, is taken for column numbers if the grid, or that half
+  of it, has no others. So is a row of small counts that has lost its letter, if it reads just as the
+  column numbers do, or if the row letters start again below it.
+- A quoted note is read line by line, so a line such as `B1,0.9` inside one is loaded as a reading.
+- Some harmless notes have a file refused, such as `Treated` between the rows of a part of a plate, or
+  `Plate,2` above a single column. Take the note out. A bare grid with a note is also refused if its
+  first or last row is empty, since that could be a gap.
+- A comma always separates specimens, so `Smith, J` is two of them, and raises n.
+- "changed since the export" is forgotten on quitting. After reopening, export again to be sure.
 - A worksheet isn't saved through a link that leaves the working folder. It opens, but the screen says
   NOT SAVED. Name it by its real path.
 
@@ -170,5 +187,9 @@ D, and another test finds no better curve on a fine grid. The built program's gr
 compared with exact arithmetic on a full plate, and its keys are timed with 95 standards. Other tests
 cover reading files, the screen, undo, how soon a change is saved, and saving through signals, full
 disks, power cuts and a second session.
+
+Nothing about loading, pasting or typing a sign is proved. Random grids are loaded and pasted with a note
+on each line in turn, with spaces for separators and with a letter taken off, and have to give every
+reading to its own well or be refused (src/loading.tests). Bare grids are loaded among random notes.
 
 NOTES.md has the finer rules.
