@@ -274,6 +274,39 @@ test "a grid is refused whichever of its rows loses its letter" (seed: u64) {
   }
 }
 
+test "a refusal says what's wrong, and on which lines" {
+  (lines, message) = each(
+    (
+      ",1,2,3 / Mouse,3,1,2 / A,0.1,0.2,0.3",
+      "Line 2 could be the column numbers, but so could line 1. Keep one.",
+    ),
+    (
+      ",4,5,6,,,,,,,,, / Treated / A,0.1,0.2,0.3,,,,,,,,,",
+      "Line 2 comes between a row and the column numbers on line 1.",
+    ),
+    (",1,2,3 / A,0.1,0.2", "Line 2 has fewer cells than there are column numbers above it."),
+    (",11,12 / A,0.1,0.2,450 / B,0.3,0.4", "Line 3 doesn't have as many numbers as line 2."),
+  )
+  expect refused(lines, each(Way.all)) == message
+}
+
+test "which of two faults is given goes by their kinds, and not by their lines" {
+  unplaced = "seems to have readings that can't be placed on a 96-well plate."
+  (lines, message) = each(
+    (
+      ",1,2,3 / A,0.1,0.2 / B 0.4 0.5 0.6",
+      "Line 3 seems to have readings with only spaces between its cells.",
+    ),
+    (",1,2,3 / A,0.1,0.2 / ,0.4,0.5,0.6", "Line 3 {unplaced}"),
+    (
+      "I1,0.9 / ,1,2,3 / A,0.1,0.2",
+      "Line 3 has fewer cells than there are column numbers above it.",
+    ),
+    (",1,2,3 / Mouse,3,1,2 / A,0.1,0.2,0.3 / I1,0.9", "Line 4 {unplaced}"),
+  )
+  expect refused(lines, each(Way.all)) == message
+}
+
 const padding = ",,,,,,,,,,,"
 
 fn bare_plate() -> List<List<Text>> { demo_plate()[2..].map(cells => copy cells[1..]) }

@@ -262,6 +262,18 @@ test "an export never replaces another file" with scenarios {
   })
 }
 
+test "e offers the name of the last export, and not one that was refused" with scenarios {
+  scenarios.run(main, autostart: false, () => {
+    program = start()
+    press(program, "1\re\x15fig2.csv\r", "Exported fig2.csv")
+    offer = "File".pad_end(16) + "fig2.csv "
+    press(program, "e", offer)
+    press(program, "\x15../up.csv\r", "Choose a name in the working folder.")
+    press(program, "\x1b", "? keys")
+    press(program, "e", offer)
+  })
+}
+
 fn figure_data() -> Text { read_file("plate-figure.csv") else "" }
 
 const question = "Replace plate-figure.csv?"

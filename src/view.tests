@@ -1,5 +1,6 @@
 import extra/tui
 import ./desk { Desk, delete, down, escape, left, right, shift_down, shift_right, up }
+import ./figure
 import ./plate { Entry, Plate }
 import ./plates { calibrated, fill, overflow, sample }
 import ./well { well_name }
@@ -55,6 +56,12 @@ test "an exclusion needs a reason" {
   expect screen.contains("0.500x") and screen.contains("excluded: bubble")
 }
 
+test "x on a well with no reading opens no form, and isn't a step to undo" {
+  var desk = Desk.new()
+  expect desk.press("x").contains("There's no reading here to exclude.") and desk.app.form is none
+  expect desk.press("u").contains("There's nothing to undo.")
+}
+
 test "an excluded well can't be typed over or cleared until it's included" {
   var desk = Desk.new()
   _ = desk.press("0.5\r" + left + "xbubble\r")
@@ -100,6 +107,13 @@ test "typing doesn't run on from the last well to the first" {
 test "a paste begins at the top left of a marked block" {
   var desk = Desk.new()
   expect desk.press(shift_down + shift_right + "\x1b[200~1\t2\x1b[201~").contains("A 1.000 2.000")
+}
+
+test "a paste that runs off the plate is refused whole" {
+  var desk = Desk.new()
+  screen = desk.press(right.repeat(11) + "\x1b[200~0.1\t0.2\x1b[201~")
+  expect screen.contains("From A12, those cells run off the plate.")
+  expect screen.contains("A12  unlabeled  no reading") and desk.app.plate == Plate.new()
 }
 
 test "undo and redo go a command at a time, and a new command ends the redoing" {
@@ -402,6 +416,35 @@ test "at 80 columns, neither the legend nor the tabs nor a stale export is cut s
   expect screen.contains("changed since the export")
 }
 
+test "on an empty plate each pane says what it lacks, and the plot's tab is line even under 4pl" {
+  var desk = Desk.new()
+  expect line_of(desk.press("o\r\r\x154pl\r\r"), "Tab")
+    == "Tab groups specimens exclusions (0) line standards"
+  expect desk.app.plate.fit == :logistic
+  hints = [
+    "Mark a block with Space, and press p to label samples.",
+    "No wells are labeled as samples.",
+    "No wells are excluded.",
+    "There's no calibration to plot yet.",
+    "No wells are labeled as standards.",
+  ]
+  for hint in hints {
+    expect desk.press("").contains(hint)
+    _ = desk.press("\t")
+  }
+}
+
+test "a table cuts a name at 16 columns, and the figure data has it whole" {
+  var sheet = Plate.new()
+  fill(edit sheet, 0, :blank, [0.0])
+  fill(edit sheet, 1, :standard(1.0), [1.0])
+  fill(edit sheet, 2, :standard(10.0), [10.0])
+  fill(edit sheet, 3, sample("Treated 10 mg/kg male", "M1"), [5.0])
+  var desk = Desk.showing(sheet)
+  expect line_of(desk.press(""), "Treated") == "Treated 10 mg/k… 1 of 1 5 - - 1 used"
+  expect figure.text(sheet, "plate.json").contains("\r\nTreated 10 mg/kg male,1,5,")
+}
+
 test "a long list of results scrolls" {
   var sheet = calibrated()
   for well in 12..96 { fill(edit sheet, well, sample("group {well}", "a"), [0.5]) }
@@ -483,6 +526,17 @@ test "an excluded well stops the whole turn until it's included" {
   expect desk.press("t").contains("Nothing changed: B3 is excluded, so it keeps its reading.")
   expect desk.app.plate == before
   expect desk.press("it").contains("Turned 4 readings round.")
+}
+
+test "an excluded well that reads as its opposite does keeps its exclusion through a turn" {
+  var sheet = Plate.new()
+  fill(edit sheet, 0, :unlabeled, [0.5, 0.7])
+  fill(edit sheet, 95, :unlabeled, [0.5])
+  var desk = Desk.showing(sheet)
+  expect desk.press("xbubble\rt").contains("Turned 3 readings round.")
+  expect readings_on(desk) == ["A1 0.5", "H11 0.7", "H12 0.5"]
+  expect desk.app.plate.entries[0] == :excluded(:value(0.5), "bubble")
+  expect desk.app.plate.entries[95] == :included(:value(0.5))
 }
 
 test "t drops a marked block and leaves the cursor, whether or not it turns anything" {
