@@ -1,6 +1,6 @@
 // Finds the readings in an instrument's file, or in cells pasted from a spreadsheet. A reading in
 // the wrong well is worse than none, so anything doubtful is refused.
-part headings
+part readings/column_numbers, readings/headings
 
 import csv
 import unicode
@@ -73,7 +73,7 @@ fn named_cells(rows: [List<Text>]) -> List<Cell> {
         above: replace(edit above, []),
       })
 
-      if heading is some(at) and has_columns_in_order(rows[at]) { used.add(at) }
+      if heading is some(at) and names_columns_in_order(rows[at]) { used.add(at) }
       used.add(index)
     } else if cells.size > 1 and parse_well(cells[first]) is some(well) {
       if cells.size > first + 2 and cells[first + 2..].any(cell => not cell.is_empty()) {
@@ -100,17 +100,12 @@ fn named_cells(rows: [List<Text>]) -> List<Cell> {
   grid.flat_map(row => row.cells) + found
 }
 
-// Small counts look like column numbers too, but they come in any order.
-fn has_columns_in_order(line: [Text]) -> Bool {
-  has_column_number(line) and line.filter_map(cell => parse_column(cell)).is_sorted()
-}
-
 // Every line that wasn't used has to be a title or a note. One that comes before the readings or
 // after them may have a few numbers, such as a wavelength.
 fn refuse_lost_readings(rows: [List<Text>], used: Set<Int>) {
   (some(first), some(last)) = (used.keys().min(), used.keys().max()) else return
   for index, cells in rows {
-    if used.has(index) or is_column_heading(cells) { continue }
+    if used.has(index) or ends_with_1_to_12(cells) { continue }
     is_among = first < index < last
     allowed = if is_among { 0 } else { column_count - 1 }
     parts = if is_among and after_spaced_name(cells) is some(words) { words } else { cells }
@@ -128,15 +123,18 @@ fn lost_readings(index: Int) -> Refusal {
 
 // A line of nothing but readings next to a row has lost its letter, unless it's column numbers.
 fn refuse_unlettered_rows(lines: [List<Text>], rows: [Lettered]) {
-  headings = Set.of(rows.filter(row => row.has_numbered_heading(lines)).map(row => row.heading))
+  headings = Set.of(rows.filter(row => row.is_under_column_numbers(lines)).map(row => row.heading))
   for row in rows {
     for step in [-1, 1] {
       var index = row.index + step
       while lines.get(index) is some(line) and is_blank(line) { index += step }
       line = lines.get(index) else continue
       words = words_of(line)
-      if not has_only_readings(words) or is_column_heading(words) { continue }
-      if headings.has(index) or (step > 0 and row.heading_is_repeated_by(line, lines)) { continue }
+      if not has_only_readings(words) or ends_with_1_to_12(words) { continue }
+      if headings.has(index)
+          or (step > 0 and ends_with_columns_of(line, row.heading_cells(lines))) {
+        continue
+      }
 
       // A blank line sets off a lone number in the margin, such as a wavelength.
       if index != row.index + step and is_reading(line[0]) and is_blank(line[1..]) { continue }
@@ -159,12 +157,6 @@ fn refuse_uneven_rows(rows: [GridRow]) {
       message: "Line {odd.line} doesn't have as many numbers as line {whole[0].line}.",
     }
   }
-}
-
-// Whether its last numbers are 1 to 12. A wavelength may come before them.
-fn is_column_heading(cells: [Text]) -> Bool {
-  as_columns(cells).last_items(column_count)
-    == List.filled_by(column_count, column => Column.of(column))
 }
 
 // A line may have another separator than the rest of the file. This leaves out empty cells.
@@ -212,7 +204,7 @@ fn lettered_row(lettered: Lettered, lines: [List<Text>]) -> GridRow {
   (row, start, line) = (lettered.row, lettered.start, lettered.index + 1)
   cells = lines[lettered.index]
   heading = lettered.heading_in(lines)
-  if not has_column_number(heading) {
+  if not names_a_column(heading) {
     if cells.size == start + column_count {
       return GridRow { line, cells: placed([copy cells[start..]], well_at(row, 0)) }
     }
@@ -224,12 +216,12 @@ fn lettered_row(lettered: Lettered, lines: [List<Text>]) -> GridRow {
     fail Refusal { message: "That plate has more than 96 wells." }
   }
 
-  if has_column_number(heading.first_items(start)) {
+  if names_a_column(heading.first_items(start)) {
     fail Refusal { message: "Line {line} doesn't line up with the column numbers above it." }
   }
 
   has_readings = cells[start..].any(cell => not cell.is_empty())
-  if has_readings and heading.size > cells.size and has_column_number(heading[cells.size..]) {
+  if has_readings and heading.size > cells.size and names_a_column(heading[cells.size..]) {
     fail Refusal { message: "Line {line} has fewer cells than there are column numbers above it." }
   }
 
@@ -273,7 +265,7 @@ fn could_be_row(cells: [Text]) -> Bool {
 }
 
 fn unnamed_cells(rows: [List<Text>], corner: Well) -> List<Cell> {
-  if rows.size > 1 and is_column_heading(rows[0]) {
+  if rows.size > 1 and ends_with_1_to_12(rows[0]) {
     fail Refusal { message: "It has column numbers, but no row letters. Give both, or neither." }
   }
 

@@ -23,27 +23,9 @@ fn Lettered.heading_cells(self, lines: [List<Text>]) -> List<Text> {
   heading[min(@start, heading.size)..].filter(cell => not cell.is_empty())
 }
 
-// Whether its heading is column numbers, and not readings. A note may come after them.
-fn Lettered.has_numbered_heading(self, lines: [List<Text>]) -> Bool {
-  cells = @heading_cells(lines)
-  odd = cells.find_where(cell => cell.parse_digits(10) is none)
-  has_column_number(@heading_in(lines)) and (odd is none or odd == cells.size - 1)
+fn Lettered.is_under_column_numbers(self, lines: [List<Text>]) -> Bool {
+  names_a_column(@heading_in(lines)) and is_whole_numbers_before_last(@heading_cells(lines))
 }
-
-fn Lettered.heading_is_repeated_by(self, line: [Text], lines: [List<Text>]) -> Bool {
-  cells = @heading_cells(lines)
-  columns = as_columns(cells)
-  has_column_number(cells) and as_columns(line).last_items(columns.size) == columns
-}
-
-// One for each of the line's numbers, which is none if that isn't from 1 to 12.
-fn as_columns(line: [Text]) -> List<Column?> {
-  line.filter(cell => is_reading(cell)).map(cell => parse_column(cell))
-}
-
-fn has_column_number(line: [Text]) -> Bool { line.any(cell => parse_column(cell) is not none) }
-
-fn column_at(line: [Text], at: Int) -> Column? { parse_column(try line.get(at)) }
 
 fn has_only_readings(line: [Text]) -> Bool {
   line.any(cell => is_reading(cell)) and line.all(cell => cell.is_empty() or is_reading(cell))
@@ -80,10 +62,10 @@ fn refuse_if_rival(lines: [List<Text>], index: Size, below: [Lettered]) {
   line = lines[index]
   misplaced = below.first_where(row => disagrees(line, row, lines)) else return
   heading = misplaced.heading else panic("there's a line above that row")
-  is_in_use = below[0].heading == index and has_column_number(line)
-  if not (is_in_use or counts_up(line) or fits_above(line, below, lines)) { return }
+  is_in_use = below[0].heading == index and names_a_column(line)
+  if not (is_in_use or counts_up_by_one(line) or fits_above(line, below, lines)) { return }
   fail Refusal {
-    message: if has_column_number(lines[heading]) {
+    message: if names_a_column(lines[heading]) {
       "Line {heading + 1} could be the column numbers, but so could line {index + 1}. Keep one."
     } else {
       "Line {heading + 1} comes between a row and the column numbers on line {index + 1}."
@@ -94,20 +76,13 @@ fn refuse_if_rival(lines: [List<Text>], index: Size, below: [Lettered]) {
 // Whether `line` numbers the row's cells differently from its heading.
 fn disagrees(line: [Text], row: Lettered, lines: [List<Text>]) -> Bool {
   heading = row.heading_in(lines)
-  is_numbered = has_column_number(heading)
+  is_numbered = names_a_column(heading)
   for at in row.start..lines[row.index].size {
     column = if is_numbered { column_at(heading, at) } else { Column.of(at - row.start) }
     if column_at(line, at) != column { return true }
   }
 
   false
-}
-
-// A line such as 1,2,3 or ,13,14,15 was meant for column numbers, even if it doesn't fit the rows.
-fn counts_up(line: [Text]) -> Bool {
-  filled = line.filter(cell => not cell.is_empty())
-  first = filled.first()?.to_int() else return false
-  filled.size > 1 and filled == List.filled_by(filled.size, step => "{i128(first) + step}")
 }
 
 // Whether `line` would give each of the rows' readings a column of its own.
