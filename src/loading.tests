@@ -303,6 +303,11 @@ test "which of two faults is given goes by their kinds, and not by their lines" 
       "Line 3 has fewer cells than there are column numbers above it.",
     ),
     (",1,2,3 / Mouse,3,1,2 / A,0.1,0.2,0.3 / I1,0.9", "Line 4 {unplaced}"),
+    (",1,2 / A,0.1,0.2 / ,0.3,0.4 / C1,0.5,0.6", "Line 4 has more than a well and its reading."),
+    (
+      ",10,12 / ,11,12 / A,0.1,0.2,450 / B,0.3,0.4",
+      "Line 2 could be the column numbers, but so could line 1. Keep one.",
+    ),
   )
   expect refused(lines, each(Way.all)) == message
 }

@@ -1,6 +1,6 @@
 // Finds the readings in an instrument's file, or in cells pasted from a spreadsheet. A reading in
 // the wrong well is worse than none, so anything doubtful is refused.
-part readings/column_numbers, readings/headings, readings/lines, readings/rows
+part readings/column_numbers, readings/faults, readings/headings, readings/lines, readings/rows
 
 import csv
 import unicode
@@ -46,121 +46,14 @@ fn decode(bytes: [u8]) -> Text {
 
 // Finds lines that begin with a row's letter or a well's name, and passes over titles and notes.
 fn named_cells(lines: [FileLine]) -> List<Cell> {
-  refuse_malformed_lines(lines)
   rows = lettered_rows(lines)
-  refuse_unlettered_rows(rows)
-  placements = rows.map(row => row.placement())
-  refuse_lost_readings(lines, rows)
-  refuse_rival_headings(rows)
-  refuse_uneven_rows(rows, placements)
-  placements.flat_map(placement => placement.cells) + lines.filter_map(listed_cell)
+  if first_fault(lines, rows) is some(fault) { fail Refusal { message: fault.message() } }
+  rows.flat_map(row => copy row.placed_cells()) + lines.filter_map(listed_cell)
 }
 
 fn listed_cell(line: FileLine) -> Cell? {
   :well(well, start) = line.kind else return none
   Cell { well, text: line.cells.get(start) else "" }
-}
-
-fn refuse_malformed_lines(lines: [FileLine]) {
-  for line in lines {
-    match line.kind {
-      :well(_, start)
-        if line.cells.size > start and not are_empty(line.cells[start + 1..]) => fail Refusal {
-          message: "Line {line.number} has more than a well and its reading.",
-        }
-      :spaced(words) if has_only_readings(words) => fail Refusal {
-        message: "Line {line.number} seems to have readings with only spaces between its cells.",
-      }
-      else => {}
-    }
-  }
-}
-
-// Every line that isn't used has to be a title or a note. One that comes before the readings or
-// after them may have a few numbers, such as a wavelength.
-fn refuse_lost_readings(lines: [FileLine], rows: [LetteredRow]) {
-  headings = heading_lines(rows, row => names_columns_in_order(row.heading_cells()))
-  used = lines.filter_map(line => {
-    if line.kind is :row(_, _) | :well(_, _) or headings.has(line.number) {
-      line.number
-    } else {
-      none
-    }
-  })
-
-  (some(first), some(last)) = (used.first(), used.last()) else return
-  for line in lines {
-    if not line.could_be_heading() or headings.has(line.number) { continue }
-    if seems_to_have_readings(line, is_among: first < line.number < last)
-        and not ends_with_1_to_12(line.cells) {
-      fail lost_readings(line.number)
-    }
-  }
-}
-
-fn seems_to_have_readings(line: FileLine, is_among: Bool) -> Bool {
-  allowed = if is_among { 0 } else { column_count - 1 }
-  parts = if is_among and line.kind is :spaced(words) { words } else { line.cells }
-  parts.count(cell => is_reading(cell)) > allowed or line.has_named_reading()
-}
-
-// The line numbers of the chosen rows' headings.
-fn heading_lines(rows: [LetteredRow], is_chosen: fn(LetteredRow) -> Bool) -> Set<Size> {
-  Set.of(rows.filter_map(row => if is_chosen(row) { row.heading?.number } else { none }))
-}
-
-fn lost_readings(line: Size) -> Refusal {
-  Refusal { message: "Line {line} seems to have readings that can't be placed on a 96-well plate." }
-}
-
-// A line of nothing but readings next to a row has lost its letter, unless it's column numbers.
-fn refuse_unlettered_rows(rows: [LetteredRow]) {
-  headings = heading_lines(rows, row => {
-    names_a_column(row.heading_cells()) and is_whole_numbers_before_last(row.cells_over_readings())
-  })
-
-  for row in rows {
-    if row.above.last_where(line => line.kind is not :empty) is some(before)
-        and not headings.has(before.number)
-        and looks_like_row_beside(before, row) {
-      fail lost_readings(before.number)
-    }
-
-    if row.below.first_where(line => line.kind is not :empty) is some(after)
-        and not headings.has(after.number)
-        and looks_like_row_beside(after, row)
-        and not ends_with_columns_of(after.cells, row.cells_over_readings()) {
-      fail lost_readings(after.number)
-    }
-  }
-}
-
-fn looks_like_row_beside(line: FileLine, row: LetteredRow) -> Bool {
-  // An empty line sets off a lone number in the margin, such as a wavelength.
-  is_set_off = (line.number - row.line.number).abs() > 1
-  if is_set_off and is_reading(line.cells[0]) and are_empty(line.cells[1..]) { return false }
-  line.is_bare_readings() and not ends_with_1_to_12(words_of(line.cells))
-}
-
-// A number after column 12 is a note only if every row has one. Otherwise some row has lost or
-// gained a cell, and its readings have moved.
-fn refuse_uneven_rows(rows: [LetteredRow], placements: [Placement]) {
-  var first: Size? = none
-  for at, placement in placements {
-    if placement.cells.all(cell => cell.text.is_empty())
-        or placement.cells.all(cell => column_of(cell.well) != column_count - 1) {
-      continue
-    }
-
-    if first is some(earlier)
-        and is_reading(placement.note) != is_reading(placements[earlier].note) {
-      fail Refusal {
-        message: "Line {rows[at].line.number} doesn't have as many numbers as line {rows[earlier].line.number}.",
-      }
-    }
-
-    first = first else at
-  }
 }
 
 // A line of empty cells beside a note could be a gap, and not a row. So if there's more than the

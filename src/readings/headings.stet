@@ -2,14 +2,18 @@
 // be a note, so its column numbers are trusted only if no other line could be them.
 part of readings
 
-fn refuse_rival_headings(rows: [LetteredRow]) {
+fn find_rival_heading(rows: [LetteredRow]) -> Fault? {
   for run in runs_of(rows) {
     for at, row in run {
       for line in row.above {
-        if line.could_be_heading() { refuse_if_rival(line, run[at..]) }
+        if line.could_be_heading() and fault_if_rival(line, run[at..]) is some(fault) {
+          return fault
+        }
       }
     }
   }
+
+  none
 }
 
 // Splits the rows where their letters start again, since only there may the column numbers change.
@@ -32,18 +36,18 @@ fn runs_of(rows: [LetteredRow]) -> List<[LetteredRow]> {
 }
 
 // `rows` is the rest of the run that the line is in.
-fn refuse_if_rival(line: FileLine, rows: [LetteredRow]) {
-  misplaced = rows.first_where(row => would_renumber(line.cells, row)) else return
+fn fault_if_rival(line: FileLine, rows: [LetteredRow]) -> Fault? {
+  misplaced = try rows.first_where(row => would_renumber(line.cells, row))
   heading = misplaced.heading else panic("there's a line above that row")
   is_in_use = rows[0].heading?.number == line.number and names_a_column(line.cells)
-  if not (is_in_use or counts_up_by_one(line.cells) or fits_above(line.cells, rows)) { return }
-  fail Refusal {
-    message: if names_a_column(heading.cells) {
-      "Line {heading.number} could be the column numbers, but so could line {line.number}. Keep one."
+  if not (is_in_use or counts_up_by_one(line.cells) or fits_above(line.cells, rows)) { return none }
+  heading.fault(
+    if names_a_column(heading.cells) {
+      :rival_heading(line.number)
     } else {
-      "Line {heading.number} comes between a row and the column numbers on line {line.number}."
-    },
-  }
+      :hides_heading(line.number)
+    }
+  )
 }
 
 // Whether `rival` numbers the row's cells differently from its heading.
@@ -61,10 +65,11 @@ fn would_renumber(rival: [Text], row: LetteredRow) -> Bool {
 // Whether `rival` would give each of the rows' readings a column of its own.
 fn fits_above(rival: [Text], rows: [LetteredRow]) -> Bool {
   for row in rows {
-    placement = row.placement_under(rival) else return false
-    wells = placement.cells.filter_map(cell => if cell.text.is_empty() { none } else { cell.well })
+    :placed(cells, _) =
+      place_by_column_numbers(row.row, row.line.cells, row.start, rival) else return false
+    wells = cells.filter_map(cell => if cell.text.is_empty() { none } else { cell.well })
     if Set.of(wells).size < wells.size { return false }
   }
 
-  rows.any(row => not row.is_empty())
+  rows.any(row => not are_empty(row.line.cells[row.start..]))
 }

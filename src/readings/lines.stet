@@ -9,15 +9,18 @@ type LineKind =
   | empty
   | row(Row, start: Size)
   | well(Well, start: Size)
-  | spaced(words: List<Text>)  // the words after a row's or a well's name that only spaces set off
+  | spaced(words: List<Text>)  // a name, spaces and then these words, as in "B12 assay"
   | unnamed                    // a title, a note, column numbers or bare readings
+  | malformed(Problem)
 
+// It stops after a malformed line, since no fault further down would be given in place of that.
 fn lines_of(text: Str, separator: csv.Separator) -> List<FileLine> {
   var lines = List<FileLine>()
   for index, line in text.replace("\r\n", "\n").replace("\r", "\n").lines() {
     cells = cells_of(line, separator)
     kind = kind_of(cells)
     lines.push(FileLine { number: index + 1, cells, kind })
+    if lines[index].kind is :malformed(_) { break }
   }
 
   lines
@@ -33,9 +36,19 @@ fn cells_of(line: Str, separator: csv.Separator) -> List<Text> {
 fn kind_of(cells: [Text]) -> LineKind {
   first = cells.find_where(cell => not cell.is_empty()) else return :empty
   if cells.size > 1 and parse_row(cells[first]) is some(row) { return :row(row, first + 1) }
-  if cells.size > 1 and parse_well(cells[first]) is some(well) { return :well(well, first + 1) }
-  if after_spaced_name(cells) is some(words) { :spaced(words) } else { :unnamed }
+  if cells.size > 1 and parse_well(cells[first]) is some(well) {
+    if cells.size > first + 2 and not are_empty(cells[first + 2..]) {
+      return :malformed(:more_than_a_reading)
+    }
+
+    return :well(well, first + 1)
+  }
+
+  words = after_spaced_name(cells) else return :unnamed
+  if has_only_readings(words) { :malformed(:only_spaces) } else { :spaced(words) }
 }
+
+fn FileLine.fault(self, problem: Problem) -> Fault { Fault { line: @number, problem } }
 
 // Such a line gives no well a reading, but it could be a row's column numbers.
 fn FileLine.could_be_heading(self) -> Bool { @kind is :spaced(_) | :unnamed }
@@ -45,8 +58,10 @@ fn FileLine.is_bare_readings(self) -> Bool {
   @kind is :unnamed and has_only_readings(words_of(@cells))
 }
 
-fn has_only_readings(line: [Text]) -> Bool {
-  line.any(cell => is_reading(cell)) and line.all(cell => cell.is_empty() or is_reading(cell))
+fn are_empty(cells: [Text]) -> Bool { cells.all(cell => cell.is_empty()) }
+
+fn has_only_readings(cells: [Text]) -> Bool {
+  cells.any(cell => is_reading(cell)) and cells.all(cell => cell.is_empty() or is_reading(cell))
 }
 
 // A line may have another separator than the rest of the file. This leaves out empty cells.

@@ -8,10 +8,14 @@ data LetteredRow {
   start: Size,
   // The nearest line above it that could be its column numbers.
   heading: read FileLine?,
-  // The lines since the row before, and those from this row to the end.
+  // The lines since the row before, and all that come after this one.
   above: [FileLine],
   below: [FileLine],
+  placement: Placement,
 }
+
+// A row's cells in their wells. Its note is what follows column 12, such as the wavelength.
+type Placement = placed(cells: List<Cell>, note: Text) | unplaced(Problem)
 
 fn lettered_rows(lines: [FileLine]) -> List<LetteredRow> {
   var rows = List<LetteredRow>(), heading: read FileLine? = none, after_last_row = 0
@@ -19,16 +23,18 @@ fn lettered_rows(lines: [FileLine]) -> List<LetteredRow> {
     if line.could_be_heading() { heading = line }
     :row(row, start) = line.kind else continue
     (above, below) = (lines[after_last_row..at], lines[at + 1..])
-    rows.push(LetteredRow { line, row, start, heading, above, below })
+    placement = place_row(row, line.cells, start, if heading is some(it) { it.cells } else { [] })
+    rows.push(LetteredRow { line, row, start, heading, above, below, placement })
     after_last_row = at + 1
   }
 
   rows
 }
 
-fn LetteredRow.is_empty(self) -> Bool { are_empty(@line.cells[@start..]) }
-
-fn are_empty(cells: [Text]) -> Bool { cells.all(cell => cell.is_empty()) }
+fn LetteredRow.placed_cells(self) -> [Cell] {
+  :placed(cells, _) = @placement else panic("a row that can't be placed has been refused")
+  cells
+}
 
 fn LetteredRow.heading_cells(self) -> [Text] {
   if @heading is some(heading) { heading.cells } else { [] }
@@ -40,53 +46,36 @@ fn LetteredRow.cells_over_readings(self) -> List<Text> {
   heading[min(@start, heading.size)..].filter(cell => not cell.is_empty())
 }
 
-// A row's cells in their wells. Its note is what follows column 12, such as the wavelength.
-data Placement { cells: List<Cell>, note: Text = "" }
-
 // The heading says which column each cell is in, since an instrument may have read only some.
-fn LetteredRow.placement(self) -> Placement {
-  (cells, heading, line) = (@line.cells, @heading_cells(), @line.number)
+fn place_row(row: Row, cells: [Text], start: Size, heading: [Text]) -> Placement {
   if not names_a_column(heading) {
-    if cells.size != @start + column_count {
-      fail Refusal { message: "Line {line} needs 12 readings, or column numbers above it." }
-    }
-
-    return Placement {
-      cells: List.filled_by(column_count, column => Cell {
-        well: well_at(@row, column),
-        text: cells[@start + column],
-      }),
-    }
+    if cells.size != start + column_count { return :unplaced(:no_column_numbers) }
+    found =
+      List.filled_by(column_count, at => Cell { well: well_at(row, at), text: cells[start + at] })
+    return :placed(found, "")
   }
 
-  if heading.has("13") {
-    fail Refusal { message: "That plate has more than 96 wells." }
-  }
-
-  if names_a_column(heading.first_items(@start)) {
-    fail Refusal { message: "Line {line} doesn't line up with the column numbers above it." }
-  }
-
-  if not @is_empty() and heading.size > cells.size and names_a_column(heading[cells.size..]) {
-    fail Refusal { message: "Line {line} has fewer cells than there are column numbers above it." }
-  }
-
-  @placement_under(heading)
-    else fail Refusal { message: "Line {line} has a cell with no column number above it." }
+  if heading.has("13") { return :unplaced(:too_many_wells) }
+  if names_a_column(heading.first_items(start)) { return :unplaced(:out_of_line) }
+  is_short = heading.size > cells.size and names_a_column(heading[cells.size..])
+  if is_short and not are_empty(cells[start..]) { return :unplaced(:too_few_cells) }
+  place_by_column_numbers(row, cells, start, heading)
 }
 
-// Returns none if a cell has no column number above it, unless it's the one note after column 12.
-fn LetteredRow.placement_under(self, heading: [Text]) -> Placement? {
-  var cells = List<Cell>(), note = ""
-  for at in @start..@line.cells.size {
-    text = @line.cells[at]
+// Each cell that isn't empty needs a column number above it, except for one note after column 12.
+fn place_by_column_numbers(row: Row, cells: [Text], start: Size, heading: [Text]) -> Placement {
+  var found = List<Cell>(), note = ""
+  for at in start..cells.size {
     if column_at(heading, at) is some(column) {
-      cells.push(Cell { well: well_at(@row, column), text })
-    } else if not text.is_empty() {
-      if not note.is_empty() or not heading.first_items(at).has("12") { return none }
-      note = text
+      found.push(Cell { well: well_at(row, column), text: cells[at] })
+    } else if not cells[at].is_empty() {
+      if not note.is_empty() or not heading.first_items(at).has("12") {
+        return :unplaced(:cell_without_column)
+      }
+
+      note = cells[at]
     }
   }
 
-  Placement { cells, note }
+  :placed(found, note)
 }
