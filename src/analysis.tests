@@ -1,5 +1,5 @@
+import ./helpers/plates { calibrated, fill, sample }
 import ./plate { Update }
-import ./plates { calibrated, fill, sample }
 
 fn is_about(status: Status, expected: F64) -> Bool {
   status is :measured(found) and found.is_near(expected, 1e-9)

@@ -1,8 +1,9 @@
 import random
+import ./helpers/plates { calibrated, fill, overflow, sample }
+import ./helpers/sections { lines_under }
 import ./model { Cell, Label, ModelWell, Raw }
 import ./number { Number }
 import ./plate { Fit, Reason, Update }
-import ./plates { calibrated, fill, overflow, sample }
 import ./well { Well }
 
 test "the whole of a small plate's figure data" {
@@ -65,13 +66,6 @@ test "the whole of a small plate's figure data" {
     B5,1.5,1.4,,above range,,sample,,Treated,c,1,
     B6,0.7,0.6,,unlabeled,,unlabeled,,,,,
     """
-}
-
-// Returns the lines of a section, without its title and its headings.
-fn lines_under(title: Str, sheet: Plate) -> List<Text> {
-  written = text(sheet, "p.json").replace("\r\n", "\n")
-  rest = written.cut_text("\n\n{title}\n").1 else panic("there's no {title}")
-  rest.cut_text("\n\n").0.lines()[1..].map(line => Text(line))
 }
 
 test "a well that gives no concentration says why, and is counted under that" {

@@ -1,5 +1,5 @@
+import ./helpers/plates { calibrated, fill, sample }
 import ./plate { Name, Plate }
-import ./plates { calibrated, fill, sample }
 
 fn groups_of(sheet: Plate) -> List<Group> { summarize(analysis.analyze(sheet), []) }
 

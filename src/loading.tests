@@ -1,8 +1,9 @@
 // Files and pastes as the user meets them: what the plate reads afterwards, or why they're refused.
 import random
 import ./app { App }
+import ./helpers/plates { readings_on }
 import ./plate { Plate }
-import ./well { row_name, well_name }
+import ./well { row_name }
 
 type Way = load | paste
 
@@ -17,20 +18,11 @@ fn bring_in(edit app: App, lines: Str, way: Way) -> Text? {
   if app.notice is :refused(message) { message } else { none }
 }
 
-fn readings_on(app: App) -> List<Text> {
-  var found = List<Text>()
-  for well, entry in app.plate.entries {
-    if entry.reading() is some(reading) { found.push("{well_name(well)}={reading.written()}") }
-  }
-
-  found
-}
-
 // Returns the readings of a plate that had none before.
 fn taken(lines: Str, way: Way) -> Text {
   var app = App.new("plate.json", Plate.new())
   expect bring_in(edit app, lines, way) is none
-  readings_on(app).join(" ")
+  readings_on(app.plate)
 }
 
 // Returns the refusal, which has to leave the plate as it was, with nothing more to undo.
@@ -38,7 +30,7 @@ fn refused(lines: Str, way: Way) -> Text {
   var app = App.new("plate.json", Plate.new())
   app.paste("H12\t7")
   message = bring_in(edit app, lines, way)
-  expect readings_on(app) == ["H12=7"]
+  expect readings_on(app.plate) == "H12=7"
   app.undo()
   expect app.plate == Plate.new()
   message else panic("it wasn't refused")
@@ -136,7 +128,7 @@ fn expect_all_or_refusal(lines: [List<Text>], readings: [Text], way: Way) {
   if bring_in(edit app, written(lines), way) is some(refusal) {
     expect refusal.starts_with("Line ")
   } else {
-    expect (written(lines), readings_on(app)) == (written(lines), copy readings)
+    expect (written(lines), readings_on(app.plate)) == (written(lines), readings.join(" "))
   }
 }
 

@@ -7,8 +7,8 @@ import server/scenarios {
   HostProcess, becomes_true, main_host, read_file, remove_file, run_command, start_command, wait,
   write_file,
 }
+import ./helpers/plates
 import ./plate { Plate }
-import ./plates
 
 fn screen(program: HostProcess) -> Text {
   var pane = tui.Pane.new(80, 24, 0)

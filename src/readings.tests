@@ -1,9 +1,6 @@
 import random
+import ./helpers/plates { listed }
 import ./number { Number }
-
-fn listed(updates: [Update]) -> Text {
-  updates.filter_map(it => it.reading.map(r => "{well_name(it.well)}={r.written()}")).join(" ")
-}
 
 fn found_in(file: [u8]) -> Text {
   listed(from_file(file)) catch refusal { refusal.message }

@@ -1,6 +1,6 @@
+import ./helpers/plates { fill, sample }
 import ./number { Number }
 import ./plate { Plate }
-import ./plates { fill, sample }
 
 // A net reading on the line is a tenth of its concentration. Only the standard 30 is poor, since it
 // reads back as 39. The samples begin at well 12.

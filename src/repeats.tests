@@ -1,6 +1,6 @@
+import ./helpers/plates { calibrated, fill, sample }
 import ./number { Number }
 import ./plate { Plate }
-import ./plates { calibrated, fill, sample }
 
 fn flagged(sheet: Plate) -> List<Well> { disagreeing(analysis.analyze(sheet), 10) }
 

@@ -1,9 +1,9 @@
 import json
 import ./analysis
-import ./desk { Desk, escape, left, right, shift_right }
 import ./groups
+import ./helpers/desk { Desk, escape, left, right, shift_right }
+import ./helpers/plates { fill, sample }
 import ./number { rounded }
-import ./plates { fill, sample }
 import ./worksheet
 
 // A1 to A3 give a line on which a reading is its concentration. A4 to A6 read 2, 5 and 8.

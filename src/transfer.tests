@@ -1,7 +1,7 @@
 import file_details
 import system { FakeDisk, FakeEnv }
-import ./desk { Desk, escape, left }
-import ./plates { calibrated }
+import ./helpers/desk { Desk, escape, left }
+import ./helpers/plates { calibrated }
 
 with Fs, Disk, FileInfo, FileControl = FakeDisk.new(), Env = FakeEnv { vars: Map(), arguments: [] }
 

@@ -1,9 +1,8 @@
 import extra/tui
-import ./desk { Desk, delete, down, escape, left, right, shift_down, shift_right, up }
 import ./figure
+import ./helpers/desk { Desk, delete, down, escape, left, right, shift_down, shift_right, up }
+import ./helpers/plates { calibrated, fill, overflow, readings_on, sample }
 import ./plate { Entry, Plate }
-import ./plates { calibrated, fill, overflow, sample }
-import ./well { well_name }
 
 test "the plate has eight rows and twelve columns" {
   var desk = Desk.new()
@@ -468,15 +467,6 @@ test "a paste is one step, and can't change an excluded well" {
   expect screen.contains("B1 is excluded") and screen.contains("B 1.000x2.000")
 }
 
-fn readings_on(desk: Desk) -> List<Text> {
-  var found = List<Text>()
-  for well, entry in desk.app.plate.entries {
-    if entry.reading() is some(reading) { found.push("{well_name(well)} {reading.written()}") }
-  }
-
-  found
-}
-
 fn with_four_readings() -> Plate {
   var sheet = Plate.new()
   fill(edit sheet, 0, :unlabeled, [0.1])
@@ -488,16 +478,17 @@ fn with_four_readings() -> Plate {
 
 test "t turns the readings round, with every digit" {
   var desk = Desk.showing(with_four_readings())
-  expect readings_on(desk) == ["A1 0.1", "A12 0.123456789012", "B3 overflow", "D6 -0.004"]
+  expect readings_on(desk.app.plate) == "A1=0.1 A12=0.123456789012 B3=overflow D6=-0.004"
   expect desk.press("t").contains("Turned 4 readings round.")
-  expect readings_on(desk) == ["E7 -0.004", "G10 overflow", "H1 0.123456789012", "H12 0.1"]
+  expect readings_on(desk.app.plate) == "E7=-0.004 G10=overflow H1=0.123456789012 H12=0.1"
 }
 
 test "t says if there are no readings, or only one" {
   var desk = Desk.new()
   expect desk.press("t").contains("There are no readings to turn round.")
   expect desk.press("u").contains("nothing to undo")
-  expect desk.press("7\rt").contains("Turned 1 reading round.") and readings_on(desk) == ["H12 7"]
+  expect desk.press("7\rt").contains("Turned 1 reading round.")
+    and readings_on(desk.app.plate) == "H12=7"
 }
 
 test "a turn that changes nothing isn't a step to undo, and doesn't end the redoing" {
@@ -534,7 +525,7 @@ test "an excluded well that reads as its opposite does keeps its exclusion throu
   fill(edit sheet, 95, :unlabeled, [0.5])
   var desk = Desk.showing(sheet)
   expect desk.press("xbubble\rt").contains("Turned 3 readings round.")
-  expect readings_on(desk) == ["A1 0.5", "H11 0.7", "H12 0.5"]
+  expect readings_on(desk.app.plate) == "A1=0.5 H11=0.7 H12=0.5"
   expect desk.app.plate.entries[0] == :excluded(:value(0.5), "bubble")
   expect desk.app.plate.entries[95] == :included(:value(0.5))
 }
@@ -617,7 +608,7 @@ test "a sign that's typed before a reading is kept, and has the reading refused"
 test "a reading may begin with a minus, a plus or a point" {
   var desk = Desk.new()
   _ = desk.press("-0.5\r.5\r+2\r")
-  expect readings_on(desk) == ["A1 -0.5", "A2 0.5", "A3 2"]
+  expect readings_on(desk.app.plate) == "A1=-0.5 A2=0.5 A3=2"
 }
 
 // The marks of ASCII and Latin-1, dashes, quotes, comparisons, and the wide forms of ASCII's.

@@ -1,5 +1,5 @@
 import system { FakeDisk }
-import ./plates { calibrated, fill, sample }
+import ./helpers/plates { calibrated, fill, sample }
 import ./number { Number }
 import ./plate { Reason }
 

@@ -1,11 +1,11 @@
-// Whole plates, from the options on the screen to the figure data.
-import csv
+// Each fit on a whole plate, from choosing it on the screen to the figure data.
 import json
-import ./desk { Desk, down, right }
 import ./figure
+import ./helpers/desk { Desk, down, right }
+import ./helpers/plates { fill, sample }
+import ./helpers/sections { cells_under }
 import ./number { Number }
 import ./plate { Concentration, Plate }
-import ./plates { fill, sample }
 import ./worksheet
 
 // The blank is in A1, and the standards follow. From G1, each sample is a specimen of the group G.
@@ -23,21 +23,15 @@ fn plate_with(
 
 fn choose_fit(edit desk: Desk, fit: Str) { _ = desk.press("o\r\r\x15{fit}\r\r") }
 
-fn section(desk: Desk, title: Str) -> List<List<Text>> {
-  written = figure.text(desk.app.plate, "p.json")
-  rest = written.cut_text("\r\n\r\n{title}\r\n").1 else panic("there's no {title}")
-  csv.rows(rest.cut_text("\r\n\r\n").0, ',')
-}
-
 fn column(desk: Desk, title: Str, heading: Str) -> List<Text> {
-  rows = section(desk, title)
+  rows = cells_under(title, desk.app.plate)
   at = rows[0].find_where(it => it == heading) else panic("{title} has no {heading}")
   rows[1..].map(row => row[at])
 }
 
 // The values of some rows under Calibration.
 fn calibration(desk: Desk, names: [Text]) -> List<Text> {
-  rows = section(desk, "Calibration")
+  rows = cells_under("Calibration", desk.app.plate)
   names.map(name => (rows.first_where(row => row[0] == name) else panic("there's no {name}"))[1])
 }
 
@@ -46,12 +40,12 @@ fn recoveries(desk: Desk) -> List<Text> { column(desk, "Standards", "Recovery (%
 fn verdicts(desk: Desk) -> List<Text> { column(desk, "Standards", "Verdict") }
 
 fn doubts(desk: Desk) -> List<Text> {
-  section(desk, "Wells").filter(row => row[6] == "sample").map(row => row[11])
+  cells_under("Wells", desk.app.plate).filter(row => row[6] == "sample").map(row => row[11])
 }
 
 // Each sample's concentration, or else why it has none.
 fn samples(desk: Desk) -> List<Text> {
-  rows = section(desk, "Wells").filter(row => row[6] == "sample")
+  rows = cells_under("Wells", desk.app.plate).filter(row => row[6] == "sample")
   rows.map(row => if row[4] == "used" { row[3] } else { row[4] })
 }
 
@@ -101,7 +95,7 @@ test "standards that bend, by 4pl" {
   expect reads(calibration(desk, ["Fit", "A", "B", "C", "D"]), [
     "4pl", "0.04198", "1.327", "509.1", "2.962",
   ])
-  expect not section(desk, "Calibration").any(row => row[0] is "Slope" | "Intercept")
+  expect not cells_under("Calibration", desk.app.plate).any(row => row[0] is "Slope" | "Intercept")
   expect reads(samples(desk), ["17.53", "54.47", "240.5"]) and doubts(desk) == ["yes", "", ""]
   expect verdicts(desk) == ["poor", "ok", "ok", "ok", "ok", "ok", "ok"]
   expect reads(recoveries(desk)[..1], ["58.5"])
@@ -120,7 +114,7 @@ test "standards that bend, by weighted 4pl, with an exclusion, undo and a new se
 
   expect desk.press(down + "xbubble\r").contains("standard 500  1.55  excluded")
   expect reads(samples(desk), ["20.86", "50.75", "248.0"])
-  expect section(desk, "Standards")[6][..3] == ["500", "1", "1"]
+  expect cells_under("Standards", desk.app.plate)[6][..3] == ["500", "1", "1"]
 
   _ = desk.press("uu")
   expect figure.text(desk.app.plate, "p.json") == by_4pl
@@ -181,7 +175,7 @@ test "standards that hook back down, beyond what 4pl reaches" {
   choose_fit(edit desk, "4pl")
   expect reads(calibration(desk, ["D"]), ["2.011"])
   expect reads(samples(desk), ["above range", "150.5", "446.1"]) and doubts(desk) == ["", "", "yes"]
-  expect section(desk, "Standards")[5] == ["1000", "1", "0", "2.1", "", "", "poor"]
+  expect cells_under("Standards", desk.app.plate)[5] == ["1000", "1", "0", "2.1", "", "", "poor"]
   expect verdicts(desk)[5] == "poor" and reads(recoveries(desk)[5..], ["14.9"])
 }
 

@@ -1,7 +1,7 @@
-// Plates for tests.
-import ./number { Number }
-import ./plate { Dilution, Name, Plate, Role, Sample, Update }
-import ./well { Well }
+// Fills plates and lists their readings, for tests.
+import ../number { Number }
+import ../plate { Dilution, Name, Plate, Role, Sample, Update }
+import ../well { Well, well_name }
 
 pub fn sample(group: Name, specimen: Name, dilution: Dilution = 1.0) -> Role {
   :sample(Sample { group, specimen, dilution })
@@ -32,4 +32,13 @@ pub fn calibrated() -> Plate {
   fill(edit sheet, 4, :standard(50.0), [0.6, 0.6])
   fill(edit sheet, 6, :standard(100.0), [1.1, 1.1])
   sheet
+}
+
+// Writes readings as in "A1=0.5 B3=overflow".
+pub fn listed(updates: [Update]) -> Text {
+  updates.filter_map(it => it.reading.map(r => "{well_name(it.well)}={r.written()}")).join(" ")
+}
+
+pub fn readings_on(sheet: Plate) -> Text {
+  listed(List.filled_by(96, well => Update { well, reading: sheet.entries[well].reading() }))
 }
