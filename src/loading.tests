@@ -1,39 +1,7 @@
 // Files and pastes as the user meets them: what the plate reads afterwards, or why they're refused.
 import random
-import ./app { App }
-import ./helpers/plates { readings_on }
-import ./plate { Plate }
-import ./well { row_name }
-
-type Way = load | paste
-
-// The tests write " / " between lines. A paste has tabs for the commas.
-fn bring_in(edit app: App, lines: Str, way: Way) -> Text? {
-  text = lines.replace(" / ", "\n")
-  match way {
-    :load => app.load(text) catch refusal { return refusal.message }
-    :paste => app.paste(text.replace(",", "\t"))
-  }
-
-  if app.notice is :refused(message) { message } else { none }
-}
-
-// Returns the readings of a plate that had none before.
-fn taken(lines: Str, way: Way) -> Text {
-  var app = App.new("plate.json", Plate.new())
-  expect bring_in(edit app, lines, way) is none
-  readings_on(app.plate)
-}
-
-// Returns the refusal, which has to leave the plate as it was, with nothing more to undo.
-fn refused(lines: Str, way: Way) -> Text {
-  var app = App.new("plate.json", Plate.new())
-  app.paste("H12\t7")
-  message = bring_in(edit app, lines, way)
-  expect readings_on(app.plate) == "H12=7"
-  app.undo()
-  expect app.plate == Plate.new()
-  message else panic("it wasn't refused")
+import ./helpers/files {
+  Drawn, Way, demo_plate, drawn_grid, expect_all_or_refusal, refused, taken, written,
 }
 
 test "two lines that could each be a row's column numbers are refused" {
@@ -81,57 +49,6 @@ test "notes that can't be column numbers, repeated ones and a plate in two halve
   expect taken(lines, each(Way.all)) == readings
 }
 
-// Some lines of cells, and their readings as `readings_on` gives them.
-data Drawn { lines: List<List<Text>>, readings: List<Text> }
-
-// Any rows and columns of a plate, under their column numbers, whole or in two halves. The rows may
-// run backwards, be padded or have gaps, and the readings may be small counts.
-fn drawn_grid(edit rng: random.Rng) -> Drawn {
-  var rows = List.filled_by(8, row => row), columns = List.filled_by(12, column => column + 1)
-  rng.shuffle(edit rows)
-  rng.shuffle(edit columns)
-  rows = rows.first_items(1 + rng.below(8)).sorted()
-  columns = columns.first_items([1, 2, 3, 3, 7, 12][rng.below(6)]).sorted()
-  if rng.below(4) == 0 { rows.reverse() }
-  (corner, are_counts, is_padded) = (["", "<>"][rng.below(2)], rng.below(2) == 0, rng.below(2) == 0)
-  var lines = List<List<Text>>(), by_well = List.filled(96, Text())
-  for half in columns.chunks(columns.size.ceil_div(1 + rng.below(2))) {
-    lines.push([Text(corner)] + half.map(column => "{column}"))
-    for row in rows {
-      var cells: List<Text> = [row_name(row)]
-      for column in half {
-        if cells.size > 1 and rng.below(6) == 0 {
-          cells.push("")
-          continue
-        }
-
-        reading = if are_counts { "{1 + rng.below(12)}" } else { "{row}.{column}5" }
-        cells.push(reading)
-        by_well[row * 12 + column - 1] = "{cells[0]}{column}={reading}"
-      }
-
-      lines.push(cells)
-    }
-  }
-
-  if is_padded {
-    for edit cells in lines { cells.grow_to(13, "") }
-  }
-
-  Drawn { lines, readings: by_well.filter(reading => not reading.is_empty()) }
-}
-
-fn written(lines: [List<Text>]) -> Text { lines.map(cells => cells.join(",")).join(" / ") }
-
-fn expect_all_or_refusal(lines: [List<Text>], readings: [Text], way: Way) {
-  var app = App.new("plate.json", Plate.new())
-  if bring_in(edit app, written(lines), way) is some(refusal) {
-    expect refusal.starts_with("Line ")
-  } else {
-    expect (written(lines), readings_on(app.plate)) == (written(lines), readings.join(" "))
-  }
-}
-
 test "no note, wherever it stands, changes which well a reading goes to" (seed: u64) {
   var rng = random.new(seed)
   (grid, way) = (drawn_grid(edit rng), each(Way.all))
@@ -144,13 +61,6 @@ test "no note, wherever it stands, changes which well a reading goes to" (seed: 
     lines.insert(at, [Text("Mouse")] + numbers.map(number => "{number}"))
     expect_all_or_refusal(lines, grid.readings, way)
   }
-}
-
-const demo_file: [u8] = embed "../demo/readings.csv"
-
-// A title, the column numbers, and then rows A to H.
-fn demo_plate() -> List<List<Text>> {
-  demo_file.utf8_lossy().lines().map(line => line.split(',').map(cell => Text(cell)))
 }
 
 test "a line with spaces for separators is refused, even first or last" {
@@ -183,15 +93,15 @@ test "a title may begin with a row's letter or a well's name, and a cell may hav
 }
 
 // The same wells as lines such as A1,0.25, or the first few of them.
-fn Drawn.as_list(self) -> Drawn {
-  readings = copy @readings.first_items(5)
+fn as_list(grid: Drawn) -> Drawn {
+  readings = copy grid.readings.first_items(5)
   Drawn { lines: readings.map(reading => reading.split('=').map(cell => Text(cell))), readings }
 }
 
 test "a line whose cells are parted by any spaces gives its readings, or is refused" (seed: u64) {
   var rng = random.new(seed)
   (grid, way) = (drawn_grid(edit rng), each(Way.all))
-  drawn = if each(true, false) { grid } else { grid.as_list() }
+  drawn = if each(true, false) { grid } else { as_list(grid) }
   for at, cells in drawn.lines {
     if not is_row(cells) { continue }
 

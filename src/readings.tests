@@ -1,37 +1,34 @@
 import random
+import ./helpers/files { Drawn, found_in, one_to_twelve, twelve_readings, written }
 import ./helpers/plates { listed }
 import ./number { Number }
 
-fn found_in(file: [u8]) -> Text {
-  listed(from_file(file)) catch refusal { refusal.message }
-}
-
 type Layout = bare | lettered | headed | list
 
-fn written(values: [Number], layout: Layout, separator: Str) -> Text {
-  var lines = List<Text>()
+fn laid_out(values: [Number], layout: Layout) -> List<List<Text>> {
+  var lines = List<List<Text>>()
   if layout is :headed {
-    lines.push(`Reader 5" tray, run 2; 450 nm`)
-    lines.push(separator + List.filled_by(12, column => "{column + 1}").join(separator))
+    lines.push([`Reader 5" tray, run 2; 450 nm`])
+    lines.push([Text("")] + List.filled_by(12, column => "{column + 1}"))
   }
 
   for row in 0..8 {
     cells = values[row * 12..row * 12 + 12].map(value => "{value}")
     letter = "ABCDEFGH"[row..row + 1]
     match layout {
-      :bare => lines.push(cells.join(separator))
-      :lettered | :headed => lines.push(letter + separator + cells.join(separator))
-      :list => for column, cell in cells { lines.push("{letter}{column + 1}{separator}{cell}") }
+      :bare => lines.push(cells)
+      :lettered | :headed => lines.push([Text(letter)] + cells)
+      :list => for column, cell in cells { lines.push(["{letter}{column + 1}", cell]) }
     }
   }
 
-  lines.join("\r\n")
+  lines
 }
 
 test "every layout puts each reading in its own well" (drawn: List<Number>, layout: Layout) {
   values = List.filled_by(96, well => drawn.get(well) else Number(F64(well)))
   for separator in [",", ";", "\t"] {
-    updates = from_file(written(values, layout, separator))
+    updates = from_file(written(laid_out(values, layout), separator, "\r\n"))
     expect updates == List.filled_by(96, well => Update { well, reading: :value(values[well]) })
   }
 }
@@ -99,9 +96,6 @@ test "a bare grid with a row or a cell missing is refused, since its wells can't
   expect found_in(row.repeat(7) + row.trim_prefix("0.5,")).contains("no grid")
 }
 
-const one_to_twelve = "1,2,3,4,5,6,7,8,9,10,11,12"
-const twelve_readings = "0.1,0.2,0.3,0.4,0.5,0.6,0.7,0.8,0.9,1.1,1.2,1.3"
-
 test "part of a 384-well plate isn't taken for this one" {
   (file, line) = each(
     ("A12,0.5\nA13,0.6\nB1,0.7", 2),
@@ -146,9 +140,6 @@ test "titles, notes and repeated column numbers are still passed over" {
 // What an instrument or a person may do to a file's lines.
 type Quirk = plain | caption | other_separator | garbled_name | second_reading
 
-// A file, and all the readings that were written in it, as `listed` gives them.
-data Drawn { text: Text, readings: Text, fits_plate: Bool }
-
 // Writes some rows of a 96-well or 384-well plate, between notes that have numbers too.
 fn drawn_file(seed: u64, is_list: Bool, quirk: Quirk) -> Drawn {
   var rng = random.new(seed)
@@ -169,24 +160,26 @@ fn drawn_file(seed: u64, is_list: Bool, quirk: Quirk) -> Drawn {
 
   at = rng.below(3)
   (separator, other) = ([",", ";", "\t"][at], [";", "\t", ","][at])
-  var written_lines = lines.map(cells => cells.join(separator))
   (any_line, inner_line) = (rng.below(lines.size), 1 + rng.below(lines.size - 2))
   match quirk {
     :plain => {}
-    :caption => written_lines[any_line].insert(0, "450 nm{separator}")
-    :other_separator => written_lines[any_line] = lines[any_line].join(other)
-    :garbled_name => written_lines[inner_line].insert(0, "*")
+    :caption => lines[any_line].insert(0, "450 nm")
+    :other_separator => lines[any_line] = [lines[any_line].join(other)]
+    :garbled_name => lines[inner_line][0].insert(0, "*")
     :second_reading => {
-      written_lines.insert(inner_line, "{separator}0.04".repeat(if is_list { 1 } else { columns }))
+      count = if is_list { 1 } else { columns }
+      lines.insert(inner_line, [Text("")] + List.filled(count, Text("0.04")))
       readings.push("another")
     }
   }
 
-  heading = List.filled_by(columns, it => "{separator}{left + it + 1}").join("")
+  numbers = [Text("")] + List.filled_by(columns, it => "{left + it + 1}")
+  above: List<List<Text>> = [["Wavelength", "450"], if is_list { ["Well", "OD"] } else { numbers }]
+  below: List<List<Text>> = [[""], ["Temperature", "25.1"], [""]]
   Drawn {
-    text: "Wavelength{separator}450\n{if is_list { "Well{separator}OD" } else { heading }}\n"
-      + "{written_lines.join("\n")}\n\nTemperature{separator}25.1\n",
-    readings: readings.join(" "),
+    lines: above + lines + below,
+    readings,
+    separator,
     fits_plate: top + rows <= 8 and left + columns <= 12,
   }
 }
@@ -194,12 +187,12 @@ fn drawn_file(seed: u64, is_list: Bool, quirk: Quirk) -> Drawn {
 test "a file gives every one of its readings, each to its own well, or it's refused" (seed: u64) {
   quirk = each(Quirk.all)
   drawn = drawn_file(seed, is_list: each(false, true), quirk)
-  updates = from_file(drawn.text) catch _ {
+  updates = from_file(written(drawn.lines, drawn.separator)) catch _ {
     expect quirk is not :plain or not drawn.fits_plate
     return
   }
 
-  expect listed(updates) == drawn.readings
+  expect listed(updates) == drawn.readings.join(" ")
 }
 
 test "a row with a cell too few or too many is refused, since its readings may have moved" {
