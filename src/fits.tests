@@ -1,7 +1,8 @@
 // Each fit on a whole plate, from choosing it on the screen to the figure data.
 import json
 import ./figure
-import ./helpers/desk { Desk, down, right }
+import ./helpers/desk { Desk }
+import ./helpers/keys { down, right, set_options }
 import ./helpers/plates { fill, sample }
 import ./helpers/sections { cells_under }
 import ./number { Number }
@@ -21,7 +22,7 @@ fn plate_with(
   Desk.showing(sheet)
 }
 
-fn choose_fit(edit desk: Desk, fit: Str) { _ = desk.press("o\r\r\x15{fit}\r\r") }
+fn choose_fit(edit desk: Desk, fit: Str) { _ = desk.press(set_options(fit: fit)) }
 
 fn column(desk: Desk, title: Str, heading: Str) -> List<Text> {
   rows = cells_under(title, desk.app.plate)
@@ -214,7 +215,7 @@ test "a recovery at the limit is ok, and a poor standard still counts" {
   expect reads(recoveries(desk), ["120", "80", "106.7", "100"])
   expect verdicts(desk) == ["ok", "ok", "ok", "ok"] and doubts(desk) == ["", "", ""]
 
-  _ = desk.press("o\r\r\r\x1519\r")
+  _ = desk.press(set_options(recovery: "19"))
   expect verdicts(desk) == ["poor", "poor", "ok", "ok"] and samples(desk) == ["14", "25", "35"]
   expect doubts(desk) == ["yes", "yes", ""]
 }

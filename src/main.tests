@@ -7,6 +7,9 @@ import server/scenarios {
   HostProcess, becomes_true, main_host, read_file, remove_file, run_command, start_command, wait,
   write_file,
 }
+import ./helpers/keys {
+  backspace, clear_field, ctrl_c, ctrl_y, down, escape, left, pasted, right, set_options,
+}
 import ./helpers/plates
 import ./plate { Plate }
 
@@ -33,14 +36,14 @@ fn saved() -> Text { read_file("plate.json") else "" }
 test "the work is saved however the program ends, and is there the next time" with scenarios {
   scenarios.run(main, autostart: false, () => {
     first = start()
-    press(first, "b0.25\r\x1b[Dxdust\r", "excluded: dust")
+    press(first, "b0.25\r{left}xdust\r", "excluded: dust")
     match each(0..6) {
       0 => {
         first.type_text("q")
         expect first.wait_for_exit(1s) == 0
       }
       1 => {
-        first.type_text("\x03")
+        first.type_text(ctrl_c)
         expect first.wait_for_exit(1s) == 130
       }
       2 => first.signal(:term)
@@ -76,16 +79,16 @@ test "a change is saved within a quarter of a second, even while she goes on typ
 test "every kind of change is saved, even if it's the only one" with scenarios {
   scenarios.run(main, autostart: false, () => {
     program = start()
-    press(program, "1\r\x1b[Dxdust\r", "excluded: dust")
+    press(program, "1\r{left}xdust\r", "excluded: dust")
     wait(1s)
     (keys, expected) = each(
       ("b", `"blank"`),
       ("x on it\r", "dust on it"),
       ("u", `"included"`),
-      ("ong/mL\r\r\r\r", "ng/mL"),
-      ("o\r\x1537\r\r\r", `"tolerance":37`),
-      ("o\r\r\x15weighted line\r\r", `"fit":"weighted_line"`),
-      ("o\r\r\r\x1519\r", `"recovery_limit":19`),
+      (set_options(unit: "ng/mL"), "ng/mL"),
+      (set_options(tolerance: "37"), `"tolerance":37`),
+      (set_options(fit: "weighted line"), `"fit":"weighted_line"`),
+      (set_options(recovery: "19"), `"recovery_limit":19`),
     )
     expect not saved().contains(expected)
     program.type_text(keys)
@@ -137,7 +140,7 @@ test "whatever happens to the file, her work ends up in it or is printed" with s
     program.type_text(each("", "b"))
     match each(0..3) {
       0 => program.type_text("q")
-      1 => program.type_text("\x03")
+      1 => program.type_text(ctrl_c)
       else => program.signal(:term)
     }
 
@@ -213,7 +216,7 @@ test "the terminal is put back after q and after SIGTERM"
   expect if is_signaled { Signals.exit_signal == :term } else { code == 0 }
 }
 
-const layout = "b\x1b[C \x1b[Cs0 100\r\x1b[C \x1b[C\x1b[CpTreated\rM1, M1, M2\r\r"
+const layout = "b{right} {right}s0 100\r{right} {right}{right}pTreated\rM1, M1, M2\r\r"
 const instrument_file = "Run 7\n,1,2,3,4,5,6\nA,0.1,0.1,1.1,0.3,0.9,0.5\n"
 
 test "a plate is labeled, loaded and exported, and again after an exclusion" with scenarios {
@@ -224,7 +227,7 @@ test "a plate is labeled, loaded and exported, and again after an exclusion" wit
     press(program, "e\r", "Exported plate-figure.csv, with 0 exclusions.")
     expect (read_file("plate-figure.csv") else "").contains("Treated,2,45,")
 
-    press(program, "\x1b[Dxbubble\r", "changed since the export")
+    press(program, "{left}xbubble\r", "changed since the export")
     press(program, "e\r", "with 1 exclusion.")
     exported = read_file("plate-figure.csv") else ""
     expect exported.contains("Treated,2,30,") and exported.contains("A5,0.9,bubble,")
@@ -236,10 +239,10 @@ test "a load replaces every reading, unless that would change an excluded one" w
   scenarios.run(main, autostart: false, () => {
     write_file("run.csv", "A1,0.5\nA3,0.7")
     program = start()
-    press(program, "1\r2\r\x1b[Dxdust\rlnowhere.csv\r", "no such file")
-    press(program, "\x15run.csv\r", "A2 is excluded")
+    press(program, "1\r2\r{left}xdust\rlnowhere.csv\r", "no such file")
+    press(program, "{clear_field}run.csv\r", "A2 is excluded")
     expect screen(program).contains("A 1.000 2.000x")
-    press(program, "\x1b", "? keys")
+    press(program, escape, "? keys")
     press(program, "ilrun.csv\r", "replaced or cleared 2")
     expect screen(program).contains("A 0.500     · 0.700")
   })
@@ -256,20 +259,20 @@ test "an export never replaces another file" with scenarios {
     wait(1s)
     name = each("run.csv", "other.csv", "longer.csv", "empty.csv", "plate.json")
     before = read_file(name)
-    press(program, "e\x15{name}\r", "Choose another name.")
+    press(program, "e{clear_field}{name}\r", "Choose another name.")
     expect read_file(name) == before
-    press(program, "\x15../up.csv\r", "Choose a name in the working folder.")
+    press(program, "{clear_field}../up.csv\r", "Choose a name in the working folder.")
   })
 }
 
 test "e offers the name of the last export, and not one that was refused" with scenarios {
   scenarios.run(main, autostart: false, () => {
     program = start()
-    press(program, "1\re\x15fig2.csv\r", "Exported fig2.csv")
+    press(program, "1\re{clear_field}fig2.csv\r", "Exported fig2.csv")
     offer = "File".pad_end(16) + "fig2.csv "
     press(program, "e", offer)
-    press(program, "\x15../up.csv\r", "Choose a name in the working folder.")
-    press(program, "\x1b", "? keys")
+    press(program, "{clear_field}../up.csv\r", "Choose a name in the working folder.")
+    press(program, escape, "? keys")
     press(program, "e", offer)
   })
 }
@@ -285,7 +288,7 @@ fn start_june_after_may() -> HostProcess {
   }
 
   may = start("may/plate.json")
-  press(may, "1\r\x1b[Dxbubble\re\r", "Exported plate-figure.csv, with 1 exclusion.")
+  press(may, "1\r{left}xbubble\re\r", "Exported plate-figure.csv, with 1 exclusion.")
   may.type_text("q")
   expect may.wait_for_exit(1s) == 0
   june = start("june/plate.json")
@@ -318,14 +321,12 @@ test "any other answer only returns to the form" with scenarios {
     press(june, "e", "Enter accept")
     form = screen(june)
     press(june, "\r", question)
-    (escape, ctrl_c, ctrl_y, backspace, pasted_y) =
-      ("\x1b", "\x03", "\x19", "\x7f", "\x1b[200~y\x1b[201~")
     june.type_text(
-      each("Y", "n", "u", "\r", "\t", "\x1b[B", escape, ctrl_c, ctrl_y, backspace, pasted_y)
+      each("Y", "n", "u", "\r", "\t", down, escape, ctrl_c, ctrl_y, backspace, pasted("y"))
     )
     wait(1s)
     expect screen(june) == form and figure_data() == of_may
-    press(june, "\x15june.csv\r", "Exported june.csv")
+    press(june, "{clear_field}june.csv\r", "Exported june.csv")
   })
 }
 
@@ -365,7 +366,7 @@ test "this run's export is replaced with no question, until something else chang
   scenarios.run(main, autostart: false, () => {
     june = start_june_after_may()
     press(june, "e\ry", "Exported")
-    press(june, "\x1b[D3\r", "changed since the export")
+    press(june, "{left}3\r", "changed since the export")
     press(june, "e\r", "Exported")
     expect figure_data().contains("A1,3,")
     annotated = figure_data() + "Checked by Ada\r\n"
@@ -374,7 +375,7 @@ test "this run's export is replaced with no question, until something else chang
     expect figure_data() == annotated
 
     write_file("notes.csv", "milk\neggs\n")
-    press(june, "n\x15notes.csv\r", "Choose another name.")
+    press(june, "n{clear_field}notes.csv\r", "Choose another name.")
     expect not screen(june).contains("Replace") and read_file("notes.csv") == "milk\neggs\n"
   })
 }
@@ -382,8 +383,8 @@ test "this run's export is replaced with no question, until something else chang
 test "an export doesn't take the place of a worksheet that hasn't been saved yet" with scenarios {
   scenarios.run(main, autostart: false, () => {
     program = start(each("plate.json", "./plate.json"))
-    press(program, "e\x15plate.json\r", "That's the worksheet.")
-    press(program, "\x1b", "? keys")
+    press(program, "e{clear_field}plate.json\r", "That's the worksheet.")
+    press(program, escape, "? keys")
     press(program, "0.25\r", "0.250")
     wait(1s)
     expect saved().contains("\"value\":0.25")
@@ -402,7 +403,11 @@ test "any change after an export is shown, until it's undone" with scenarios {
   scenarios.run(main, autostart: false, () => {
     program = start()
     press(program, "e\r", "Exported")
-    press(program, each("b", "1\r", "oM\r\r\r\r", "o\r\x1537\r\r\r"), "changed since the export")
+    press(
+      program,
+      each("b", "1\r", set_options(unit: "M"), set_options(tolerance: "37")),
+      "changed since the export",
+    )
     press(program, "u", "Undone.")
     expect not screen(program).contains("changed since")
   })
@@ -423,7 +428,7 @@ fn start_backwards() -> HostProcess {
 test "the results follow a turn, which is undone, redone and saved" with scenarios {
   scenarios.run(main, autostart: false, () => {
     program = start_backwards()
-    (to_sample, measured) = ("\x1b[C".repeat(3), "A4  g / a 1:1  1.6  net 1.5  → 15\n")
+    (to_sample, measured) = (right.repeat(3), "A4  g / a 1:1  1.6  net 1.5  → 15\n")
     press(program, to_sample, "0.9  net 0.7  above range")
     press(program, "t", measured)
     press(program, "e\r", "Exported")
@@ -442,7 +447,7 @@ test "a turn moves the readings outside a marked block too, and a second one tak
     program = start_backwards()
     press(program, "e\r", "Exported")
     (first_saved, first_export) = (saved(), figure_data())
-    press(program, " \x1b[C", "A1:A2")
+    press(program, " {right}", "A1:A2")
     press(program, "t", "Turned 8 readings round.")
     shown = screen(program)
     expect shown.contains("A 0.100 1.100 2.100 1.600") and shown.contains("0.900 0.600 0.400 0.200")

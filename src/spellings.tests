@@ -1,7 +1,8 @@
 import json
 import ./analysis
 import ./groups
-import ./helpers/desk { Desk, escape, left, right, shift_right }
+import ./helpers/desk { Desk }
+import ./helpers/keys { escape, left, right, shift_right }
 import ./helpers/plates { fill, sample }
 import ./number { rounded }
 import ./worksheet

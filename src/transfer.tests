@@ -1,6 +1,7 @@
 import file_details
 import system { FakeDisk, FakeEnv }
-import ./helpers/desk { Desk, escape, left }
+import ./helpers/desk { Desk }
+import ./helpers/keys { clear_field, escape, left }
 import ./helpers/plates { calibrated }
 
 with Fs, Disk, FileInfo, FileControl = FakeDisk.new(), Env = FakeEnv { vars: Map(), arguments: [] }
@@ -59,7 +60,7 @@ fn check_exports(steps: [Step]) {
       :meddle(target, meddling) => meddle(target.file, meddling, history)
       :export(target, reading, meanwhile, says_yes) => {
         var found = held_by(target.file), agreed_to: Text? = none
-        var screen = press(edit desk, "{escape}{reading % 3}\r{left}e\x15{target.typed}\r")
+        var screen = press(edit desk, "{escape}{reading % 3}\r{left}e{clear_field}{target.typed}\r")
         var has_meddled = false
         loop {
           asks = screen.contains("Replace {target.typed}?")

@@ -1,6 +1,10 @@
 import extra/tui
 import ./figure
-import ./helpers/desk { Desk, delete, down, escape, left, right, shift_down, shift_right, up }
+import ./helpers/desk { Desk }
+import ./helpers/keys {
+  backspace, clear_field, delete, down, escape, left, page_down, pasted, right, set_options,
+  shift_down, shift_right, up,
+}
 import ./helpers/plates { calibrated, fill, overflow, readings_on, sample }
 import ./plate { Entry, Plate }
 
@@ -38,7 +42,7 @@ test "readings are typed along the row, and a bad one stays to be corrected" {
   var desk = Desk.new()
   expect desk.press("0.5\r-.02\r\rover\r").contains("0.500 -0.02  OVER")
   expect desk.press("1.2.\r").contains("1.2. isn't a reading.")
-  expect desk.press("\x7f\r").contains("OVER 1.200")
+  expect desk.press("{backspace}\r").contains("OVER 1.200")
 }
 
 test "q in a form is a letter, and Esc cancels the form" {
@@ -105,12 +109,12 @@ test "typing doesn't run on from the last well to the first" {
 
 test "a paste begins at the top left of a marked block" {
   var desk = Desk.new()
-  expect desk.press(shift_down + shift_right + "\x1b[200~1\t2\x1b[201~").contains("A 1.000 2.000")
+  expect desk.press(shift_down + shift_right + pasted("1\t2")).contains("A 1.000 2.000")
 }
 
 test "a paste that runs off the plate is refused whole" {
   var desk = Desk.new()
-  screen = desk.press(right.repeat(11) + "\x1b[200~0.1\t0.2\x1b[201~")
+  screen = desk.press(right.repeat(11) + pasted("0.1\t0.2"))
   expect screen.contains("From A12, those cells run off the plate.")
   expect screen.contains("A12  unlabeled  no reading") and desk.app.plate == Plate.new()
 }
@@ -135,12 +139,12 @@ test "undo retraces every kind of command to the start of the session, and redo 
     delete,
     "t",
     "t",
-    "oM\r\r\r\r",
-    "o\r\r\x15weighted line\r\r",
-    "o\r\r\x15line\r\r",
-    "o\r\r\r\x155\r",
-    "o\r\r\r\x156\r",
-    "\x1b[200~1\t2\x1b[201~",
+    set_options(unit: "M"),
+    set_options(fit: "weighted line"),
+    set_options(fit: "line"),
+    set_options(recovery: "5"),
+    set_options(recovery: "6"),
+    pasted("1\t2"),
   ]
   var desk = Desk.showing(calibrated())
   _ = desk.press(right.repeat(2))
@@ -226,7 +230,7 @@ test "a well that disagrees is colored and marked, until it's excluded or tolera
   expect desk.press("").contains("B 0.700!0.500 0.500")
   expect colored_text(desk.frame()) == ["0.700!"]
   expect desk.press(down).contains("→ 60  disagrees")
-  _ = desk.press(each("xbubble\r", "o\r\x1560\r\r\r"))
+  _ = desk.press(each("xbubble\r", set_options(tolerance: "60")))
   expect colored_text(desk.frame()).is_empty()
 }
 
@@ -237,29 +241,32 @@ fn colored_text(frame: tui.Frame) -> List<Text> {
 
 test "the options set the unit, and refuse a tolerance that isn't a percentage" {
   var desk = Desk.new()
-  expect desk.press("ong/mL\r00\r\r\r").contains("from 1 to 100")
-  _ = desk.press("\t\t\x1515%\r\r\r")
+  expect desk.press(set_options(unit: "ng/mL", tolerance: "1000")).contains("from 1 to 100")
+  tab_to_tolerance = "\t\t"
+  _ = desk.press("{tab_to_tolerance}{clear_field}15%\r\r\r")
   expect desk.app.plate.unit == "ng/mL" and desk.app.plate.tolerance == 15
 }
 
 test "the options take a fit in any case, and change nothing if it's refused" {
   var desk = Desk.showing(calibrated())
   expect desk.press("").contains("\nline, 0 poor   net =")
-  expect desk.press("onM\r\r\x15{each("cubic", "", "weighted_line")}\r\r")
+  expect desk.press(set_options(unit: "nM", fit: each("cubic", "", "weighted_line")))
     .contains("The fit is line")
   expect desk.app.plate == calibrated()
-  expect desk.press("\t\t\t\x15 Weighted LINE\r\r").contains("\nweighted line, 0 poor   net =")
+  tab_to_fit = "\t\t\t"
+  expect desk.press("{tab_to_fit}{clear_field} Weighted LINE\r\r")
+    .contains("\nweighted line, 0 poor   net =")
   expect line_of(desk.press("o"), "│Fit") == "│Fit weighted line │"
 }
 
 test "the options take a recovery limit from 1 to 100, and the whole form fits with a refusal" {
   var desk = Desk.showing(calibrated())
   desk.app.save_problem = "the disk is full"
-  screen = desk.press("o\r\r\x154pl\r\x15{each("0", "101", "19.5", "")}\r")
+  screen = desk.press(set_options(fit: "4pl", recovery: each("0", "101", "19.5", "")))
   expect screen.contains("Recovery % is a whole number") and desk.app.plate == calibrated()
   expect screen.contains("Recovery % off.") and screen.contains("Enter accept")
   limit = each(1, 100)
-  _ = desk.press("\x15{limit}\r")
+  _ = desk.press("{clear_field}{limit}\r")
   expect desk.app.plate.recovery_limit == limit and desk.app.plate.fit == :logistic
 }
 
@@ -350,9 +357,9 @@ test "after any edits, the screen is what a new session would show for that plat
     "s20\r",
     "pTreated\ra\r\r",
     delete,
-    "o\r\x151\r\r\r",
-    "o\r\r\x15weighted line\r\x151\r",
-    "o\r\r\x154pl\r\r",
+    set_options(tolerance: "1"),
+    set_options(fit: "weighted line", recovery: "1"),
+    set_options(fit: "4pl"),
     "t",
     "{left.repeat(4)}{down}{right}{right}i{up}t",  // B3 is excluded at first, which stops a turn.
   ]
@@ -409,7 +416,7 @@ test "the panes count the doubtful wells, and list the standards' recoveries" {
 test "at 80 columns, neither the legend nor the tabs nor a stale export is cut short" {
   var desk = Desk.showing(with_a_poor_standard())
   desk.app.note_export("figure.csv", "figure.csv", [])
-  screen = desk.press("vvong/mL\r\r\x15weighted 4pl\r\r")
+  screen = desk.press("vv" + set_options(unit: "ng/mL", fit: "weighted 4pl"))
   expect line_of(screen, "v concentrations").ends_with("? doubt x excluded <> outside")
   expect line_of(screen, "Tab").ends_with("standards ng/mL")
   expect screen.contains("changed since the export")
@@ -417,7 +424,7 @@ test "at 80 columns, neither the legend nor the tabs nor a stale export is cut s
 
 test "on an empty plate each pane says what it lacks, and the plot's tab is line even under 4pl" {
   var desk = Desk.new()
-  expect line_of(desk.press("o\r\r\x154pl\r\r"), "Tab")
+  expect line_of(desk.press(set_options(fit: "4pl")), "Tab")
     == "Tab groups specimens exclusions (0) line standards"
   expect desk.app.plate.fit == :logistic
   hints = [
@@ -449,7 +456,7 @@ test "a long list of results scrolls" {
   for well in 12..96 { fill(edit sheet, well, sample("group {well}", "a"), [0.5]) }
   var desk = Desk.showing(sheet)
   expect not desk.press("").contains("group 95")
-  expect desk.press("\x1b[6~".repeat(12)).contains("group 95")
+  expect desk.press(page_down.repeat(12)).contains("group 95")
 }
 
 test "? lists the keys, and takes no command while it's open" {
@@ -460,10 +467,9 @@ test "? lists the keys, and takes no command while it's open" {
 
 test "a paste is one step, and can't change an excluded well" {
   var desk = Desk.new()
-  expect desk.press(down + "\x1b[200~1\t2\r\x1b[201~").contains("B 1.000 2.000")
-  expect desk.press("\x1b[200~1\t3\x1b[201~")
-    .contains("Pasted 2 readings. That replaced or cleared 1")
-  screen = desk.press("uxbubble\r\x1b[200~5\t6\x1b[201~")
+  expect desk.press(down + pasted("1\t2\r")).contains("B 1.000 2.000")
+  expect desk.press(pasted("1\t3")).contains("Pasted 2 readings. That replaced or cleared 1")
+  screen = desk.press("uxbubble\r" + pasted("5\t6"))
   expect screen.contains("B1 is excluded") and screen.contains("B 1.000x2.000")
 }
 
@@ -586,7 +592,7 @@ test "no keys make it panic, or change a reading while it stays excluded" (
     "0.4\r",
     "-1e30\r",
     "1e-30\r",
-    "\x1b[200~1\t2\x1b[201~",
+    pasted("1\t2"),
   ]
   var desk = Desk.showing(calibrated(), (size.0, size.1))
   for choice in choices.first_items(40) {

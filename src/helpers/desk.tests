@@ -5,15 +5,6 @@ import ../app { App }
 import ../plate { Plate }
 import ../view
 
-pub const up = "\x1b[A"
-pub const down = "\x1b[B"
-pub const right = "\x1b[C"
-pub const left = "\x1b[D"
-pub const shift_down = "\x1b[1;2B"
-pub const shift_right = "\x1b[1;2C"
-pub const delete = "\x1b[3~"
-pub const escape = "\x1b"
-
 pub data Desk { app: App, session: ui.Session }
 
 pub fn Desk.new(size: (Int, Int) = (80, 24)) -> Desk {
