@@ -24,3 +24,9 @@ pub fn Desk.press(edit self, keys: Str) -> Text {
 pub fn Desk.showing(sheet: Plate, size: (Int, Int) = (80, 24)) -> Desk {
   Desk { app: App.new("plate.json", sheet), session: ui.Session.new(size) }
 }
+
+// Returns the words of the first line that starts so.
+pub fn line_of(screen: Str, start: Str) -> Text {
+  line = screen.lines().first_where(it => it.starts_with(start)) else return ""
+  line.words().list().join(" ")
+}
