@@ -6,8 +6,8 @@ import ./groups { Group, Tally }
 import ./number { rounded }
 import ./plate { Plate, Role }
 import ./recovery { Standard }
-import ./repeats
-import ./well { Well, well_count, well_name }
+import ./warnings { Warnings }
+import ./well { well_count, well_name }
 
 type Cells = List<Text>
 
@@ -29,23 +29,22 @@ pub fn first_line(worksheet_name: Str) -> Text {
 pub fn text(sheet: Plate, worksheet_name: Str) -> Text {
   spec analyzed = analysis.analyze(sheet)
   spec checked = recovery.standards(analyzed, sheet.recovery_limit)
-  spec in_doubt = recovery.doubtful(analyzed, checked)
+  spec warned = Warnings.of(analyzed, sheet.tolerance, sheet.recovery_limit)
   claim result.contains(section("Exclusions", exclusion_rows(sheet)))
   claim result.contains(section("Calibration", calibration_rows(analyzed, sheet)))
   claim result.contains(section("Standards", standard_rows(checked)))
-  claim result.contains(section("Wells", well_rows(analyzed, in_doubt, sheet)))
+  claim result.contains(section("Wells", well_rows(analyzed, warned, sheet)))
 
   results = analysis.analyze(sheet)
-  standards = recovery.standards(results, sheet.recovery_limit)
-  doubtful = recovery.doubtful(results, standards)
-  summary = groups.summarize(results, doubtful)
+  warnings = Warnings.of(results, sheet.tolerance, sheet.recovery_limit)
+  summary = groups.summarize(results, warnings.doubtful)
   first_line(worksheet_name)
     + section("Groups", group_rows(summary, sheet.unit))
     + section("Exclusions", exclusion_rows(sheet))
     + section("Specimens", specimen_rows(summary))
     + section("Calibration", calibration_rows(results, sheet))
-    + section("Standards", standard_rows(standards))
-    + section("Wells", well_rows(results, doubtful, sheet))
+    + section("Standards", standard_rows(warnings.standards))
+    + section("Wells", well_rows(results, warnings, sheet))
 }
 
 fn section(title: Str, rows: [Cells]) -> Text { "\r\n{title}\r\n{to_csv(rows)}" }
@@ -200,7 +199,7 @@ fn standard_rows(standards: [Standard]) -> List<Cells> {
 }
 
 // A well that has a reading and no label is listed too, so taking a label off hides nothing.
-fn well_rows(results: Analysis, doubtful: [Well], sheet: Plate) -> List<Cells> {
+fn well_rows(results: Analysis, warnings: Warnings, sheet: Plate) -> List<Cells> {
   // Every well with a label or a reading has a row, with its status and whether it's doubtful, and
   // with no concentration unless it was measured.
   claim every well in 0..well_count {
@@ -210,12 +209,11 @@ fn well_rows(results: Analysis, doubtful: [Well], sheet: Plate) -> List<Cells> {
           and row[0] == well_name(well)
           and row[4] == analysis.status_text(results.wells[well].status)
           and (results.wells[well].status is :measured(_) or row[3] == "")
-          and (row[11] == "yes") == doubtful.has(well)
+          and (row[11] == "yes") == warnings.doubtful.has(well)
       }
     }
   }
 
-  disagreeing = repeats.disagreeing(results, sheet.tolerance)
   headings: Cells = ["Well", "Reading", "Net", "Concentration", "Status", "Disagrees with repeats"]
   var rows: List<Cells> = [headings + role_headings + ["Doubtful"]]
   for well in 0..well_count {
@@ -227,9 +225,9 @@ fn well_rows(results: Analysis, doubtful: [Well], sheet: Plate) -> List<Cells> {
       number_cell(result.net),
       if result.status is :measured(concentration) { number_cell(concentration) } else { "" },
       analysis.status_text(result.status),
-      flag_cell(disagreeing.has(well)),
+      flag_cell(warnings.disagreeing.has(well)),
     ]
-    rows.push(cells + role_cells(result.role) + [flag_cell(doubtful.has(well))])
+    rows.push(cells + role_cells(result.role) + [flag_cell(warnings.doubtful.has(well))])
   }
 
   rows

@@ -2,10 +2,11 @@
 import unicode
 import extra/term_ui as ui
 import extra/tui { Color, Frame, Style }
-import ./analysis { Analysis, Status, WellResult }
+import ./analysis { Status, WellResult }
 import ./app { App, Face }
 import ./number { fitted }
 import ./plate { Entry, Role }
+import ./warnings { Warnings }
 import ./well { Well, column_count, column_of, row_count, row_name, row_of, well_count }
 
 // The columns to the left of the wells, where the row letters are.
@@ -21,28 +22,14 @@ pub const disagreement = Style { color: :black, background: :yellow }
 // On a screen this tall, each well has a second line for its label.
 const tall_screen = 34
 
-// `questioned` has the doubtful wells, and those of poor standards.
-pub fn show(
-  app: App,
-  results: Analysis,
-  disagreeing: [Well],
-  questioned: [Well],
-  screen_rows: Int,
-) {
+pub fn show(app: App, warnings: Warnings, screen_rows: Int) {
   height = if screen_rows >= tall_screen and app.face != :labels { 2 } else { 1 }
   ui.canvas(height: :fixed(row_count * height + 1), (edit frame) => {
-    draw(edit frame, app, results, disagreeing, questioned, height)
+    draw(edit frame, app, warnings, height)
   })
 }
 
-fn draw(
-  edit frame: Frame,
-  app: App,
-  results: Analysis,
-  disagreeing: [Well],
-  questioned: [Well],
-  height: Int,
-) {
+fn draw(edit frame: Frame, app: App, warnings: Warnings, height: Int) {
   width = ((frame.columns - margin) / column_count).clamp(min_cell_width, max_cell_width)
 
   // On a narrow terminal, the plate scrolls sideways to keep the cursor in view.
@@ -61,12 +48,12 @@ fn draw(
   for well in 0..well_count {
     if column_of(well) < first_column { continue }
     left = margin + (column_of(well) - first_column) * width
-    disagrees = disagreeing.has(well)
+    disagrees = warnings.disagreeing.has(well)
     top = 1 + row_of(well) * height
     style = well_style(app, well, disagrees)
-    (entry, result) = (app.plate.entries[well], results.wells[well])
+    (entry, result) = (app.plate.entries[well], app.results.wells[well])
     text = cell(entry, result, app.face, width - 1)
-      + mark(result.status, disagrees, questioned.has(well))
+      + mark(result.status, disagrees, warnings.doubtful.has(well), warnings.poor.has(well))
     frame.put(left, top, text, style)
     if height == 2 {
       label = cell(entry, result, :labels, width - 1) + " "
@@ -75,13 +62,14 @@ fn draw(
   }
 }
 
-table mark(status: Status, disagrees: Bool, is_questioned: Bool) -> Str {
-  :excluded    | _     | _     => "x"
-  :below_range | _     | _     => "<"
-  :above_range | _     | _     => ">"
-  _            | true  | _     => "!"
-  _            | false | true  => "?"
-  _            | false | false => " "
+table mark(status: Status, disagrees: Bool, is_doubtful: Bool, is_poor: Bool) -> Str {
+  :excluded    | _     | _     | _     => "x"
+  :below_range | _     | _     | _     => "<"
+  :above_range | _     | _     | _     => ">"
+  _            | true  | _     | _     => "!"
+  _            | false | true  | _     => "?"
+  _            | false | false | true  => "?"
+  _            | false | false | false => " "
 }
 
 fn cell(entry: Entry, result: WellResult, face: Face, width: Int) -> Text {

@@ -9,19 +9,21 @@ import ./number { rounded }
 import ./plate { Plate }
 import ./plot
 import ./recovery { Standard }
-import ./well { Well, well_name }
+import ./warnings { Warnings }
+import ./well { well_name }
 
 // A longer name would push the numbers off the screen. The figure data has it whole.
 const name_width = 16
 
-pub fn show(app: App, results: Analysis, standards: [Standard], doubtful: [Well]) {
+pub fn show(app: App, warnings: Warnings) {
+  results = app.results.value
   show_tabs(app)
   match app.pane {
-    :groups => show_groups(groups.summarize(results, doubtful))
-    :specimens => show_specimens(groups.summarize(results, doubtful))
+    :groups => show_groups(groups.summarize(results, warnings.doubtful))
+    :specimens => show_specimens(groups.summarize(results, warnings.doubtful))
     :exclusions => show_exclusions(app.plate)
     :line => show_line(results)
-    :standards => show_standards(standards)
+    :standards => show_standards(warnings.standards)
   }
 
   if app.is_export_stale() {

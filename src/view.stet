@@ -2,7 +2,7 @@
 import unicode
 import extra/term_ui as ui
 import extra/tui { Key, Style }
-import ./analysis { Calibration, WellResult }
+import ./analysis
 import ./app { App }
 import ./calibration { Shape }
 import ./form { Form }
@@ -10,8 +10,7 @@ import ./grid
 import ./help
 import ./number { rounded }
 import ./panes
-import ./recovery
-import ./repeats
+import ./warnings { Warnings }
 
 const alarm = Style { color: :red, bold: true }
 
@@ -32,28 +31,13 @@ fn show_screen(edit app: App, columns: Int, rows: Int) {
 
   if app.save_problem is some(problem) { ui.text("NOT SAVED: {problem}", style: alarm) }
 
-  results = app.results.value
-  disagreeing = repeats.disagreeing(results, app.plate.tolerance)
-  standards = recovery.standards(results, app.plate.recovery_limit)
-  doubtful = recovery.doubtful(results, standards)
-  var questioned = copy doubtful
-  for well, result in results.wells {
-    if recovery.is_poor_standard(result.role, standards) { questioned.push(well) }
-  }
-
-  grid.show(app, results, disagreeing, questioned, rows)
-  ui.text(
-    describe_cursor(
-      app,
-      results.wells[app.cursor],
-      disagreeing.has(app.cursor),
-      questioned.has(app.cursor),
-    )
-  )
-  show_calibration(app, results.calibration, standards.count(it => it.is_poor()), columns)
+  warnings = Warnings.of(app.results.value, app.plate.tolerance, app.plate.recovery_limit)
+  grid.show(app, warnings, rows)
+  ui.text(describe_cursor(app, warnings))
+  show_calibration(app, warnings, columns)
   if app.obstacle is not none { return ask_to_replace(edit app) }
   if app.form is not none { return show_form(edit app) }
-  panes.show(app, results, standards, doubtful)
+  panes.show(app, warnings)
   handle_keys(edit app)
   match app.notice {
     :nothing => {}
@@ -74,8 +58,9 @@ fn show_help(edit app: App) {
   })
 }
 
-fn describe_cursor(app: App, result: WellResult, disagrees: Bool, is_questioned: Bool) -> Text {
+fn describe_cursor(app: App, warnings: Warnings) -> Text {
   entry = app.plate.entries[app.cursor]
+  result = app.results.wells[app.cursor]
   var facts: List<Text> = [app.block().name(), result.role.described()]
   facts.push(entry.reading().map(it => it.written()) else "no reading")
   if result.net is some(net) { facts.push("net {rounded(net, 4)}") }
@@ -85,22 +70,21 @@ fn describe_cursor(app: App, result: WellResult, disagrees: Bool, is_questioned:
     else => {}
   }
 
-  if is_questioned {
-    facts.push(if result.role is :standard(_) { "poor" } else { "doubtful" })
-  }
-
-  if disagrees { facts.push("disagrees") }
+  if warnings.poor.has(app.cursor) { facts.push("poor") }
+  if warnings.doubtful.has(app.cursor) { facts.push("doubtful") }
+  if warnings.disagreeing.has(app.cursor) { facts.push("disagrees") }
   if entry is :excluded(_, reason) { facts.push("excluded: {reason}") }
   facts.join("  ")
 }
 
 // If the range doesn't fit on the row, it goes on the next, unless a form needs that.
-fn show_calibration(app: App, calibration: Calibration, poor_count: Int, columns: Int) {
+fn show_calibration(app: App, warnings: Warnings, columns: Int) {
   fit = app.plate.fit.title
-  match calibration {
+  match app.results.calibration {
     :impossible(reason) =>
       ui.label("No {fit} yet: {reason.message}.", style: Style { color: :yellow })
     :fitted(curve) => {
+      poor_count = warnings.standards.count(it => it.is_poor())
       summary =
         "{fit}, {poor_count} poor   {equation(curve.shape)}   R² {curve.r_squared().to_fixed(4)}"
       range = "range {curve.concentrations.low} to {curve.concentrations.high}"
