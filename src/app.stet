@@ -1,6 +1,7 @@
 // The state of the interface, and what the user can do to it. Nothing here uses a port.
 import unicode
 import ./analysis { Analysis, analyze }
+import ./exports { ExportLog, FileInTheWay }
 import ./form { Form, Question, Refusal }
 import ./labels { Label }
 import ./plate { Percent, Plate, Reason, Role, Update, parse_fit, parse_reading }
@@ -16,29 +17,17 @@ pub type Face = readings | net | concentrations | labels
 // Which results are shown below the grid.
 pub type Pane = groups | specimens | exclusions | line | standards
 
-// A file that an export would replace, and that isn't as this run left it.
-pub data Obstacle {
-  name: Text,
-  contents: Frozen<List<u8>>,
-  // Whether she has just agreed to replace it, when it held something else.
-  has_changed: Bool,
-}
-
 // Work on a file, which is left for the module that may use files. `replace` is an export over a
 // file that she has agreed to replace.
-pub type Request = load(Text) | export(Text) | replace(Obstacle)
-
-data Export { name: Text, plate: Frozen<Plate> }
+pub type Request = load(Text) | export(Text) | replace(FileInTheWay)
 
 pub type App {
   // The worksheet's file name, without its folder.
   pub readonly worksheet_name: Text,
   pub request: Request? = none,
-  last_export: Export? = none,
-  // What this run last exported to each file, by the file's real path.
-  exported: Map<Text, Frozen<List<u8>>> = Map(),
+  pub readonly exports: ExportLog = ExportLog.new(),
   // The file that the screen is asking about.
-  pub obstacle: Obstacle? = none,
+  pub file_in_the_way: FileInTheWay? = none,
   pub readonly plate: Plate,
   // Kept, since fitting 4pl is too slow to do for every key.
   pub readonly results: Frozen<Analysis>,
@@ -283,35 +272,26 @@ pub fn App.ask_what_to_load(edit self) { @ask(:load, [""]) }
 pub fn App.load(edit self, file: [u8]) { @take_readings(readings.from_file(file), "Loaded") }
 
 pub fn App.ask_where_to_export(edit self) {
-  @ask(:export, [@last_export?.name else "{@worksheet_name.trim_suffix(".json")}-figure.csv"])
+  @ask(:export, [@exports.latest_name() else "{@worksheet_name.trim_suffix(".json")}-figure.csv"])
 }
 
 pub fn App.note_export(edit self, name: Str, real_path: Str, take contents: List<u8>) {
-  @exported[real_path] = Frozen.of(contents)
-  @last_export = Export { name, plate: Frozen.of(@plate) }
+  @exports.add(name, real_path, @plate, contents)
   count = @plate.exclusions().size.with_noun("exclusion", "exclusions")
   @notice = :done("Exported {name}, with {count}.")
 }
 
-pub fn App.last_exported(self, real_path: Str, contents: [u8]) -> Bool {
-  @exported.get(real_path) is some(written) and written.value == contents
-}
-
 // A no returns to the form.
-pub fn App.answer(edit self, is_yes: Bool) {
-  obstacle = @obstacle.take() else return
-  if is_yes { @request = :replace(obstacle) } else { @reopen(:export(obstacle.name), "") }
-}
-
-pub fn App.is_export_stale(self) -> Bool {
-  @last_export is some(export) and export.plate.value != @plate
+pub fn App.answer_whether_to_replace(edit self, is_yes: Bool) {
+  file = @file_in_the_way.take() else return
+  if is_yes { @request = :replace(file) } else { @reopen(:export(file.name), "") }
 }
 
 // Asks again, after a request that wasn't carried out.
 pub fn App.reopen(edit self, request: Request, problem: Str) {
   @form = match request {
     :load(name) => Form { question: :load, answers: [name], problem }
-    :export(name) | :replace(Obstacle { name, .. }) => Form {
+    :export(name) | :replace(FileInTheWay { name, .. }) => Form {
       question: :export,
       answers: [name],
       problem,

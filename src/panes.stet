@@ -26,7 +26,7 @@ pub fn show(app: App, warnings: Warnings) {
     :standards => show_standards(warnings.standards)
   }
 
-  if app.is_export_stale() {
+  if app.exports.has_plate_changed(app.plate) {
     ui.label("changed since the export", style: Style { color: :yellow })
   }
 }

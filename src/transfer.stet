@@ -1,7 +1,8 @@
 // Loads an instrument's file and exports the figure data, when the user asks.
 import io
 import system
-import ./app { App, Obstacle }
+import ./app { App }
+import ./exports { FileInTheWay }
 import ./figure
 import ./form { Refusal }
 
@@ -14,7 +15,7 @@ pub fn serve(edit app: App, worksheet: Path) {
     :replace(agreed) => export(edit app, agreed.name, agreed.contents.value, worksheet)
   } catch e {
     match e {
-      Obstacle(obstacle) => app.obstacle = obstacle
+      FileInTheWay(file) => app.file_in_the_way = file
       Refusal(refusal) => app.reopen(request, refusal.message)
       io.Error(problem) => app.reopen(request, problem.unquoted())
     }
@@ -58,8 +59,8 @@ fn export(edit app: App, name: Str, agreed: [u8]?, worksheet: Path) {
       fail Refusal { message: "That file isn't this worksheet's figure data. Choose another name." }
     }
 
-    if found != agreed and not app.last_exported(io.real_path(path), found) {
-      fail Obstacle { name, contents: Frozen.of(copy found), has_changed: agreed is not none }
+    if found != agreed and not app.exports.is_file_untouched(io.real_path(path), found) {
+      fail FileInTheWay { name, contents: Frozen.of(copy found), has_changed: agreed is not none }
     }
 
     copy contents

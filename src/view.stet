@@ -35,7 +35,7 @@ fn show_screen(edit app: App, columns: Int, rows: Int) {
   grid.show(app, warnings, rows)
   ui.text(describe_cursor(app, warnings))
   show_calibration(app, warnings, columns)
-  if app.obstacle is not none { return ask_to_replace(edit app) }
+  if app.file_in_the_way is not none { return ask_to_replace(edit app) }
   if app.form is not none { return show_form(edit app) }
   panes.show(app, warnings)
   handle_keys(edit app)
@@ -129,11 +129,11 @@ fn show_form(edit app: App) {
 
 // It takes every key, even Ctrl-C, so that the answer does nothing else.
 fn ask_to_replace(edit app: App) {
-  obstacle = app.obstacle else return
+  file = app.file_in_the_way else return
   ui.panel(form.title(:export), () => {
-    ui.text("Replace {obstacle.name}?", style: alarm)
+    ui.text("Replace {file.name}?", style: alarm)
     ui.text(
-      if obstacle.has_changed {
+      if file.has_changed {
         "It changed while you were being asked, so it hasn't been replaced."
       } else {
         "It may be another plate's figure data, or have been edited since it was exported."
@@ -144,7 +144,7 @@ fn ask_to_replace(edit app: App) {
   ui.spacer()
   ui.label("y replace it  Any other key leave it alone", style: Style { dim: true })
   ui.intercept_keys(event => {
-    app.answer(is_yes: event is :key(:char('y'), :plain))
+    app.answer_whether_to_replace(is_yes: event is :key(:char('y'), :plain))
     true
   })
 }
