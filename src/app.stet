@@ -84,6 +84,17 @@ pub fn App.next_face(edit self) { @face = Face.all[(Int(@face) + 1) % Face.all.s
 
 pub fn App.next_pane(edit self) { @pane = Pane.all[(Int(@pane) + 1) % Pane.all.size] }
 
+// Replaces the plate and its results together, and returns the old plate. It isn't a method, since
+// undo and redo call it halfway through a step, when App's claims don't hold.
+fn switch_plate(
+  edit current: Plate,
+  edit results: Frozen<Analysis>,
+  take next: Plate,
+) -> Frozen<Plate> {
+  results = Frozen.of(analyze(next))
+  Frozen.of(replace(edit current, next))
+}
+
 // Every command changes the plate through here, so that it's one step to undo.
 fn App.commit(edit self, take changed: Plate) {
   proved require @plate.shares_excluded_readings(changed)
@@ -92,22 +103,19 @@ fn App.commit(edit self, take changed: Plate) {
   @notice = :nothing
   @drop_block()
   if changed == @plate { return }
-  @past.push(Frozen.of(replace(edit @plate, changed)))
-  @results = Frozen.of(analyze(@plate))
+  @past.push(switch_plate(edit @plate, edit @results, changed))
   @undone.clear()
 }
 
 pub fn App.undo(edit self) {
   earlier = @past.pop() else return @refuse("There's nothing to undo.")
-  @undone.push(Frozen.of(replace(edit @plate, earlier.value)))
-  @results = Frozen.of(analyze(@plate))
+  @undone.push(switch_plate(edit @plate, edit @results, earlier.value))
   @notice = :done("Undone.")
 }
 
 pub fn App.redo(edit self) {
   later = @undone.pop() else return @refuse("There's nothing to redo.")
-  @past.push(Frozen.of(replace(edit @plate, later.value)))
-  @results = Frozen.of(analyze(@plate))
+  @past.push(switch_plate(edit @plate, edit @results, later.value))
   @notice = :done("Redone.")
 }
 
@@ -145,7 +153,8 @@ fn keeps_its_reading(well: Well) -> Text {
   "Nothing changed: {well_name(well)} is excluded, so it keeps its reading. Include it first."
 }
 
-// `typed` is the key that began the number, if one did.
+// `typed` is the digit or sign that opened the form, even one such as > that no reading has.
+// Without it, the form has the well's reading.
 pub fn App.ask_for_reading(edit self, typed: Char?) {
   @drop_block()
   entry = @plate.entries[@cursor]
