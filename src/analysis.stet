@@ -81,19 +81,24 @@ spec fn counted_standards(sheet: Plate) -> [Point] {
   })
 }
 
-spec fn is_status_of(status: Status, sheet: Plate, well: Well, fitted: Calibration) -> Bool {
+spec fn is_status_of(
+  status: Status,
+  sheet: Plate,
+  well: Well,
+  curve_or_reason: Calibration,
+) -> Bool {
   match (sheet.entries[well], sheet.roles[well]) {
     (:excluded(_, _), _) => status is :excluded
     (_, :unlabeled) => status is :unlabeled
     (:empty, _) => status is :no_reading
     (:included(:overflow), _) => status is :overflow
     (_, :blank) => status is :calibrates
-    (_, :standard(_)) => if fitted is :fitted(_) {
+    (_, :standard(_)) => if curve_or_reason is :fitted(_) {
       status is :calibrates
     } else {
       status is :no_curve
     }
-    (_, :sample(sample)) => match (fitted, net_reading(sheet, well)) {
+    (_, :sample(sample)) => match (curve_or_reason, net_reading(sheet, well)) {
       (:fitted(curve), some(net)) => match curve.estimate(net) {
         :within(found) => identical(status, :measured(found * sample.dilution))
         :below => status is :below_range
@@ -200,7 +205,7 @@ pub proof fn a_concentration_lies_between_standards(sheet: Plate, well: Well) {
 }
 
 // With no curve, nothing is called used but a blank.
-pub proof fn without_a_line_only_blanks_are_used(sheet: Plate, well: Well) {
+pub proof fn without_a_calibration_only_blanks_are_used(sheet: Plate, well: Well) {
   claim if analyze(sheet) returns results
       and results.calibration is :impossible(_)
       and status_text(results.wells[well].status) == "used" {
@@ -237,15 +242,20 @@ fn from_signals(roles: [Role], signals: [Signal], kind: Fit) -> Analysis {
   blank = mean(blanks_of(roles, signals))
   nets = signals.map(signal => net_of(signal, blank))
   points = points_of(roles, nets)
-  fitted = calibrate(blank, points, kind)
-  Analysis { blank, points, calibration: fitted, wells: well_results(roles, signals, nets, fitted) }
+  curve_or_reason = calibrate(blank, points, kind)
+  Analysis {
+    blank,
+    points,
+    calibration: curve_or_reason,
+    wells: well_results(roles, signals, nets, curve_or_reason),
+  }
 }
 
 fn well_results(
   roles: [Role],
   signals: [Signal],
   nets: [F64?],
-  fitted: Calibration,
+  curve_or_reason: Calibration,
 ) -> List<WellResult> {
   require roles.size == well_count, signals.size == well_count, nets.size == well_count
 
@@ -255,7 +265,7 @@ fn well_results(
     role: roles[well],
     counted: if signals[well] is :value(reading) { reading } else { none },
     net: nets[well],
-    status: status_of(roles[well], signals[well], nets[well], fitted),
+    status: status_of(roles[well], signals[well], nets[well], curve_or_reason),
   })
 }
 
@@ -308,14 +318,14 @@ fn calibrate(blank: F64?, points: [Point], kind: Fit) -> Calibration {
   :fitted(calibration.fit(points, kind) catch reason { return :impossible(reason) })
 }
 
-fn status_of(role: Role, signal: Signal, net: F64?, fitted: Calibration) -> Status {
+fn status_of(role: Role, signal: Signal, net: F64?, curve_or_reason: Calibration) -> Status {
   claim never panics
 
   // A well's concentration is one from within the standards' range, times its dilution.
   claim if result is :measured(concentration) {
     role is :sample(sample)
       and signal is :value(_)
-      and fitted is :fitted(curve)
+      and curve_or_reason is :fitted(curve)
       and net is some(reading)
       and curve.estimate(reading) is :within(found)
       and identical(concentration, found * sample.dilution)
@@ -330,7 +340,7 @@ fn status_of(role: Role, signal: Signal, net: F64?, fitted: Calibration) -> Stat
   }
 
   if role is :blank { return :calibrates }
-  (:fitted(curve), some(reading)) = (fitted, net) else return :no_curve
+  (:fitted(curve), some(reading)) = (curve_or_reason, net) else return :no_curve
   :sample(sample) = role else return :calibrates
   match curve.estimate(reading) {
     :within(found) => :measured(found * sample.dilution)

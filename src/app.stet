@@ -15,7 +15,13 @@ pub type Notice = nothing | done(Text) | refused(Text)
 pub type Face = readings | net | concentrations | labels
 
 // Which results are shown below the grid.
-pub type Pane = groups | specimens | exclusions | line | standards
+pub table Pane | title: Str {
+  groups       | "groups"
+  specimens    | "specimens"
+  exclusions   | "exclusions"
+  plot         | "line"
+  standards    | "standards"
+}
 
 // Work on a file, which is left for the module that may use files. `replace` is an export over a
 // file that she has agreed to replace.

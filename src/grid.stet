@@ -4,7 +4,7 @@ import extra/term_ui as ui
 import extra/tui { Color, Frame, Style }
 import ./analysis { Status, WellResult }
 import ./app { App, Face }
-import ./number { fitted }
+import ./number { to_width }
 import ./plate { Entry, Role }
 import ./warnings { Warnings }
 import ./well { Well, column_count, column_of, row_count, row_name, row_of, well_count }
@@ -75,7 +75,7 @@ table mark(status: Status, disagrees: Bool, is_doubtful: Bool, is_poor: Bool) ->
 fn cell(entry: Entry, result: WellResult, face: Face, width: Int) -> Text {
   text = match face {
     :readings => reading_text(entry, width)
-    :net => if result.net is some(net) { fitted(net, width) } else { "·" }
+    :net => if result.net is some(net) { to_width(net, width) } else { "·" }
     :concentrations => concentration_text(result, width)
     :labels => label_text(result.role, width)
   }
@@ -85,7 +85,7 @@ fn cell(entry: Entry, result: WellResult, face: Face, width: Int) -> Text {
 
 fn concentration_text(result: WellResult, width: Int) -> Text {
   match result.status {
-    :measured(concentration) => fitted(concentration, width)
+    :measured(concentration) => to_width(concentration, width)
     :calibrates => label_text(result.role, width)
     :no_curve if result.role is :standard(_) => label_text(result.role, width)
     :below_range => "low"
@@ -99,7 +99,7 @@ fn concentration_text(result: WellResult, width: Int) -> Text {
 fn reading_text(entry: Entry, width: Int) -> Text {
   reading = entry.reading() else return "·"
   match reading {
-    :value(number) => fitted(number, width)
+    :value(number) => to_width(number, width)
     :overflow => "OVER"
   }
 }
@@ -110,7 +110,7 @@ fn label_text(role: Role, width: Int) -> Text {
     :blank => "blank"
     :standard(concentration) => {
       exact = "S{concentration}"
-      if exact.size <= width { exact } else { "S{fitted(concentration, width - 1)}" }
+      if exact.size <= width { exact } else { "S{to_width(concentration, width - 1)}" }
     }
     // Specimens' names tend to differ at the end, as in mouse 1 and mouse 2.
     :sample(sample) => unicode.truncate_start(sample.specimen, width)

@@ -226,16 +226,16 @@ fn outcome_of(well: ModelWell, fit: Fit?, verdicts: [(Int, Text)]) -> Outcome {
   if well.raw is :overflow { return Outcome { well, status: "overflow" } }
   :value(reading) = well.raw else return Outcome { well, status: "no reading" }
   if well.label is :blank { return Outcome { well, status: "used" } }
-  line = fit else return Outcome { well, status: "no calibration" }
+  curve = fit else return Outcome { well, status: "no calibration" }
   :sample(_, _, fold) = well.label else return Outcome { well, status: "used" }
-  found = line.read_off(whole(reading))
+  found = curve.read_off(whole(reading))
   (below, above) = ("below range", "above range")
-  (if_dim, if_bright) = if line.rises() { (below, above) } else { (above, below) }
-  if whole(reading).is_below(line.dimmest) { return Outcome { well, status: if_dim } }
-  if line.brightest.is_below(whole(reading)) { return Outcome { well, status: if_bright } }
-  width = line.strongest - line.weakest
-  if found.is_under(whole(line.weakest), width) { return Outcome { well, status: below } }
-  if found.is_over(whole(line.strongest), width) { return Outcome { well, status: above } }
+  (if_dim, if_bright) = if curve.rises() { (below, above) } else { (above, below) }
+  if whole(reading).is_below(curve.dimmest) { return Outcome { well, status: if_dim } }
+  if curve.brightest.is_below(whole(reading)) { return Outcome { well, status: if_bright } }
+  width = curve.strongest - curve.weakest
+  if found.is_under(whole(curve.weakest), width) { return Outcome { well, status: below } }
+  if found.is_over(whole(curve.strongest), width) { return Outcome { well, status: above } }
   Outcome {
     well,
     status: "used",
@@ -256,11 +256,11 @@ fn disagrees(well: ModelWell, wells: [ModelWell], fit: Fit?, tolerance: Int) -> 
   repeats = readings_of(wells, well.contents()).sorted()
   median = average([repeats[(repeats.size - 1) / 2], repeats[repeats.size / 2]])
   gap = Fraction { top: (2 * reading - median.top).abs(), bottom: 2 }
-  line = fit else return exceeds(gap, tolerance, median, whole(0))
+  curve = fit else return exceeds(gap, tolerance, median, whole(0))
   blank = average(readings_of(wells, :blank))
   exceeds(gap, tolerance, median, blank)
-    and exceeds(gap, 1, line.dimmest, blank)
-    and exceeds(gap, 1, line.brightest, blank)
+    and exceeds(gap, 1, curve.dimmest, blank)
+    and exceeds(gap, 1, curve.brightest, blank)
 }
 
 fn words(texts: [Text]) -> Row { texts.map(text => Cell.word(text)) }
@@ -345,19 +345,19 @@ fn specimen_rows(members: [Outcome]) -> List<Row> {
 
 fn numbers_row(title: Str, values: [F64?]) -> Row { words([title]) + values.map(optional) }
 
-fn line_rows(wells: [ModelWell], blank: F64?, fit: Fit?, options: Options) -> List<Row> {
+fn curve_rows(wells: [ModelWell], blank: F64?, fit: Fit?, options: Options) -> List<Row> {
   background = blank else return [words(["No line", "no blank has a reading that counts"])]
   if has_too_few(wells, options) {
     count = if options.fit.ends_with("4pl") { "five" } else { "two" }
     return [words(["No line", "it needs readings for {count} different standards"])]
   }
 
-  line =
+  curve =
     fit else return [words(["No line", "the standards' readings don't change with concentration"])]
 
   points = weighed(wells, background, options)
-  ends: List<F64?> = [line.dimmest, line.brightest].map(it => it.float() / 1000.0 - background)
-  numbers: List<(Text, F64)> = match line.formula {
+  ends: List<F64?> = [curve.dimmest, curve.brightest].map(it => it.float() / 1000.0 - background)
+  numbers: List<(Text, F64)> = match curve.formula {
     :line(sums) => {
       slope = F64(sums.xy) / F64(sums.xx) / 1000.0
       [
@@ -381,7 +381,7 @@ fn line_rows(wells: [ModelWell], blank: F64?, fit: Fit?, options: Options) -> Li
   }
 
   numbers.map(it => numbers_row(it.0, [it.1])) + [
-    words(["Standards from and to", "{line.weakest}", "{line.strongest}"]),
+    words(["Standards from and to", "{curve.weakest}", "{curve.strongest}"]),
     numbers_row("Net readings from and to", ends),
   ]
 }
@@ -437,7 +437,7 @@ pub fn sections(wells: [ModelWell], options: Options) -> List<(Text, List<Row>)>
     ("Groups", groups.map(members => group_row(members, unit))),
     ("Exclusions", if exclusions.is_empty() { [words(["none"])] } else { exclusions }),
     ("Specimens", groups.flat_map(specimen_rows)),
-    ("Calibration", settings + line_rows(wells, blank, fit, options)),
+    ("Calibration", settings + curve_rows(wells, blank, fit, options)),
     ("Standards", standard_rows(outcomes, blank, fit, limit)),
     ("Wells", well_rows),
   ]

@@ -25,7 +25,7 @@ fn scientific(x: F64, digits: Int) -> (F64, Int) {
 }
 
 // Writes a number for a cell of the grid. It loses precision to fit, but never its magnitude.
-pub fn fitted(x: F64, width: Int) -> Text {
+pub fn to_width(x: F64, width: Int) -> Text {
   if x == 0.0 { return "0" }
   if x.abs() >= 0.001 {
     most_places = if x.abs() < 10.0 { 3 } else if x.abs() < 100.0 { 2 } else { 1 }
@@ -48,16 +48,20 @@ expect parse_number(" 1.5E+03 ") == 1500.0 and parse_number("-.25") == -0.25
 expect ["", "nan", "inf", "1e31", "1e-31", "1,5", "1 2"].all(text => parse_number(text) is none)
 expect rounded(0.1 + 0.2, 6) == "0.3" and rounded(-1234567.0, 4) == "-1235000"
 expect rounded(9.99996, 4) == "10" and rounded(1.2345e-9, 3) == "1.23e-9"
-expect fitted(0.1, 5) == "0.100" and fitted(-0.123, 5) == "-0.12" and fitted(1234.0, 9) == "1234"
-expect fitted(1234567.0, 5) == "1.2e6" and fitted(-0.002, 5) == "-2e-3"
+
+expect to_width(0.1, 5) == "0.100"
+  and to_width(-0.123, 5) == "-0.12"
+  and to_width(1234.0, 9) == "1234"
+
+expect to_width(1234567.0, 5) == "1.2e6" and to_width(-0.002, 5) == "-2e-3"
 
 test "a rounded number is close to the original" (x: Number) {
   shown = rounded(x, 6).to_float() else panic("it isn't a number")
   expect (shown - x).abs() <= x.abs() * 5.1e-6
 }
 
-test "a fitted number fits, and keeps its sign and magnitude" (x: Number) {
-  text = fitted(x, 5)
+test "a number fits its width, and keeps its sign and magnitude" (x: Number) {
+  text = to_width(x, 5)
   expect text.size <= 5
   if text.to_float() is some(shown) { expect (shown - x).abs() <= x.abs() }
 }

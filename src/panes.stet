@@ -22,7 +22,7 @@ pub fn show(app: App, warnings: Warnings) {
     :groups => show_groups(groups.summarize(results, warnings.doubtful))
     :specimens => show_specimens(groups.summarize(results, warnings.doubtful))
     :exclusions => show_exclusions(app.plate)
-    :line => show_line(results)
+    :plot => show_plot(results)
     :standards => show_standards(warnings.standards)
   }
 
@@ -36,7 +36,7 @@ fn show_tabs(app: App) {
   for pane in Pane.all {
     count = if pane is :exclusions { " ({app.plate.exclusions().size})" } else { "" }
     style = Style { reverse: pane == app.pane, dim: pane != app.pane }
-    runs.push(Run { text: " {pane.name}{count} ", style })
+    runs.push(Run { text: " {pane.title}{count} ", style })
   }
 
   runs.push(Run { text: "  {app.plate.unit}" })
@@ -92,7 +92,7 @@ fn show_exclusions(sheet: Plate) {
   show_table("exclusions", ["Well", "Label", "Reading", "Reason"], rows)
 }
 
-fn show_line(results: Analysis) {
+fn show_plot(results: Analysis) {
   :fitted(curve) = results.calibration else return show_hint("There's no calibration to plot yet.")
   ui.canvas((edit frame) => plot.draw(edit frame, curve, results.points))
 }

@@ -2,7 +2,7 @@
 import extra/tui { Frame, Style }
 import ./calibration { Curve, Point }
 import ./grid
-import ./number { fitted }
+import ./number { to_width }
 
 const label_width = 7
 
@@ -37,7 +37,7 @@ fn draw_axes(edit frame: Frame, across: Scale, down: Scale) {
   style = Style { dim: true }
   for row in 0..down.count { frame.put(label_width, row, "│", style) }
   for (row, net) in [(0, down.low), (down.count - 1, down.high)] {
-    frame.put(0, row, fitted(net, label_width).pad_start(label_width), style)
+    frame.put(0, row, to_width(net, label_width).pad_start(label_width), style)
   }
 
   frame.put(label_width, down.count, "└" + "─".repeat(across.count), style)
