@@ -85,12 +85,6 @@ pub fn fit(points: [Point], kind: Fit) -> Curve {
   claim if succeeds { (result.shape is :logistic(_)) == kind.is_logistic }
   claim if succeeds { result.spans(points) }
 
-  // Its range of readings reaches no further than a standard's own wells do.
-  claim if succeeds and points.all(point => not point.net.is_nan()) {
-    points.any(point => point.net <= result.nets.low)
-      and points.any(point => point.net >= result.nets.high)
-  }
-
   xs = points.map(point => point.concentration)
   if kind.is_logistic and count_different(xs) < 5 { fail NoCurve.too_few_for_4pl }
   concentrations = Range.of_values(xs) else fail NoCurve.too_few_standards

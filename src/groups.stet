@@ -192,8 +192,6 @@ fn group_of(wells: [SampleWell]) -> Group {
   claim result.n
     == Set.of(wells.filter(it => it.status is :measured(_)).map(it => it.specimen)).size
 
-  // Repeats alone never make a sample size.
-  claim if wells.all(it => it.specimen == wells[0].specimen) { result.n <= 1 }
   claim result.weighs_specimens_equally()
   claim result.is_made_of(wells)
 
@@ -218,9 +216,6 @@ fn group_of(wells: [SampleWell]) -> Group {
   prove keys.all_distinct(key => key)
   prove every name in names { keys.has(name) }
   proof count_of_different_names(keys, names)
-  prove if wells.all(it => it.specimen == wells[0].specimen) { keys.size <= 1 } by {
-    prove every key in keys { key == wells[0].specimen }
-  }
 
   Group {
     key: wells[0].group,

@@ -30,7 +30,8 @@ pub fn to_width(x: F64, width: Int) -> Text {
   if x.abs() >= 0.001 {
     most_places = if x.abs() < 10.0 { 3 } else if x.abs() < 100.0 { 2 } else { 1 }
     for places in reverse 0..=most_places {
-      text = x.to_fixed(places).trim_suffix(if x.abs() < 1000.0 { "" } else { ".0" }) + ""
+      fixed = x.to_fixed(places)
+      text = fixed.trim_suffix(if x.abs() < 1000.0 { "" } else { ".0" })
       if text.size <= width and text.to_float() != 0.0 { return text }
     }
   }
