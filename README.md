@@ -1,15 +1,56 @@
 # Assay Plate Worksheet
 
-A full-screen terminal program, shaped like a 96-well plate, that turns well readings into
-concentrations. You label blanks, standards and samples, and load, paste or type the readings. It
-subtracts the blanks, fits a line or a curve, says how well each standard reads back, and colors
-wells that disagree with their repeats. It exports group means and spreads in one CSV file, together
-with every exclusion.
+This program turns the readings from a 96-well plate into concentrations for a journal figure. It fills
+the terminal with a grid that's shaped like the plate. You label the blanks, standards and samples, and
+load, paste or type the readings. It subtracts the blanks, fits a line or a curve, says how well each
+standard reads back, and colors wells that disagree with their repeats. It then exports each group's mean
+and spreads in one CSV file, together with every exclusion.
+
+Its main rules are proved: a specimen counts once in n however many wells it has, no concentration is
+extrapolated beyond the standards, and no command changes an excluded well's reading. Loading readings,
+fitting the curve, printing the numbers and saving are only tested. [What's proved](#whats-proved) says
+where each proof stops.
+
+## A first plate
+Run these commands in the project's folder.
 
     stet build
     tmp/main plate.json
 
-The plate is saved in plate.json as you work, and is opened from there the next time.
+The plate is saved in plate.json as you work, and is opened from there the next time. This example starts
+with no plate.json and no plate-figure.csv. To mark a block, move to its first well with the arrows,
+press Space, and move to its last well. In a form, press Enter after each answer.
+
+1. Press `l`, and enter `demo/readings.csv`. The screen says "Loaded 96 readings."
+2. Mark A1 to A3, and press `b` to label them as blanks.
+3. Mark B1 to H3, and press `s` to label them as standards. Enter `12.5 25 50 100 150 200 250`, which is
+   one concentration for each row.
+4. Mark A4 to H6, and press `p` to label them as samples. Enter the group `Control` and the specimens
+   `1, 2, 3, 4, 5, 6, 7, 8`. Press Enter once more, to give no dilution.
+5. Label A7 to H9 in the same way, with the group `Low dose`, the same specimens and no dilution.
+6. Label A10 to H12 with the group `High dose`, the same specimens and the dilution `2`.
+7. C5 is yellow, because it disagrees with its repeats. Move there, press `x` to exclude it, and enter the
+   reason `bubble`. Control's mean goes from 65.49 to 62.73, and its n stays 8.
+8. Press `e` and Enter to export the figure data, and then `q` to quit.
+
+That writes plate-figure.csv, which begins like this.
+
+```csv
+Assay Plate Worksheet figure data,plate.json
+
+Groups
+Group,n (specimens),Mean,SD,SEM,Unit,Specimens left out,Wells used,Wells excluded,Wells out of range,Wells with no result,Wells doubtful
+Control,8,62.733821,8.9687275,3.170924,,0,23,1,0,0,0
+Low dose,8,124.78185,16.815734,5.9452597,,0,24,0,0,0,0
+High dose,7,362.19683,14.094355,5.3271653,,1,21,0,3,0,0
+
+Exclusions
+Well,Original reading,Reason,Role,Standard,Group,Specimen,Dilution
+C5,0.806,bubble,sample,,Control,3,1
+```
+
+High dose has an n of 7, because all three wells of its specimen 7 read above the highest standard. The
+rest of the file has the sections Specimens, Calibration, Standards and Wells.
 
 ## Keys
 | Key | What it does |
@@ -32,6 +73,7 @@ outside the standards' range. Otherwise it's marked `?` if it's doubtful, or is 
 `t` moves no label. An excluded well keeps its reading, so a turn that would change one is refused
 whole. Include that well first, and exclude the right one afterwards.
 
+## Loading and exporting
 A readings file is separated by commas, semicolons or tabs. It holds a grid with row letters and
 column numbers, a bare grid of 8 by 12, or lines such as `A1,0.25`. Titles and notes are passed over.
 A file is refused if some of its readings have no place on the plate, a row is too short or has lost
@@ -56,21 +98,28 @@ A sample well is doubtful if it's at a poor standard, or between one and the nex
 still count until you exclude them, and the figure data flags both.
 
 ## Limits
+**Fitting**
 - 4pl's search tries B from 0.2 to 5, and C from a thousandth of the lowest standard above 0 to a
   thousand times the highest. If the best curve is beyond those, you get the best within them, and A
   or D may be huge. It scans B in steps of 13%, and for each B scans C^B in steps of 65%. Each scan
   follows its four lowest dips to the bottom, so it could miss a narrower dip, or a fifth. Expect about
   six of the eight exported digits to be right, and fewer in A, B, C and D if the standards barely
   bend. A plate always gets the same curve.
-- An earlier version of this program doesn't keep a worksheet's fit or Recovery %.
+
+**Labels and names**
 - Case and spaces don't tell names apart, so each name has one spelling. With a group AA on the plate,
   a label with Aa is refused, and so are the specimens `cage 1 12` and `cage 11 2` in one group. Type
   the name as it stands, or one that differs more, such as `Aa het`. To respell a name, label all of
   its wells at once, or take their labels off first. If a worksheet already has several spellings of a
   name, they count as one. A pasted name can differ from a typed one in a way that doesn't show, such
   as a no-break space, and is refused too.
+- A comma always separates specimens, so `Smith, J` is two of them, and raises n.
 - A list in a square block goes by rows. If yours runs by columns, give one value for each well, or
   label a column at a time.
+- Tables on the screen cut the names of groups and specimens at 16 columns, however wide the screen is,
+  so two long names may look the same there. The figure data has them whole.
+
+**Loading and pasting**
 - 1.234 is never a thousand, so counts with a point between the thousands are misread, unless a comma
   in another reading has the file refused.
 - A load can't notice that a file was cut at a line's end or in its last number. Nor can it notice a
@@ -86,20 +135,13 @@ still count until you exclude them, and the figure data flags both.
 - Some harmless notes have a file refused, such as `Treated` between the rows of a part of a plate, or
   `Plate,2` above a single column. Take the note out. A bare grid with a note is also refused if its
   first or last row is empty, since that could be a gap.
-- A comma always separates specimens, so `Smith, J` is two of them, and raises n.
-- "changed since the export" is forgotten on quitting. After reopening, export again to be sure.
+
+**Saving and exporting**
+- A version of this program from before there were four fits refuses to open a worksheet that this one
+  has saved. It leaves the file as it is, so nothing is lost.
 - A worksheet isn't saved through a link that leaves the working folder. It opens, but the screen says
   NOT SAVED. Name it by its real path.
-
-## An example
-1. Press `l`, type `demo/readings.csv` and press Enter.
-2. Mark A1 to A3 with Space and the arrows, and press `b`.
-3. Mark B1 to H3, press `s`, and enter `12.5 25 50 100 150 200 250`, which is one for each row.
-4. Mark A4 to H6 and press `p`. Enter the group `Control`, the specimens `1, 2, 3, 4, 5, 6, 7, 8`,
-   and no dilution. Label columns 7 to 9 and 10 to 12 as two more groups.
-5. C5 is yellow. Move there, press `x` and enter `bubble`. Control's mean goes from 65.49 to 62.73,
-   and its n stays 8.
-6. Press `e` and Enter, which writes plate-figure.csv.
+- "changed since the export" is forgotten on quitting. After reopening, export again to be sure.
 
 ## What's proved
 These hold for every plate, and under every fit unless they name some. Each says where its proof stops.
@@ -183,13 +225,13 @@ That a reason isn't blank is checked whenever one is typed or read from a worksh
 
 The rest is tested. Every result in the figure data, with the wells that disagree, is compared with
 a plain model on random plates under each fit (src/model.tests). The model is told 4pl's A, B, C and
-D, and another test finds no better curve on a fine grid. The built program's group results are
-compared with exact arithmetic on a full plate, and its keys are timed with 95 standards. Other tests
-cover reading files, the screen, undo, how soon a change is saved, and saving through signals, full
-disks, power cuts and a second session.
+D, and another test finds no better curve on a fine grid. The example above is typed into the built
+program, and its group results are compared with exact arithmetic and with the lines shown here. Keys are
+timed with 95 standards. Other tests cover reading files, the screen, undo, how soon a change is saved,
+and saving through signals, full disks, power cuts and a second session.
 
 Nothing about loading, pasting or typing a sign is proved. Random grids are loaded and pasted with a note
 on each line in turn, with spaces for separators and with a letter taken off, and have to give every
-reading to its own well or be refused (src/loading.tests). Bare grids are loaded among random notes.
+reading to its own well or be refused (src/readings/). Bare grids are loaded among random notes.
 
 NOTES.md has the finer rules.

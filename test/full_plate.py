@@ -9,21 +9,23 @@ UP, DOWN, RIGHT, LEFT = "\x1b[A", "\x1b[B", "\x1b[C", "\x1b[D"
 STANDARDS = "12.5 25 50 100 150 200 250"
 GROUPS = [("Control", 3, 1), ("Low dose", 6, 1), ("High dose", 9, 2)]  # first column, dilution
 EXCLUDED = (2, 4)
+PROJECT = os.path.join(os.path.dirname(__file__), "..")
 
-shutil.copy(os.path.join(os.path.dirname(__file__), "..", "demo", "readings.csv"), ".")
+os.mkdir("demo")
+shutil.copy(os.path.join(PROJECT, "demo", "readings.csv"), "demo")
 
 
 def keys():
-    typed = "lreadings.csv\r " + RIGHT * 2 + "b"
+    typed = "ldemo/readings.csv\r " + RIGHT * 2 + "b"
     typed += DOWN + LEFT * 2 + " " + RIGHT * 2 + DOWN * 6 + "s" + STANDARDS + "\r"
     for name, _, dilution in GROUPS:
         typed += RIGHT + UP * 7 + " " + RIGHT * 2 + DOWN * 7
-        typed += f"p{name}\r1, 2, 3, 4, 5, 6, 7, 8\r{dilution}\r"
+        typed += f"p{name}\r1, 2, 3, 4, 5, 6, 7, 8\r{dilution if dilution > 1 else ''}\r"
     return typed + UP * 5 + LEFT * 7 + "xbubble\re\rq"
 
 
 def expected_groups():
-    with open("readings.csv") as file:
+    with open("demo/readings.csv") as file:
         grid = [[Fraction(cell) for cell in row[1:]] for row in list(csv.reader(file))[2:]]
     blank = statistics.mean(grid[0][:3])
     levels = {
@@ -61,6 +63,10 @@ for row, (name, numbers) in zip(rows[rows.index(["Groups"]) + 2 :], expected_gro
         assert abs(float(cell) - number) <= number * 1e-7, (row, numbers)
 assert rows[rows.index(["Exclusions"]) + 2][:3] == ["C5", "0.806", "bubble"]
 assert len(rows) - rows.index(["Wells"]) - 2 == 96
+
+with open(os.path.join(PROJECT, "README.md"), encoding="utf-8") as file:
+    shown = list(csv.reader(file.read().split("```csv\n")[1].split("```")[0].splitlines()))
+assert shown == rows[: rows.index(["Specimens"]) - 1], shown
 
 # The saved worksheet gives the same figure data in another session.
 os.remove("plate-figure.csv")
